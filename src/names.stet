@@ -1,0 +1,91 @@
+// File names that start with an object number, and what they become.
+import system
+import ./corrections { Corrections }
+import ./numbers { Number }
+
+// `suffix` is all that follows the number. A name such as 1985.12.3a-c.jpg lists several `parts`.
+// Its number is then their parent's, and the list stays in the suffix.
+pub data FileName { number: Number, parts: List<Text>, suffix: Text }
+
+pub table Obstacle | explanation: Str {
+  separated        | "the corrections separate or reletter the parts that it lists"
+  misread          | "its new name would read as another number"
+  too_long         | "its new name would be too long"
+}
+
+const max_name_bytes = 255  // Linux's NAME_MAX
+
+// These would otherwise read as one more step of the number.
+const numeric_extensions: List<Text> = ["7z", "3ds", "3dm", "3fr", "3g2", "3gp", "3mf"]
+
+pub fn parse(name: Str) -> FileName? {
+  (before_dot, extension) = name.cut_last('.')
+  is_numeric = extension is some(text) and numeric_extensions.has(text.lower_ascii())
+  stem = if is_numeric { before_dot } else { name }
+  (number, rest) = try numbers.read_start(stem)
+  end = stem.size - rest.size
+
+  if number.part() is some(part) and part.size == 1 {
+    parts = listed_parts(part[0], rest)
+    if parts.size > 1 {
+      parent = number.first_steps(number.steps.size - 1)
+      return FileName { number: parent, parts, suffix: name[end - 1..] }
+    }
+  }
+
+  FileName { number, parts: [], suffix: name[end..] }
+}
+
+// Reads a list such as a-c or a,b, given its first letter and the text after that.
+fn listed_parts(first: u8, text: Str) -> List<Text> {
+  var letters: List<u8> = [first], previous = first, rest = text.bytes
+  while rest is [separator, letter, ..] and letter.is_letter() {
+    starts_word = rest.get(2) is some(next) and (next.is_letter() or next.is_digit())
+    is_same_case = (letter is 'a'..='z') == (first is 'a'..='z')
+    if starts_word or not is_same_case or letter <= previous { break }
+
+    match separator {
+      '-' => for each_letter in previous + 1..=letter { letters.push(each_letter) }
+      ',' | '&' | '+' => letters.push(letter)
+      else => break
+    }
+
+    previous = letter
+    rest = rest[2..]
+  }
+
+  letters.map(letter => "{Char(letter)}")
+}
+
+// The objects or parts that the file is about.
+pub fn FileName.subjects(self) -> List<Number> {
+  if @parts.is_empty() { [@number] } else { @parts.map(part => @number.child(part)) }
+}
+
+// The file's name after the corrections, which have to leave room for each of its subjects.
+pub fn FileName.corrected(self, corrections: Corrections) -> Text {
+  // The new name is the old one but for its number.
+  claim if succeeds { parse(result) is some(read) and read.suffix == @suffix }
+  claim if succeeds and @parts.is_empty() {
+    parse(result) is some(read) and read.number == corrections.destination(@number)
+  }
+
+  number = if @parts.is_empty() {
+    corrections.destination(@number)
+  } else {
+    @new_parent(corrections) else fail Obstacle.separated
+  }
+
+  name = "{number}{@suffix}"
+  if system.raw_name_bytes(name).size > max_name_bytes { fail Obstacle.too_long }
+  if parse(name) != (FileName { ..self, number }) { fail Obstacle.misread }
+  name
+}
+
+// The object that will have all of the listed parts, under the same letters.
+fn FileName.new_parent(self, corrections: Corrections) -> Number? {
+  moved = @subjects().map(part => corrections.destination(part))
+  first = try moved.first()
+  parent = try first.ancestors().pop()
+  if @parts.all(part => moved.has(parent.child(part))) { parent } else { none }
+}
