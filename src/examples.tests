@@ -1,4 +1,5 @@
 // Short ways for tests to write their values.
+import system { FileTime, Stat }
 import ./corrections { Change, Corrections }
 import ./numbers { Number }
 
@@ -16,4 +17,8 @@ pub fn corrections_of(text: Str) -> Corrections {
   var all = Corrections.new()
   for change in changes(text) { all.add(change) }
   all
+}
+
+pub fn file_with(inode: Int) -> Stat {
+  Stat { kind: :file, size: 1, modified: FileTime.from_seconds(0), device: 1, inode }
 }
