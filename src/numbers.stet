@@ -81,6 +81,10 @@ pub fn Number.is_within(self, whole: Number) -> Bool {
   whole.steps.size <= @steps.size and @steps[..whole.steps.size] == whole.steps
 }
 
+pub fn Number.is_strictly_within(self, whole: Number) -> Bool {
+  self != whole and @is_within(whole)
+}
+
 // Drops leading zeros and capitals, so that two spellings of one number compare as equal.
 pub fn Number.loosely(self) -> Number {
   Number { steps: @steps.map(step => step[step.skip(0, "0")..].lower_ascii()) }

@@ -1,0 +1,112 @@
+// Checks corrections against the objects that are known, and derives each one's new number.
+import ./corrections { Change, Corrections }
+import ./numbers { Number }
+import ./refusal { refuse_if_any }
+
+// An object is known from its files, or from an earlier job that renumbered it.
+pub data Catalog { with_files: Set<Number>, recorded: Set<Number> }
+
+pub data Renumbering {
+  // Each known number that's corrected or follows its parent, in catalog order.
+  changes: List<Change>,
+  // Sets that end because one of their own parts takes their place, as when 3a becomes 3.
+  dissolved: List<Number>,
+}
+
+pub fn Catalog.renumber(self, corrections: Corrections, allows_unknown: Bool) -> Renumbering {
+  claim if succeeds {
+    every number in @with_files { corrections.successor(number) is not none }
+  }
+
+  known = @with_files.union(@recorded)
+  var with_parents = copy known
+  for number in known { with_parents.extend(number.ancestors()) }
+
+  var reasons = misspellings(known, corrections)
+  for former, _ in corrections.new_by_former {
+    if not allows_unknown and not with_parents.has(former) {
+      reasons.push("no file carries {former}; if the number is right, pass --without-files")
+    }
+
+    with_parents.add(former)
+  }
+
+  var dissolved = List<Number>()
+  for number in @recorded.difference(@with_files) {
+    if corrections.successor(number) is not none { continue }
+    if corrections.origin(corrections.destination(number)).is_strictly_within(number) {
+      dissolved.push(number)
+    } else {
+      reasons.push(why_no_room(number, corrections))
+    }
+  }
+
+  for number in @with_files {
+    if corrections.successor(number) is none { reasons.push(why_no_room(number, corrections)) }
+  }
+
+  refuse_if_any(reasons)
+  Renumbering { changes: changes_of(with_parents, corrections), dissolved }
+}
+
+fn changes_of(formers: Set<Number>, corrections: Corrections) -> List<Change> {
+  var changes = List<Change>()
+  for former in formers {
+    // A parent that was only inferred has no successor if its parts have made way for another.
+    new = corrections.successor(former) else continue
+    if new != former or corrections.new_by_former.has(former) {
+      changes.push(Change { former, new })
+    }
+  }
+
+  changes.sort_by(change => change.former.sort_key())
+  changes
+}
+
+fn why_no_room(number: Number, corrections: Corrections) -> Text {
+  destination = corrections.destination(number)
+  if not destination.can_be_written() {
+    return "{number} needs its own correction, since its parent becomes a lettered part"
+  }
+
+  taken = (destination.ancestors() + [destination]).last_where(
+    place => corrections.former_by_new.has(place)
+  ) else panic("only a correction can take a number's place")
+  fate = if destination == number { "is still in use" } else { "would become {destination}" }
+  "{number} {fate}, but the corrections give {taken} to {corrections.former_by_new[taken]}"
+}
+
+// A number that differs from a correction's only by zeros or capitals is probably the same object.
+// Going on would leave its files behind, or put two objects at what reads as one number.
+fn misspellings(known: Set<Number>, corrections: Corrections) -> List<Text> {
+  formers = Map.of(corrections.new_by_former.keys(), former => (former.loosely(), former))
+  news = Map.of(corrections.former_by_new.keys(), new => (new.loosely(), new))
+
+  var pairs = Set<(Number, Number)>()
+  for new, _ in corrections.former_by_new {
+    if news[new.loosely()] != new { pairs.add((new, news[new.loosely()])) }
+  }
+
+  for number in known {
+    if lookalike(number, corrections.new_by_former, formers) is some(pair) { pairs.add(pair) }
+    destination = corrections.destination(number)
+    if lookalike(destination, corrections.former_by_new, news) is some(pair) { pairs.add(pair) }
+  }
+
+  pairs.keys().map(((a, b)) => "{a} and {b} differ only in spelling")
+}
+
+// Returns both spellings, if the nearest correction to `number` is spelled differently from it.
+fn lookalike(
+  number: Number,
+  exact: Map<Number, Number>,
+  by_loose_spelling: Map<Number, Number>,
+) -> (Number, Number)? {
+  for count in reverse numbers.min_steps..=number.steps.size {
+    place = number.first_steps(count)
+    if exact.has(place) { return none }
+    if by_loose_spelling.get(place.loosely()) is some(other) { return (place, other) }
+  }
+
+  none
+}
