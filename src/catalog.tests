@@ -1,11 +1,8 @@
-import ./examples { changes, corrections_of, number }
+import ./examples { changes, corrections_of, number, numbers_of }
 import ./refusal { Refusal }
 
 fn catalog_of(with_files: Str, recorded: Str = "") -> Catalog {
-  Catalog {
-    with_files: Set.of(with_files.words().map(word => number(word))),
-    recorded: Set.of(recorded.words().map(word => number(word))),
-  }
+  Catalog { with_files: numbers_of(with_files), recorded: numbers_of(recorded) }
 }
 
 fn reasons_against(catalog: Catalog, corrections: Str) -> List<Text> {

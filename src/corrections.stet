@@ -24,6 +24,22 @@ pub fn Corrections.add(edit self, change: Change) {
   @former_by_new[change.new] = change.former
 }
 
+// They're saved as a plain list.
+pub Corrections is StandIn {
+  rejection = "must not repeat a former number or a new one"
+
+  fn stand_in(self) -> List<Change> { @new_by_former.map((former, new) => Change { former, new }) }
+
+  fn from_stand_in(take changes: List<Change>) -> Corrections? {
+    var all = Corrections.new()
+    for change in changes {
+      all.add(change) catch _ { return none }
+    }
+
+    all
+  }
+}
+
 // The rule as the registrar would put it: a number with a correction gets that, and any other
 // keeps its place under wherever its parent goes.
 spec fn carried(targets: Map<Number, Number>, number: Number, depth: Int) -> [Text] {

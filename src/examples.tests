@@ -1,6 +1,9 @@
 // Short ways for tests to write their values.
 import system { FileTime, Stat }
+import time { Date }
+import ./catalog { Catalog }
 import ./corrections { Change, Corrections }
+import ./history { History, Job }
 import ./numbers { Number }
 
 pub fn number(text: Str) -> Number { Number.read(text) else panic("{text} isn't a number") }
@@ -21,4 +24,16 @@ pub fn corrections_of(text: Str) -> Corrections {
 
 pub fn file_with(inode: Int) -> Stat {
   Stat { kind: :file, size: 1, modified: FileTime.from_seconds(0), device: 1, inode }
+}
+
+pub fn numbers_of(text: Str) -> Set<Number> { Set.of(text.words().map(word => number(word))) }
+
+pub fn january(day: Int) -> Date { Date.of(2020, 1, day) else panic("January has no day {day}") }
+
+// Adds a job to the history, for a collection whose files carry the numbers `with_files`.
+pub fn add_job(edit history: History, day: Int, with_files: Str, corrections: Str) {
+  all = corrections_of(corrections)
+  known = Catalog { with_files: numbers_of(with_files), recorded: history.recorded_numbers() }
+  renumbering = known.renumber(all, true)
+  history.finished.push(Job { date: january(day), corrections: all, renumbering })
 }

@@ -1,0 +1,49 @@
+// The jobs that have been done, and the table of former numbers that's written from them.
+import csv
+import json { Json }
+import time { Date }
+import ./catalog { Renumbering }
+import ./corrections { Corrections }
+import ./numbers { Number }
+import ./survey { Move }
+
+// Jobs are numbered from 1, by their position. The new numbers hold from `date` on.
+pub data Job { date: Date, corrections: Corrections, renumbering: Renumbering }
+
+pub data OpenJob { job: Job, moves: List<Move> }
+
+// All that's saved. Beginning, finishing and reversing a job each replace it in one step.
+pub data History { finished: List<Job> = [], open: OpenJob? = none }
+
+pub History is Json { is_saved = true }
+
+pub fn History.next_job_number(self) -> Int { @finished.size + 1 }
+
+// The present numbers of the objects that jobs have numbered. They stay taken even without files,
+// or the table would lead to an object whose number had gone to another.
+pub fn History.recorded_numbers(self) -> Set<Number> {
+  var recorded = Set<Number>()
+  for job in @finished {
+    for number in job.renumbering.dissolved { _ = recorded.swap_remove(number) }
+    for change in job.renumbering.changes { _ = recorded.swap_remove(change.former) }
+    for change in job.renumbering.changes { recorded.add(change.new) }
+  }
+
+  recorded
+}
+
+// A later job only adds rows, so an earlier table is always the start of a later one.
+pub fn table_of_former_numbers(jobs: [Job]) -> Text {
+  var rows = csv.Writer.for_programs(',', line_ending: :lf)
+  rows.write_row(["date", "job", "former", "new", "reason"])
+  for index, job in jobs {
+    for change in job.renumbering.changes {
+      if change.former == change.new { continue }
+      is_corrected = job.corrections.new_by_former.has(change.former)
+      reason = if is_corrected { "corrected" } else { "followed its parent" }
+      rows.write_row(["{job.date}", "{index + 1}", "{change.former}", "{change.new}", reason])
+    }
+  }
+
+  rows.take_text()
+}
