@@ -1,7 +1,13 @@
 // The museum's folder on disk.
 import io
-import ./renames { split_path }
+import json
+import ./history { History }
+import ./refusal { Refusal }
+import ./renames { Rename, split_path }
 import ./survey { Listing }
+
+pub const history_name = ".renumber.json"
+pub const table_name = "former-numbers.csv"
 
 // It's locked for as long as it's open. Readers share the lock, and a writer has it alone.
 pub program_only type Collection { folder: io.Folder, lock: io.Lock }
@@ -9,6 +15,15 @@ pub program_only type Collection { folder: io.Folder, lock: io.Lock }
 pub fn Collection.open_to_read(path: Path) -> Collection {
   folder = io.Folder.open_to_read(path)
   lock = folder.lock(shared: true)
+  Collection { folder, lock }
+}
+
+pub fn Collection.open_to_edit(path: Path) -> Collection {
+  folder = io.Folder.open_to_edit(path)
+  lock = folder.lock()
+
+  // A run that was killed may have saved the history without making it durable.
+  folder.sync()
   Collection { folder, lock }
 }
 
@@ -23,3 +38,34 @@ pub fn Collection.list(self) -> Listing {
 fn is_searched(folder: Str) -> Bool {
   not split_path(folder).1.starts_with(".") and folder != "lost+found"
 }
+
+pub fn Collection.load_history(self) -> History {
+  saved = @folder.read(history_name) catch io.Error { reason: :missing, .. } { return History {} }
+  json.decode_saved<History>(saved) catch e {
+    fail Refusal { reasons: ["{history_name} is damaged: {e}"] }
+  }
+}
+
+pub fn Collection.save_history(self, history: History) {
+  @folder.save(history_name, json.encode(history))
+}
+
+pub fn Collection.load_table(self) -> List<u8> {
+  @folder.read(table_name) catch io.Error { reason: :missing, .. } { [] }
+}
+
+pub fn Collection.save_table(self, text: Str) { @folder.save(table_name, text) }
+
+// Each rename is durable before the next begins, so a power cut can't keep a rename and lose the
+// one that freed its name.
+pub fn Collection.rename(self, step: Rename) {
+  if @folder.stat(step.from)?.inode != step.inode { fail @folder.error(step.from, :changed) }
+  @folder.rename_new(step.from, step.to, durable: false)
+  @folder.sync(folder_of(step))
+}
+
+pub fn Collection.sync_folders_of(self, renames: [Rename]) {
+  for folder in Set.of(renames.map(rename => folder_of(rename))) { @folder.sync(folder) }
+}
+
+fn folder_of(rename: Rename) -> Text { split_path(rename.to).0.trim_suffix("/") }

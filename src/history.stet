@@ -5,6 +5,7 @@ import time { Date }
 import ./catalog { Renumbering }
 import ./corrections { Corrections }
 import ./numbers { Number }
+import ./refusal { Refusal }
 import ./survey { Move }
 
 // Jobs are numbered from 1, by their position. The new numbers hold from `date` on.
@@ -18,6 +19,14 @@ pub data History { finished: List<Job> = [], open: OpenJob? = none }
 pub History is Json { is_saved = true }
 
 pub fn History.next_job_number(self) -> Int { @finished.size + 1 }
+
+// Jobs have to be in order of their dates, for a date to say which numbers held.
+pub fn History.check_date(self, date: Date, today: Date) {
+  if date > today { fail Refusal { reasons: ["{date} is in the future"] } }
+  if @finished.last() is some(last) and date < last.date {
+    fail Refusal { reasons: ["{date} is before job {@finished.size}, of {last.date}"] }
+  }
+}
 
 // The present numbers of the objects that jobs have numbered. They stay taken even without files,
 // or the table would lead to an object whose number had gone to another.

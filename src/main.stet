@@ -1,47 +1,59 @@
 // The command line, and the exit codes.
 import cli
 import io
-import ./collection { Collection }
-import ./plan
+import system
+import time { Date }
+import zone
+import ./collection { history_name, table_name }
+import ./commands { JobOptions }
+import ./corrections { Corrections }
+import ./jobs { Interrupted }
 import ./refusal { Refusal }
 import ./report
 import ./sheet
 
+// Nothing is ever removed. The only rename is the kind that fails if its new name is taken, and the
+// only files that are written are the program's own two.
+claim never uses files except [
+  files.read,
+  io.Folder.open_to_edit,
+  io.Folder.lock,
+  io.Folder.sync,
+  io.Folder.rename_new,
+  io.Folder.save,
+]
+
+claim before io.Folder.save(_, path, _, _, _) { path == history_name or path == table_name }
+
 // Renumbers a museum's objects, and the files that are named after them.
 type Command =
-  | plan(folder: cli.File, corrections: cli.File, Checks)  // show what the corrections would do
-
-data Checks {
-  without_files: Bool,  // allow a correction for an object that has no files
-}
+  | plan(folder: cli.File, corrections: cli.File, JobOptions)  // show what the corrections would do
+  | apply(folder: cli.File, corrections: cli.File, JobOptions)  // rename the files
 
 Command is cli.Cli
 
 table Failure | exit_code: u8 {
   refused     | 1
   unable      | 2
-}
-
-fn show_plan(folder: Path, sheet_path: Path, checks: Checks) {
-  corrections = sheet.parse(io.read(sheet_path))
-  collection = Collection.open_to_read(folder)
-  derived = plan.derive(corrections, collection.list(), Set(), checks.without_files)
-  for change in derived.renumbering.changes {
-    report.print("number {change.former} -> {change.new}")
-  }
-
-  for move in derived.moves { report.print("file {move.rename.from} -> {move.rename.to}") }
-  for warning in derived.warnings { report.warn(warning) }
+  interrupted | 3
 }
 
 fn run(command: Command) {
   match command {
-    :plan(folder, corrections, checks) => show_plan(folder.path(), corrections.path(), checks)
+    :plan(folder, file, options) =>
+      commands.show_plan(folder.path(), read_sheet(file), options, today())
+    :apply(folder, file, options) =>
+      commands.apply(folder.path(), read_sheet(file), options, today())
   }
 }
 
+fn read_sheet(file: cli.File) -> Corrections { sheet.parse(io.read(file.path())) }
+
+fn today() -> Date { zone.local(system.time_zone()).to_local(Clock.now()).date }
+
 fn explain(failure: Failure, reasons: [Text]) -> u8 {
   for reason in reasons { report.warn(reason) }
+  if failure is :interrupted { report.warn("the job is unfinished: run finish or reverse") }
   failure.exit_code
 }
 
@@ -51,6 +63,8 @@ fn main() -> u8 {
     return match failure {
       Refusal(refusal) => explain(:refused, refusal.reasons)
       io.Error(e) => explain(:unable, [e.unquoted()])
+      zone.UnknownZone(e) => explain(:unable, ["{e}"])
+      Interrupted(stop) => explain(:interrupted, stop.reasons)
     }
   }
 

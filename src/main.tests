@@ -1,5 +1,5 @@
 // These tests run the real main on a simulated machine.
-import server/scenarios { run_command }
+import server/scenarios { read_file, run_command, write_file }
 import ./museum { add_files, failed, printed, renamed, write_sheet }
 
 fn with_museum(files: Str, corrections: Str, scene: fn()) {
@@ -45,5 +45,44 @@ test "what can't be read is a failure" with scenarios {
     expect run_command("plan m x.csv") == failed(2, ["x.csv: no such file or folder"])
     expect run_command("plan x c.csv") == failed(2, ["x: no such file or folder"])
     expect run_command("plan m").exit_code == 2
+  })
+}
+
+test "a job swaps, chains, joins and promotes, and writes the table" with scenarios {
+  files = "85.1.jpg 85.2.jpg 85.3a.jpg 85.4a.jpg 85.6.jpg 85.7.jpg d/85.8a.pdf d/85.8b.pdf"
+  corrections = "85.1>85.2 85.2>85.1 85.3>85.4 85.4>85.5 85.6>85.6a 85.7>85.6b 85.8b>85.9"
+  with_museum(files, corrections, () => {
+    expect run_command("apply m c.csv --date 2020-01-05")
+      == printed(["job 1 of 2020-01-05 is finished: see former-numbers.csv"])
+    expect renamed()
+      == [
+        "85.1.jpg>85.2.jpg 85.2.jpg>85.1.jpg 85.3a.jpg>85.4a.jpg 85.4a.jpg>85.5a.jpg",
+        "85.6.jpg>85.6a.jpg 85.7.jpg>85.6b.jpg d/85.8b.pdf>d/85.9.pdf",
+      ].join(" ")
+    expect read_file("m/former-numbers.csv") is some(text)
+      and text.lines().size == 10
+      and text.contains("\n2020-01-05,1,85.4a,85.5a,followed its parent\n")
+  })
+}
+
+test "a job can't be dated in the future, or before the last one" with scenarios {
+  with_museum("85.1.jpg", "85.1>85.2", () => {
+    expect run_command("apply m c.csv --date 2999-01-01")
+      == failed(1, ["2999-01-01 is in the future"])
+    expect run_command("apply m c.csv --date 2020-01-05").exit_code == 0
+    write_sheet("85.2>85.3")
+    expect run_command("apply m c.csv --date 2020-01-04")
+      == failed(1, ["2020-01-04 is before job 1, of 2020-01-05"])
+    expect run_command("apply m c.csv").exit_code == 0
+    expect renamed() == "85.1.jpg>85.3.jpg"
+  })
+}
+
+test "an edited table or a damaged history is never written over" with scenarios {
+  with_museum("85.1.jpg", "85.1>85.2", () => {
+    path = each("m/former-numbers.csv", "m/.renumber.json")
+    write_file(path, "someone's notes")
+    expect run_command("apply m c.csv").exit_code == 1
+    expect read_file(path) == "someone's notes" and renamed() == ""
   })
 }

@@ -16,6 +16,7 @@ pub fn renamed() -> Text {
   var moved = List<Text>()
   for path, contents in main_host().edit_disk(disk => disk.files) {
     name = path.strip_prefix("m/") else continue
+    if name is ".renumber.json" | "former-numbers.csv" { continue }
     first_name = contents.utf8_lossy()
     if name != first_name { moved.push("{first_name}>{name}") }
   }

@@ -30,3 +30,8 @@ expect_text err 'no such file or folder'
 
 expect_exit 0 "$PROGRAM" --help
 expect_text out usage
+
+expect_exit 0 "$PROGRAM" apply m swap.csv
+expect_text m/1985.12.4a.jpg 1985.12.3a.jpg
+expect_text m/1985.12.3.jpg 1985.12.4.jpg
+expect_text m/former-numbers.csv ',1,1985.12.3a,1985.12.4a,followed its parent'

@@ -1,0 +1,59 @@
+// What each command does, and what it prints.
+import cli
+import time { Date }
+import ./collection { Collection, table_name }
+import ./corrections { Corrections }
+import ./history { History, Job, OpenJob }
+import ./jobs
+import ./plan { Plan }
+import ./refusal { Refusal }
+import ./report
+
+pub data JobOptions {
+  date: Date?,          // the day from which the new numbers hold, if that's before today
+  without_files: Bool,  // allow a correction for an object that has no files
+}
+
+pub JobOptions is cli.Cli { date as "--date YYYY-MM-DD" }
+
+pub fn show_plan(folder: Path, corrections: Corrections, options: JobOptions, today: Date) {
+  collection = Collection.open_to_read(folder)
+  open = prepare(collection, collection.load_history(), corrections, options, today)
+  for change in open.job.renumbering.changes {
+    report.print("number {change.former} -> {change.new}")
+  }
+
+  for move in open.moves { report.print("file {move.rename.from} -> {move.rename.to}") }
+}
+
+pub fn apply(folder: Path, corrections: Corrections, options: JobOptions, today: Date) {
+  collection = Collection.open_to_edit(folder)
+  history = collection.load_history()
+  open = prepare(collection, history, corrections, options, today)
+  jobs.begin(collection, history.finished, open)
+  report.print("job {history.next_job_number()} of {open.job.date} is finished: see {table_name}")
+}
+
+fn prepare(
+  collection: Collection,
+  history: History,
+  corrections: Corrections,
+  options: JobOptions,
+  today: Date,
+) -> OpenJob {
+  refuse_if_open(history)
+  date = options.date else today
+  history.check_date(date, today)
+
+  Plan { renumbering, moves, warnings } =
+    plan.derive(corrections, collection.list(), history.recorded_numbers(), options.without_files)
+  for warning in warnings { report.warn(warning) }
+  OpenJob { job: Job { date, corrections, renumbering }, moves }
+}
+
+fn refuse_if_open(history: History) {
+  if history.open is none { return }
+  fail Refusal {
+    reasons: ["job {history.next_job_number()} is unfinished: run finish or reverse first"],
+  }
+}
