@@ -9,20 +9,22 @@ import ./survey { Listing }
 pub const history_name = ".renumber.json"
 pub const table_name = "former-numbers.csv"
 
-// It's locked for as long as it's open. Readers share the lock, and a writer has it alone.
+// It's locked for as long as it's open. Readers share the lock, and a writer has it alone. Both
+// sync it first, since a run that was killed may have saved a history that isn't durable yet.
 pub program_only type Collection { folder: io.Folder, lock: io.Lock }
 
 pub fn Collection.open_to_read(path: Path) -> Collection {
   folder = io.Folder.open_to_read(path)
   lock = folder.lock(shared: true)
+
+  // as on an archive disc
+  folder.sync() catch io.Error { reason: :read_only | :unsupported, .. } {}
   Collection { folder, lock }
 }
 
 pub fn Collection.open_to_edit(path: Path) -> Collection {
   folder = io.Folder.open_to_edit(path)
   lock = folder.lock()
-
-  // A run that was killed may have saved the history without making it durable.
   folder.sync()
   Collection { folder, lock }
 }

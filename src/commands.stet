@@ -8,6 +8,7 @@ import ./jobs
 import ./plan { Plan }
 import ./refusal { Refusal }
 import ./report
+import ./survey { survey }
 
 pub data JobOptions {
   date: Date?,          // the day from which the new numbers hold, if that's before today
@@ -31,7 +32,40 @@ pub fn apply(folder: Path, corrections: Corrections, options: JobOptions, today:
   history = collection.load_history()
   open = prepare(collection, history, corrections, options, today)
   jobs.begin(collection, history.finished, open)
-  report.print("job {history.next_job_number()} of {open.job.date} is finished: see {table_name}")
+  report_finished(history.next_job_number(), open.job)
+}
+
+pub fn finish(folder: Path) {
+  collection = Collection.open_to_edit(folder)
+  history = collection.load_history()
+  open = history.open else return report.print("no job is unfinished")
+  jobs.finish(collection, history.finished, open)
+  report_finished(history.next_job_number(), open.job)
+}
+
+pub fn reverse_job(folder: Path) {
+  collection = Collection.open_to_edit(folder)
+  history = collection.load_history()
+  open = history.open else fail Refusal { reasons: ["no job is unfinished, so none was reversed"] }
+  jobs.reverse_job(collection, history.finished, open)
+  report.print("job {history.next_job_number()} of {open.job.date} is reversed")
+}
+
+pub fn show_status(folder: Path) {
+  collection = Collection.open_to_read(folder)
+  history = collection.load_history()
+  for index, job in history.finished { report.print("job {index + 1} of {job.date} is finished") }
+  open = history.open else return report.print("no job is unfinished")
+
+  found = survey(open.moves, collection.list())
+  renamed = open.moves.size - found.remaining.size - found.missing.size
+  progress = "{renamed} of {open.moves.size.with_noun("file", "files")} renamed"
+  report.print("job {history.next_job_number()} of {open.job.date} is unfinished, with {progress}")
+  for trouble in jobs.troubles(found) { report.print(trouble) }
+}
+
+fn report_finished(job_number: Int, job: Job) {
+  report.print("job {job_number} of {job.date} is finished: see {table_name}")
 }
 
 fn prepare(

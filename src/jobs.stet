@@ -25,6 +25,19 @@ pub fn finish(collection: Collection, finished: List<Job>, open: OpenJob) {
   })
 }
 
+pub fn reverse_job(collection: Collection, finished: List<Job>, open: OpenJob) {
+  as_interruption(() => {
+    settle(collection, open.moves.map(move => move.reversed()))
+
+    // The table is written just before a job is saved as finished, so it may have this job's rows.
+    if collection.load_table() == table_of_former_numbers(finished + [open.job]).bytes {
+      collection.save_table(table_of_former_numbers(finished))
+    }
+
+    collection.save_history(History { finished })
+  })
+}
+
 fn as_interruption(work: fn() fails Refusal | io.Error) {
   work() catch failure {
     reasons = match failure {
@@ -63,7 +76,7 @@ fn settle(collection: Collection, moves: [Move]) {
   )
 }
 
-fn troubles(found: Survey) -> List<Text> {
+pub fn troubles(found: Survey) -> List<Text> {
   found.missing.map(rename => "the file that goes from {rename.from} to {rename.to} is missing")
     + found.edited.map(path => "{path} was edited or replaced")
     + found.blocked.map(path => "{path} is in the way, and isn't one of the job's files")

@@ -29,6 +29,9 @@ claim before io.Folder.save(_, path, _, _, _) { path == history_name or path == 
 type Command =
   | plan(folder: cli.File, corrections: cli.File, JobOptions)  // show what the corrections would do
   | apply(folder: cli.File, corrections: cli.File, JobOptions)  // rename the files
+  | status(folder: cli.File)  // list the jobs, and how far an interrupted one got
+  | finish(folder: cli.File)  // finish an interrupted job
+  | reverse(folder: cli.File)  // undo an interrupted job
 
 Command is cli.Cli
 
@@ -44,6 +47,9 @@ fn run(command: Command) {
       commands.show_plan(folder.path(), read_sheet(file), options, today())
     :apply(folder, file, options) =>
       commands.apply(folder.path(), read_sheet(file), options, today())
+    :status(folder) => commands.show_status(folder.path())
+    :finish(folder) => commands.finish(folder.path())
+    :reverse(folder) => commands.reverse_job(folder.path())
   }
 }
 

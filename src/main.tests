@@ -1,5 +1,6 @@
 // These tests run the real main on a simulated machine.
-import server/scenarios { read_file, run_command, write_file }
+import sim
+import server/scenarios { check_concurrent, kill, power_loss, read_file, run_command, write_file }
 import ./museum { add_files, failed, printed, renamed, write_sheet }
 
 fn with_museum(files: Str, corrections: Str, scene: fn()) {
@@ -84,5 +85,126 @@ test "an edited table or a damaged history is never written over" with scenarios
     write_file(path, "someone's notes")
     expect run_command("apply m c.csv").exit_code == 1
     expect read_file(path) == "someone's notes" and renamed() == ""
+  })
+}
+
+// A swap in two folders, and a chain.
+const tangle_files = "85.1.jpg 85.2.jpg 85.3.jpg 85.4.jpg d/85.1a.pdf d/85.2a.pdf"
+const tangle = "85.1>85.2 85.2>85.1 85.3>85.4 85.4>85.5"
+const apply_tangle = "apply m c.csv --date 2020-01-05"
+
+fn expect_tangle_finished() {
+  expect renamed()
+    == [
+      "85.1.jpg>85.2.jpg 85.2.jpg>85.1.jpg 85.3.jpg>85.4.jpg 85.4.jpg>85.5.jpg",
+      "d/85.1a.pdf>d/85.2a.pdf d/85.2a.pdf>d/85.1a.pdf",
+    ].join(" ")
+  expect read_file("m/former-numbers.csv")?.lines().size == 7
+  expect run_command("status m")
+    == printed(["job 1 of 2020-01-05 is finished", "no job is unfinished"])
+}
+
+fn expect_tangle_untouched() {
+  expect renamed() == ""
+  for name in tangle_files.words() { expect read_file("m/{name}") == name }
+  expect read_file("m/former-numbers.csv") is none | some("date,job,former,new,reason\n")
+  expect run_command("status m") == printed(["no job is unfinished"])
+}
+
+// Kills the job later and later, until it has renamed 85.2.jpg and 85.1.jpg is at a temporary name.
+fn interrupt_tangle_mid_swap() {
+  for operation in 1..200 {
+    _ = sim.pause_at_file_operation(operation, 1m, () => run_command(apply_tangle), _ => kill())
+    if read_file("m/85.1.jpg") == "85.2.jpg" { return }
+    _ = run_command("reverse m")
+  }
+
+  panic("the swap was never reached")
+}
+
+// Ends the job in the given way if it's open, and checks the outcome after a power cut.
+fn expect_recovery(command: Str) {
+  status = run_command("status m").stdout
+  is_open = status.contains("is unfinished, with")
+  if is_open {
+    expect run_command("{command} m").exit_code == 0
+  } else {
+    expect run_command("finish m") == printed(["no job is unfinished"])
+  }
+
+  power_loss()
+  is_finished = if is_open { command == "finish" } else { status.contains("is finished") }
+  if is_finished { expect_tangle_finished() } else { expect_tangle_untouched() }
+}
+
+test "whatever interrupts a job, it can be finished or reversed" with scenarios {
+  command = each("finish", "reverse")
+  with_museum(tangle_files, tangle, () => {
+    if simulate(() => run_command(apply_tangle)).exit_code == 0 {
+      power_loss()
+      expect_tangle_finished()
+    }
+
+    expect_recovery(command)
+  })
+}
+
+test "a recovery that's interrupted can be recovered in either direction" with scenarios {
+  first = each("finish", "reverse")
+  second = each("finish", "reverse")
+  with_museum(tangle_files, tangle, () => {
+    interrupt_tangle_mid_swap()
+    _ = simulate(() => run_command("{first} m"))
+    expect_recovery(second)
+  })
+}
+
+test "an unfinished job shows its progress, and holds up other jobs" with scenarios {
+  with_museum(tangle_files, tangle, () => {
+    interrupt_tangle_mid_swap()
+    expect run_command("status m")
+      == printed(["job 1 of 2020-01-05 is unfinished, with 3 of 6 files renamed"])
+    write_sheet("85.5>85.6", "other.csv")
+    expect run_command("{each("plan", "apply")} m other.csv")
+      == failed(1, ["job 1 is unfinished: run finish or reverse first"])
+  })
+}
+
+test "a finished job isn't reversed" with scenarios {
+  with_museum(tangle_files, tangle, () => {
+    expect run_command(apply_tangle).exit_code == 0
+    expect run_command("reverse m") == failed(1, ["no job is unfinished, so none was reversed"])
+    expect_tangle_finished()
+  })
+}
+
+test "a file that arrives at any moment isn't overwritten" with scenarios {
+  with_museum("85.1.jpg", "85.1>85.2", () => {
+    operation = each(1..=90)
+    (result, arrived) = sim.pause_at_file_operation(
+      operation,
+      1m,
+      () => run_command("apply m c.csv"),
+      _ => {
+        is_free = read_file("m/85.2.jpg") is none
+        if is_free { add_files("85.2.jpg") }
+        is_free
+      },
+    )
+
+    if operation == 90 { expect arrived is none }  // So no operation was left out.
+    if arrived == true {
+      expect result.exit_code != 0 and renamed() == "" and read_file("m/85.1.jpg") is not none
+    } else {
+      expect result.exit_code == 0 and renamed() == "85.1.jpg>85.2.jpg"
+    }
+  })
+}
+
+test "two jobs at once act as if one ran after the other" with scenarios {
+  with_museum("85.1.jpg 85.2.jpg", "85.1>85.2 85.2>85.1", () => {
+    write_sheet("85.2>85.3", "other.csv")
+    second = each("apply m other.csv", "plan m other.csv", "status m", "reverse m")
+    check_concurrent("apply m c.csv", second)
   })
 }

@@ -1,4 +1,5 @@
 // Sets up and inspects a collection, in the folder m of a simulated machine.
+import file_trees
 import server/scenarios { CommandResult, main_host, write_file }
 
 // Each file holds its first name, so that a test can tell where it went.
@@ -17,6 +18,7 @@ pub fn renamed() -> Text {
   for path, contents in main_host().edit_disk(disk => disk.files) {
     name = path.strip_prefix("m/") else continue
     if name is ".renumber.json" | "former-numbers.csv" { continue }
+    if file_trees.is_unfinished(name) { continue }  // A killed save leaves this until the next one.
     first_name = contents.utf8_lossy()
     if name != first_name { moved.push("{first_name}>{name}") }
   }
