@@ -13,9 +13,10 @@ import ./survey { survey }
 pub data JobOptions {
   date: Date?,          // the day from which the new numbers hold, if that's before today
   without_files: Bool,  // allow a correction for an object that has no files
+  repeat: Int?,         // allow corrections that this job already made
 }
 
-pub JobOptions is cli.Cli { date as "--date YYYY-MM-DD" }
+pub JobOptions is cli.Cli { date as "--date YYYY-MM-DD", repeat as "--repeat JOB" }
 
 pub fn show_plan(folder: Path, corrections: Corrections, options: JobOptions, today: Date) {
   collection = Collection.open_to_read(folder)
@@ -30,6 +31,17 @@ pub fn show_plan(folder: Path, corrections: Corrections, options: JobOptions, to
 pub fn apply(folder: Path, corrections: Corrections, options: JobOptions, today: Date) {
   collection = Collection.open_to_edit(folder)
   history = collection.load_history()
+
+  // After a crash, the natural thing is to run the same command again.
+  if history.open is some(open) {
+    if open.job.corrections == corrections { return finish_open(collection, history, open) }
+  } else if history.finished.last() is some(last) and last.corrections == corrections {
+    job_number = history.finished.size
+    if options.repeat != job_number {
+      return report.print("job {job_number} of {last.date} already made these corrections")
+    }
+  }
+
   open = prepare(collection, history, corrections, options, today)
   jobs.begin(collection, history.finished, open)
   report_finished(history.next_job_number(), open.job)
@@ -39,6 +51,10 @@ pub fn finish(folder: Path) {
   collection = Collection.open_to_edit(folder)
   history = collection.load_history()
   open = history.open else return report.print("no job is unfinished")
+  finish_open(collection, history, open)
+}
+
+fn finish_open(collection: Collection, history: History, open: OpenJob) {
   jobs.finish(collection, history.finished, open)
   report_finished(history.next_job_number(), open.job)
 }
@@ -76,6 +92,7 @@ fn prepare(
   today: Date,
 ) -> OpenJob {
   refuse_if_open(history)
+  history.check_repeat(corrections, options.repeat)
   date = options.date else today
   history.check_date(date, today)
 

@@ -28,6 +28,24 @@ pub fn History.check_date(self, date: Date, today: Date) {
   }
 }
 
+// A sheet that's applied again would swap its objects back, even if it has gained rows since. So
+// the user has to name the latest job that made any of its corrections. Unlike a plain "yes", that
+// permission runs out once it's used, so the same command is still safe to run twice.
+pub fn History.check_repeat(self, corrections: Corrections, allowed_job: Int?) {
+  for index, job in reverse @finished {
+    for former, new in corrections.new_by_former {
+      if former == new or job.corrections.new_by_former.get(former) != new { continue }
+      if allowed_job == index + 1 { return }
+      fail Refusal {
+        reasons: [
+          "job {index + 1} of {job.date} already corrected {former} to {new}",
+          "to do that again, to the object that now has the number, pass --repeat {index + 1}",
+        ],
+      }
+    }
+  }
+}
+
 // The present numbers of the objects that jobs have numbered. They stay taken even without files,
 // or the table would lead to an object whose number had gone to another.
 pub fn History.recorded_numbers(self) -> Set<Number> {

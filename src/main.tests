@@ -204,7 +204,42 @@ test "a file that arrives at any moment isn't overwritten" with scenarios {
 test "two jobs at once act as if one ran after the other" with scenarios {
   with_museum("85.1.jpg 85.2.jpg", "85.1>85.2 85.2>85.1", () => {
     write_sheet("85.2>85.3", "other.csv")
-    second = each("apply m other.csv", "plan m other.csv", "status m", "reverse m")
+    second = each("apply m c.csv", "apply m other.csv", "plan m other.csv", "status m", "reverse m")
     check_concurrent("apply m c.csv", second)
+  })
+}
+
+test "whatever interrupts a job, the same command finishes it and never swaps back" with scenarios {
+  with_museum(tangle_files, tangle, () => {
+    _ = simulate(() => run_command(apply_tangle))
+    expect run_command(apply_tangle).exit_code == 0
+    power_loss()
+    expect_tangle_finished()
+  })
+}
+
+test "a swap is repeated only on request, and once for each request" with scenarios {
+  with_museum("85.1.jpg 85.2.jpg", "85.1>85.2 85.2>85.1", () => {
+    expect run_command("apply m c.csv --date 2020-01-05").exit_code == 0
+    write_sheet("85.2>85.1 85.1>85.2")
+    expect run_command("apply m c.csv")
+      == printed(["job 1 of 2020-01-05 already made these corrections"])
+    expect renamed() == "85.1.jpg>85.2.jpg 85.2.jpg>85.1.jpg"
+
+    for _ in 0..2 {
+      expect run_command("apply m c.csv --repeat 1").exit_code == 0
+      expect renamed() == ""
+    }
+  })
+}
+
+test "a sheet that has gained a row doesn't swap back" with scenarios {
+  with_museum("85.1.jpg 85.2.jpg 85.3.jpg", "85.1>85.2 85.2>85.1", () => {
+    expect run_command("apply m c.csv --date 2020-01-05").exit_code == 0
+    write_sheet("85.1>85.2 85.2>85.1 85.3>85.4")
+    expect run_command(each("apply m c.csv", "apply m c.csv --repeat 2")) == failed(1, [
+      "job 1 of 2020-01-05 already corrected 85.1 to 85.2",
+      "to do that again, to the object that now has the number, pass --repeat 1",
+    ])
   })
 }
