@@ -4,7 +4,7 @@ import time { Date }
 import ./collection { Collection, table_name }
 import ./corrections { Corrections }
 import ./history { History, Job, OpenJob }
-import ./jobs
+import ./jobs { Waivers }
 import ./plan { Plan }
 import ./refusal { Refusal }
 import ./report
@@ -34,7 +34,9 @@ pub fn apply(folder: Path, corrections: Corrections, options: JobOptions, today:
 
   // After a crash, the natural thing is to run the same command again.
   if history.open is some(open) {
-    if open.job.corrections == corrections { return finish_open(collection, history, open) }
+    if open.job.corrections == corrections {
+      return finish_open(collection, history, open, Waivers {})
+    }
   } else if history.finished.last() is some(last) and last.corrections == corrections {
     job_number = history.finished.size
     if options.repeat != job_number {
@@ -47,23 +49,23 @@ pub fn apply(folder: Path, corrections: Corrections, options: JobOptions, today:
   report_finished(history.next_job_number(), open.job)
 }
 
-pub fn finish(folder: Path) {
+pub fn finish(folder: Path, waivers: Waivers) {
   collection = Collection.open_to_edit(folder)
   history = collection.load_history()
   open = history.open else return report.print("no job is unfinished")
-  finish_open(collection, history, open)
+  finish_open(collection, history, open, waivers)
 }
 
-fn finish_open(collection: Collection, history: History, open: OpenJob) {
-  jobs.finish(collection, history.finished, open)
+fn finish_open(collection: Collection, history: History, open: OpenJob, waivers: Waivers) {
+  jobs.finish(collection, history.finished, open, waivers)
   report_finished(history.next_job_number(), open.job)
 }
 
-pub fn reverse_job(folder: Path) {
+pub fn reverse_job(folder: Path, waivers: Waivers) {
   collection = Collection.open_to_edit(folder)
   history = collection.load_history()
   open = history.open else fail Refusal { reasons: ["no job is unfinished, so none was reversed"] }
-  jobs.reverse_job(collection, history.finished, open)
+  jobs.reverse_job(collection, history.finished, open, waivers)
   report.print("job {history.next_job_number()} of {open.job.date} is reversed")
 }
 
@@ -77,7 +79,7 @@ pub fn show_status(folder: Path) {
   renamed = open.moves.size - found.remaining.size - found.missing.size
   progress = "{renamed} of {open.moves.size.with_noun("file", "files")} renamed"
   report.print("job {history.next_job_number()} of {open.job.date} is unfinished, with {progress}")
-  for trouble in jobs.troubles(found) { report.print(trouble) }
+  for trouble in jobs.troubles(found, Waivers {}) { report.print(trouble) }
 }
 
 fn report_finished(job_number: Int, job: Job) {

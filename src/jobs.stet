@@ -1,33 +1,48 @@
 // Carries a job out on disk. It's saved as open before its first rename, and as finished only once
 // its files have been seen at their goals.
+import cli
 import io
 import ./collection { Collection, history_name, table_name }
 import ./history { History, Job, OpenJob, table_of_former_numbers }
+import ./plan
 import ./refusal { Refusal, refuse_if_any }
 import ./renames { in_order }
-import ./survey { Move, Survey, survey }
+import ./report
+import ./survey { Listing, Move, Survey, survey }
 
 // The job stopped, and may have renamed only some of its files.
 pub data Interrupted { reasons: List<Text> }
 
+// Ways past what other people did to the files while the job was open.
+pub data Waivers {
+  accept_edited: Bool = false,  // go by the inode, though a file's size or time has changed
+  skip_missing: Bool = false,   // go on without the files that can't be found
+}
+
+pub Waivers is cli.Cli
+
 pub fn begin(collection: Collection, take finished: List<Job>, open: OpenJob) {
   _ = checked_table(collection, finished + [open.job])
   collection.save_history(History { finished, open })
-  finish(collection, finished, open)
+  finish(collection, finished, open, Waivers {})
 }
 
-pub fn finish(collection: Collection, finished: List<Job>, open: OpenJob) {
+pub fn finish(collection: Collection, finished: List<Job>, open: OpenJob, waivers: Waivers) {
   as_interruption(() => {
     jobs = finished + [open.job]
-    settle(collection, open.moves)
+    listing = settle(collection, open.moves, waivers)
+    for path in plan.left_behind(open.job.corrections, open.moves, listing) {
+      report.warn("{path} arrived during the job and wasn't renamed, so check its number")
+    }
+
     collection.save_table(checked_table(collection, jobs))
     collection.save_history(History { finished: jobs })
   })
 }
 
-pub fn reverse_job(collection: Collection, finished: List<Job>, open: OpenJob) {
+pub fn reverse_job(collection: Collection, finished: List<Job>, open: OpenJob, waivers: Waivers) {
   as_interruption(() => {
-    settle(collection, open.moves.map(move => move.reversed()))
+    _ = settle(collection, open.moves.map(move => move.reversed()), waivers)
 
     // The table is written just before a job is saved as finished, so it may have this job's rows.
     if collection.load_table() == table_of_former_numbers(finished + [open.job]).bytes {
@@ -61,24 +76,42 @@ fn checked_table(collection: Collection, jobs: [Job]) -> Text {
   }
 }
 
-// Takes each file to its goal from wherever it is.
-fn settle(collection: Collection, moves: [Move]) {
+// Takes each file to its goal from wherever it is, and returns what's in the collection then.
+fn settle(collection: Collection, moves: [Move], waivers: Waivers) -> Listing {
   // A run that was killed may have made a rename that isn't durable yet.
   collection.sync_folders_of(moves.map(move => move.rename))
 
   before = survey(moves, collection.list())
-  refuse_if_any(troubles(before))
+  refuse_if_any(troubles(before, waivers))
   for step in in_order(before.remaining) { collection.rename(step) }
 
-  after = survey(moves, collection.list())
-  refuse_if_any(
-    troubles(after) + after.remaining.map(rename => "{rename.from} was moved meanwhile")
-  )
+  listing = collection.list()
+  after = survey(moves, listing)
+  refuse_if_any(troubles(after, waivers))
+  refuse_if_any(after.remaining.map(rename => "{rename.from} was moved by another program"))
+  for rename in after.missing { report.warn("skipped the file that should be {rename.to}") }
+  listing
 }
 
-pub fn troubles(found: Survey) -> List<Text> {
-  found.missing.map(rename => "the file that goes from {rename.from} to {rename.to} is missing")
-    + found.edited.map(path => "{path} was edited or replaced")
-    + found.blocked.map(path => "{path} is in the way, and isn't one of the job's files")
-    + found.doubled.map(path => "{path} is a spare hard link to one of the job's files")
+pub fn troubles(found: Survey, waivers: Waivers) -> List<Text> {
+  var reasons = List<Text>()
+  if not waivers.skip_missing {
+    for rename in found.missing {
+      file = "the file that goes from {rename.from} to {rename.to} (inode {rename.inode})"
+      reasons.push("{file} is missing: put it back, or pass --skip-missing")
+    }
+  }
+
+  if not waivers.accept_edited {
+    for path in found.edited {
+      reasons.push("{path} was edited or replaced: if it's the same file, pass --accept-edited")
+    }
+  }
+
+  for path in found.blocked { reasons.push("{path} is in the way: move it aside") }
+  for path in found.doubled {
+    reasons.push("{path} is a spare hard link to one of the job's files: move it aside")
+  }
+
+  reasons
 }

@@ -7,7 +7,7 @@ import zone
 import ./collection { history_name, table_name }
 import ./commands { JobOptions }
 import ./corrections { Corrections }
-import ./jobs { Interrupted }
+import ./jobs { Interrupted, Waivers }
 import ./refusal { Refusal }
 import ./report
 import ./sheet
@@ -30,8 +30,8 @@ type Command =
   | plan(folder: cli.File, corrections: cli.File, JobOptions)  // show what the corrections would do
   | apply(folder: cli.File, corrections: cli.File, JobOptions)  // rename the files
   | status(folder: cli.File)  // list the jobs, and how far an interrupted one got
-  | finish(folder: cli.File)  // finish an interrupted job
-  | reverse(folder: cli.File)  // undo an interrupted job
+  | finish(folder: cli.File, Waivers)  // finish an interrupted job
+  | reverse(folder: cli.File, Waivers)  // undo an interrupted job
 
 Command is cli.Cli
 
@@ -48,8 +48,8 @@ fn run(command: Command) {
     :apply(folder, file, options) =>
       commands.apply(folder.path(), read_sheet(file), options, today())
     :status(folder) => commands.show_status(folder.path())
-    :finish(folder) => commands.finish(folder.path())
-    :reverse(folder) => commands.reverse_job(folder.path())
+    :finish(folder, waivers) => commands.finish(folder.path(), waivers)
+    :reverse(folder, waivers) => commands.reverse_job(folder.path(), waivers)
   }
 }
 

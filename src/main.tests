@@ -1,6 +1,9 @@
 // These tests run the real main on a simulated machine.
+import io
 import sim
-import server/scenarios { check_concurrent, kill, power_loss, read_file, run_command, write_file }
+import server/scenarios {
+  check_concurrent, kill, main_host, power_loss, read_file, remove_file, run_command, write_file,
+}
 import ./museum { add_files, failed, printed, renamed, write_sheet }
 
 fn with_museum(files: Str, corrections: Str, scene: fn()) {
@@ -241,5 +244,60 @@ test "a sheet that has gained a row doesn't swap back" with scenarios {
       "job 1 of 2020-01-05 already corrected 85.1 to 85.2",
       "to do that again, to the object that now has the number, pass --repeat 1",
     ])
+  })
+}
+
+test "a file that was edited in place stops the job, until it's accepted" with scenarios {
+  with_museum(tangle_files, tangle, () => {
+    interrupt_tangle_mid_swap()
+    main_host().run_function(() => io.open_to_write("m/d/85.1a.pdf").add("!"))
+    expect run_command(each("finish m", "reverse m --skip-missing")) == failed(3, [
+      "d/85.1a.pdf was edited or replaced: if it's the same file, pass --accept-edited",
+      "the job is unfinished: run finish or reverse",
+    ])
+    expect run_command("finish m --accept-edited").exit_code == 0
+    expect read_file("m/d/85.2a.pdf") == "d/85.1a.pdf!"
+  })
+}
+
+test "a missing file stops the job, until it's skipped" with scenarios {
+  with_museum(tangle_files, tangle, () => {
+    interrupt_tangle_mid_swap()
+    remove_file("m/d/85.1a.pdf")
+    before = renamed()
+    stopped = run_command("finish m --accept-edited")
+    expect stopped.exit_code == 3 and stopped.stderr.contains("is missing") and renamed() == before
+
+    skipped = run_command("finish m --skip-missing")
+    expect skipped.exit_code == 0
+    expect skipped.stderr == "renumber: skipped the file that should be d/85.2a.pdf\n"
+    expect read_file("m/d/85.1a.pdf") == "d/85.2a.pdf" and read_file("m/85.2.jpg") == "85.1.jpg"
+  })
+}
+
+test "nothing waives a stranger that's in the way" with scenarios {
+  with_museum(tangle_files, tangle, () => {
+    interrupt_tangle_mid_swap()
+    write_file("m/85.2.jpg", "stranger")
+    expect run_command("{each("finish", "reverse")} m --skip-missing --accept-edited")
+      == failed(3, [
+        "85.2.jpg is in the way: move it aside",
+        "the job is unfinished: run finish or reverse",
+      ])
+    expect read_file("m/85.2.jpg") == "stranger"
+
+    remove_file("m/85.2.jpg")
+    expect run_command("finish m").exit_code == 0
+    expect_tangle_finished()
+  })
+}
+
+test "a file that arrives during a job keeps its name, with a warning" with scenarios {
+  with_museum(tangle_files, tangle, () => {
+    interrupt_tangle_mid_swap()
+    add_files("85.1_back.jpg 85.9.jpg")
+    expect run_command("finish m").stderr
+      == "renumber: 85.1_back.jpg arrived during the job and wasn't renamed, so check its number\n"
+    expect_tangle_finished()
   })
 }

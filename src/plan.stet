@@ -31,7 +31,19 @@ pub fn derive(
   Plan { renumbering, moves: moves_of(files, corrections, listing), warnings }
 }
 
-pub fn is_affected(name: FileName, corrections: Corrections) -> Bool {
+// The files that the corrections would rename, but that aren't among a finished job's.
+pub fn left_behind(corrections: Corrections, moves: [Move], listing: Listing) -> List<Text> {
+  goals = Set.of(moves.map(move => move.rename.to))
+  listing.filter_map((path, stat) => {
+    if goals.has(path) or stat.kind is :folder { return none }
+    file_name = split_path(path).1
+    name = try names.parse(file_name)
+    keeps_name = (name.corrected(corrections) == file_name) catch _ { false }
+    if keeps_name { none } else { path }
+  })
+}
+
+fn is_affected(name: FileName, corrections: Corrections) -> Bool {
   name.subjects().any(subject => corrections.destination(subject) != subject)
 }
 
