@@ -11,10 +11,17 @@ import ./survey { Move }
 // Jobs are numbered from 1, by their position. The new numbers hold from `date` on.
 pub data Job { date: Date, corrections: Corrections, renumbering: Renumbering }
 
+// Whether an object that was known to have this number lost it in this job.
+pub fn Job.takes_away(self, number: Number) -> Bool {
+  @renumbering.dissolved.has(number)
+    or @renumbering.changes.any(change => change.former == number and change.new != number)
+}
+
 pub data OpenJob { job: Job, moves: List<Move> }
 
 // All that's saved. Beginning, finishing and reversing a job each replace it in one step.
 pub data History { finished: List<Job> = [], open: OpenJob? = none }
+  where every at in 1..finished.size { finished[at - 1].date <= finished[at].date }
 
 pub History is Json { is_saved = true }
 

@@ -1,0 +1,71 @@
+import ./examples { add_job, changes, january, number, numbers_of }
+import ./history { History }
+
+// Asks on January 31, when the files carry the numbers `with_files`.
+fn ask(history: History, with_files: Str, former: Str, day: Int) -> Answer {
+  present = numbers_of(with_files).union(history.recorded_numbers())
+  find(history.finished, present, number(former), january(day), january(31))
+}
+
+fn known(now: Str, departed: Str = "") -> Holder { :known(number(now), changes(departed)) }
+
+fn only(now: Str, departed: Str = "") -> Answer { :held(known(now, departed), []) }
+
+test "a number leads to different objects on different dates" {
+  var history = History {}
+  add_job(edit history, 10, "85.1 85.2", "85.1>85.2 85.2>85.1")
+  add_job(edit history, 20, "85.1 85.2", "85.1>85.2 85.2>85.3")
+  files = "85.2 85.3"
+  expect ask(history, files, "85.1", 9) == only("85.3")
+  expect ask(history, files, "85.1", 11) == only("85.2")
+  expect ask(history, files, "85.1", 21) == :vacant(2)
+  expect ask(history, files, "85.3", 19) == :unknown
+  expect ask(history, files, "85.3", 21) == only("85.3")
+  expect ask(history, files, "85.9", 21) == :unknown
+}
+
+test "a number that changed hands on the day gives each of its holders" {
+  var history = History {}
+  add_job(edit history, 10, "85.1 85.2", "85.1>85.2 85.2>85.3")
+  add_job(edit history, 10, "85.2 85.3", "85.3>85.4")
+  expect ask(history, "85.2 85.4", "85.2", 10) == :held(known("85.2"), [known("85.4")])
+  expect ask(history, "85.2 85.4", "85.1", 10) == only("85.2")
+  expect ask(history, "85.2 85.4", "85.3", 10) == only("85.4")
+}
+
+test "a joined object's number is its own before the join, and the set's after it" {
+  var history = History {}
+  add_job(edit history, 10, "85.1 85.2", "85.1>85.1a 85.2>85.1b")
+  expect ask(history, "85.1a 85.1b", "85.1", 9) == only("85.1a")
+  expect ask(history, "85.1a 85.1b", "85.1", 11) == only("85.1")
+  expect ask(history, "85.1a 85.1b", "85.1b", 9) == :unknown
+}
+
+test "a new set didn't exist before its parts were joined" {
+  var history = History {}
+  add_job(edit history, 10, "85.1 85.2", "85.1>85.7a 85.2>85.7b")
+  expect ask(history, "85.7a 85.7b", "85.7", 9) == :unknown
+}
+
+test "a set's answer names the parts that have left it" {
+  var history = History {}
+  add_job(edit history, 10, "85.1a 85.1b 85.2a 85.2b", "85.1b>85.8 85.2a>85.2 85.2b>85.9")
+  files = "85.1a 85.2 85.8 85.9"
+  expect ask(history, files, "85.1", 9) == only("85.1", "85.1b>85.8")
+  expect ask(history, files, "85.2", 9) == :held(:split(changes("85.2a>85.2 85.2b>85.9")), [])
+}
+
+test "a part with no files follows its parent" {
+  var history = History {}
+  add_job(edit history, 10, "85.1a", "85.1>85.2")
+  expect ask(history, "85.2a", "85.1b", 9) == :held(:unrecorded(number("85.2b")), [])
+  expect ask(history, "85.2a", "85.1b", 11) == :vacant(1)
+}
+
+test "a number that was used again outside any job isn't given a date" {
+  var history = History {}
+  add_job(edit history, 10, "85.1", "85.1>85.2")
+  expect ask(history, "85.1 85.2", "85.1", 9) == only("85.2")
+  expect ask(history, "85.1 85.2", "85.1", 20) == :reissued(1, known("85.1"))
+  expect ask(history, "85.1 85.2", "85.1", 31) == only("85.1")
+}
