@@ -5,6 +5,8 @@ import ./collection { Collection, table_name }
 import ./corrections { Corrections }
 import ./history { History, Job, OpenJob }
 import ./jobs { Waivers }
+import ./lookup { Holder }
+import ./numbers { Number }
 import ./plan { Plan }
 import ./refusal { Refusal }
 import ./report
@@ -82,6 +84,50 @@ pub fn show_status(folder: Path) {
   for trouble in jobs.troubles(found, Waivers {}) { report.print(trouble) }
 }
 
+// Standard output has only the present number. Anything that qualifies it goes to standard error.
+pub fn look_up(folder: Path, number: Number, date: Date, today: Date) {
+  collection = Collection.open_to_read(folder)
+  history = collection.load_history()
+  refuse_if_open(history)
+  refuse_if_future(date, today)
+  with_files = plan.subjects_of(plan.numbered_files(collection.list()))
+  present = with_files.union(history.recorded_numbers())
+
+  reasons: List<Text> = match lookup.find(history.finished, present, number, date, today) {
+    :held(last, earlier) => return report_holders(number, last, earlier)
+    :unknown => ["no object is known to have had {number} on {date}"]
+    :vacant(job) => ["no object had {number} on {date}: job {job} had left it vacant"]
+    :reissued(job, holder) => [
+      "job {job} left {number} vacant, and nothing records whether it was in use again by {date}",
+      "the object that took it is now {present_numbers(holder).join(" and ")}",
+    ]
+  }
+
+  fail Refusal { reasons }
+}
+
+fn report_holders(number: Number, last: Holder, earlier: [Holder]) {
+  for now in present_numbers(last) { report.print(now) }
+  match last {
+    :known(_, departed) | :split(departed) => for part in departed {
+      report.warn("its part {part.former} is now {part.new}")
+    }
+    :unrecorded(_) => report.warn("nothing shows that {number} existed, so this follows its parent")
+  }
+
+  for holder in earlier {
+    now = present_numbers(holder).join(" and ")
+    report.warn("earlier that day, {number} belonged to what is now {now}")
+  }
+}
+
+fn present_numbers(holder: Holder) -> List<Text> {
+  match holder {
+    :known(now, _) | :unrecorded(now) => [now.text()]
+    :split(departed) => departed.map(part => part.new.text())
+  }
+}
+
 fn report_finished(job_number: Int, job: Job) {
   report.print("job {job_number} of {job.date} is finished: see {table_name}")
 }
@@ -96,7 +142,8 @@ fn prepare(
   refuse_if_open(history)
   history.check_repeat(corrections, options.repeat)
   date = options.date else today
-  history.check_date(date, today)
+  refuse_if_future(date, today)
+  history.check_date(date)
 
   Plan { renumbering, moves, warnings } =
     plan.derive(corrections, collection.list(), history.recorded_numbers(), options.without_files)
@@ -109,4 +156,8 @@ fn refuse_if_open(history: History) {
   fail Refusal {
     reasons: ["job {history.next_job_number()} is unfinished: run finish or reverse first"],
   }
+}
+
+fn refuse_if_future(date: Date, today: Date) {
+  if date > today { fail Refusal { reasons: ["{date} is in the future"] } }
 }

@@ -28,8 +28,7 @@ pub History is Json { is_saved = true }
 pub fn History.next_job_number(self) -> Int { @finished.size + 1 }
 
 // Jobs have to be in order of their dates, for a date to say which numbers held.
-pub fn History.check_date(self, date: Date, today: Date) {
-  if date > today { fail Refusal { reasons: ["{date} is in the future"] } }
+pub fn History.check_date(self, date: Date) {
   if @finished.last() is some(last) and date < last.date {
     fail Refusal { reasons: ["{date} is before job {@finished.size}, of {last.date}"] }
   }

@@ -8,6 +8,7 @@ import ./collection { history_name, table_name }
 import ./commands { JobOptions }
 import ./corrections { Corrections }
 import ./jobs { Interrupted, Waivers }
+import ./numbers { Number }
 import ./refusal { Refusal }
 import ./report
 import ./sheet
@@ -32,6 +33,7 @@ type Command =
   | status(folder: cli.File)  // list the jobs, and how far an interrupted one got
   | finish(folder: cli.File, Waivers)  // finish an interrupted job
   | reverse(folder: cli.File, Waivers)  // undo an interrupted job
+  | lookup(folder: cli.File, number: Number, date: Date)  // find what had a number on a date
 
 Command is cli.Cli
 
@@ -50,6 +52,7 @@ fn run(command: Command) {
     :status(folder) => commands.show_status(folder.path())
     :finish(folder, waivers) => commands.finish(folder.path(), waivers)
     :reverse(folder, waivers) => commands.reverse_job(folder.path(), waivers)
+    :lookup(folder, number, date) => commands.look_up(folder.path(), number, date, today())
   }
 }
 

@@ -2,7 +2,8 @@
 import io
 import sim
 import server/scenarios {
-  check_concurrent, kill, main_host, power_loss, read_file, remove_file, run_command, write_file,
+  CommandResult, check_concurrent, kill, main_host, power_loss, read_file, remove_file, run_command,
+  write_file,
 }
 import ./museum { add_files, failed, printed, renamed, write_sheet }
 
@@ -168,7 +169,7 @@ test "an unfinished job shows its progress, and holds up other jobs" with scenar
     expect run_command("status m")
       == printed(["job 1 of 2020-01-05 is unfinished, with 3 of 6 files renamed"])
     write_sheet("85.5>85.6", "other.csv")
-    expect run_command("{each("plan", "apply")} m other.csv")
+    expect run_command(each("plan m other.csv", "apply m other.csv", "lookup m 85.1 2020-01-01"))
       == failed(1, ["job 1 is unfinished: run finish or reverse first"])
   })
 }
@@ -299,5 +300,43 @@ test "a file that arrives during a job keeps its name, with a warning" with scen
     expect run_command("finish m").stderr
       == "renumber: 85.1_back.jpg arrived during the job and wasn't renamed, so check its number\n"
     expect_tangle_finished()
+  })
+}
+
+test "a lookup prints the present number, and its notes apart" with scenarios {
+  with_museum("85.1a.jpg 85.1b.jpg 85.2.jpg", "85.1>85.2 85.2>85.3 85.1b>85.9", () => {
+    expect run_command("apply m c.csv --date 2020-01-05").exit_code == 0
+    expect run_command("lookup m 85.2 2020-01-04") == printed(["85.3"])
+    expect run_command("lookup m 85.2 2020-01-06") == printed(["85.2"])
+    expect run_command("lookup m 85.2 2020-01-05") == CommandResult {
+      stdout: "85.2\n",
+      stderr: "renumber: earlier that day, 85.2 belonged to what is now 85.3\n",
+    }
+
+    expect run_command("lookup m 85.1 2020-01-04")
+      == CommandResult { stdout: "85.2\n", stderr: "renumber: its part 85.1b is now 85.9\n" }
+    expect run_command("lookup m 85.1c 2020-01-04") == CommandResult {
+      stdout: "85.2c\n",
+      stderr: "renumber: nothing shows that 85.1c existed, so this follows its parent\n",
+    }
+  })
+}
+
+test "a lookup says why it has no answer" with scenarios {
+  with_museum("85.1.jpg", "85.1>85.2", () => {
+    expect run_command("apply m c.csv --date 2020-01-05").exit_code == 0
+    expect run_command("lookup m 85.2 2020-01-04")
+      == failed(1, ["no object is known to have had 85.2 on 2020-01-04"])
+    expect run_command("lookup m 85.1 2020-01-06")
+      == failed(1, ["no object had 85.1 on 2020-01-06: job 1 had left it vacant"])
+    expect run_command("lookup m 85.2 2999-01-01") == failed(1, ["2999-01-01 is in the future"])
+    expect run_command(each("lookup m teapot 2020-01-06", "lookup m 85.1 2020-02-30")).exit_code
+      == 2
+
+    add_files("85.1.jpg")
+    expect run_command("lookup m 85.1 2020-01-06") == failed(1, [
+      "job 1 left 85.1 vacant, and nothing records whether it was in use again by 2020-01-06",
+      "the object that took it is now 85.1",
+    ])
   })
 }

@@ -16,29 +16,46 @@ pub fn derive(
   take recorded: Set<Number>,
   allows_unknown: Bool,
 ) -> Plan {
-  var files = Map<Text, FileName>(), with_files = Set<Number>(), warnings = List<Text>()
+  files = numbered_files(listing)
+  renumbering =
+    Catalog { with_files: subjects_of(files), recorded }.renumber(corrections, allows_unknown)
+
+  var warnings = List<Text>()
   for path, stat in listing {
-    name = names.parse(split_path(path).1) else continue
-    if stat.kind is not :folder {
-      with_files.extend(name.subjects())
-      files[path] = name
-    } else if is_affected(name, corrections) {
+    if stat.kind is :folder
+        and names.parse(split_path(path).1) is some(name)
+        and is_affected(name, corrections) {
       warnings.push("{path} is a folder, and keeps its name")
     }
   }
 
-  renumbering = Catalog { with_files, recorded }.renumber(corrections, allows_unknown)
   Plan { renumbering, moves: moves_of(files, corrections, listing), warnings }
+}
+
+// The files whose names start with a number, by their paths.
+pub fn numbered_files(listing: Listing) -> Map<Text, FileName> {
+  var files = Map<Text, FileName>()
+  for path, stat in listing {
+    if stat.kind is not :folder and names.parse(split_path(path).1) is some(name) {
+      files[path] = name
+    }
+  }
+
+  files
+}
+
+pub fn subjects_of(files: Map<Text, FileName>) -> Set<Number> {
+  var subjects = Set<Number>()
+  for _, name in files { subjects.extend(name.subjects()) }
+  subjects
 }
 
 // The files that the corrections would rename, but that aren't among a finished job's.
 pub fn left_behind(corrections: Corrections, moves: [Move], listing: Listing) -> List<Text> {
   goals = Set.of(moves.map(move => move.rename.to))
-  listing.filter_map((path, stat) => {
-    if goals.has(path) or stat.kind is :folder { return none }
-    file_name = split_path(path).1
-    name = try names.parse(file_name)
-    keeps_name = (name.corrected(corrections) == file_name) catch _ { false }
+  numbered_files(listing).filter_map((path, name) => {
+    if goals.has(path) or not is_affected(name, corrections) { return none }
+    keeps_name = (name.corrected(corrections) == split_path(path).1) catch _ { false }
     if keeps_name { none } else { path }
   })
 }
