@@ -5,6 +5,7 @@ import server/scenarios {
   CommandResult, check_concurrent, kill, main_host, power_loss, read_file, remove_file, run_command,
   write_file,
 }
+import ./model { Label, Row }
 import ./museum { add_files, failed, printed, renamed, write_sheet }
 
 fn with_museum(files: Str, corrections: Str, scene: fn()) {
@@ -338,5 +339,54 @@ test "a lookup says why it has no answer" with scenarios {
       "job 1 left 85.1 vacant, and nothing records whether it was in use again by 2020-01-06",
       "the object that took it is now 85.1",
     ])
+  })
+}
+
+// Runs the sheet as a job on that day of January, and passes --repeat if the program asks for it.
+fn apply_rows(rows: [Row], day: Int) -> CommandResult {
+  write_sheet(rows.map(row => "{row.former.text()}>{row.new.text()}").join(" "))
+  command = "apply m c.csv --without-files --date 2020-01-{day.zero_pad(2)}"
+  asked = run_command("plan m c.csv --without-files").stderr.cut_text("--repeat ").1
+  run_command(if asked is some(job) { "{command} --repeat {job.trim()}" } else { command })
+}
+
+test "files and lookups agree with a simple model" (
+  objects: List<Label>,
+  sheets: [List<(Label, Label, Bool)>; 3],
+) with scenarios {
+  first_labels = Set.of(objects).keys()
+  files = first_labels.map(label => "{label.text()}.jpg")
+  with_museum("notes.txt {files.join(" ")}", "", () => {
+    // Jobs are on even days, and this has every object's label on each odd one.
+    var labels_by_day: List<(Int, List<Label>)> = [(1, first_labels)], labels = first_labels
+    var is_first_job = true
+    for index, sheet in sheets {
+      rows = model.distinct(sheet.first_items(3).flat_map(((a, b, is_swap)) => {
+        both: List<Row> = [Row { former: a, new: b }, Row { former: b, new: a }]
+        copy both.first_items(if is_swap { 2 } else { 1 })
+      }))
+
+      if rows.is_empty() { continue }
+
+      expected = model.corrected(labels, rows)
+      result = apply_rows(rows, 2 * index + 2)
+      if result.exit_code == 0 {
+        labels = expected else panic("corrections that can't be made were accepted")
+        is_first_job = false
+      } else {
+        // After a job, a number may also be held by an object without files, which isn't modeled.
+        expect result.exit_code == 1 and (expected is none or not is_first_job)
+      }
+
+      labels_by_day.push((2 * index + 3, labels))
+      for at, label in labels { expect read_file("m/{label.text()}.jpg") == files[at] }
+    }
+
+    for (day, then) in labels_by_day {
+      for at, label in then {
+        expect run_command("lookup m {label.text()} 2020-01-0{day}").stdout
+          == "{labels[at].text()}\n"
+      }
+    }
   })
 }
