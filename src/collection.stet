@@ -1,6 +1,8 @@
 // The museum's folder on disk.
+import file_details
 import io
 import json
+import system
 import ./history { History }
 import ./refusal { Refusal }
 import ./renames { Rename, split_path }
@@ -39,6 +41,18 @@ pub fn Collection.list(self) -> Listing {
 // Hidden folders hold such things as snapshots and thumbnails, which other programs own.
 fn is_searched(folder: Str) -> Bool {
   not split_path(folder).1.starts_with(".") and folder != "lost+found"
+}
+
+// What each symbolic link in the listing points to.
+pub fn Collection.link_targets(self, listing: Listing) -> Map<Text, Text> {
+  var targets = Map<Text, Text>()
+  for path, stat in listing {
+    if stat.kind is :link {
+      targets[path] = system.decode_file_name(file_details.link_target_in(@folder, path))
+    }
+  }
+
+  targets
 }
 
 pub fn Collection.load_history(self) -> History {

@@ -1,16 +1,16 @@
 // What each command does, and what it prints.
 import cli
 import time { Date }
-import ./collection { Collection, table_name }
+import ./collection { Collection, history_name, table_name }
 import ./corrections { Corrections }
 import ./history { History, Job, OpenJob }
 import ./jobs { Waivers }
 import ./lookup { Holder }
 import ./numbers { Number }
 import ./plan { Plan }
-import ./refusal { Refusal }
+import ./refusal { Refusal, refuse_if_any }
 import ./report
-import ./survey { survey }
+import ./survey { Listing, survey }
 
 pub data JobOptions {
   date: Date?,          // the day from which the new numbers hold, if that's before today
@@ -145,9 +145,14 @@ fn prepare(
   refuse_if_future(date, today)
   history.check_date(date)
 
-  Plan { renumbering, moves, warnings } =
-    plan.derive(corrections, collection.list(), history.recorded_numbers(), options.without_files)
-  for warning in warnings { report.warn(warning) }
+  listing = collection.list()
+  refuse_if_nested(listing)
+  Plan { renumbering, moves } =
+    plan.derive(corrections, listing, history.recorded_numbers(), options.without_files)
+  for warning in plan.warnings(corrections, listing, collection.link_targets(listing)) {
+    report.warn(warning)
+  }
+
   OpenJob { job: Job { date, corrections, renumbering }, moves }
 }
 
@@ -160,4 +165,12 @@ fn refuse_if_open(history: History) {
 
 fn refuse_if_future(date: Date, today: Date) {
   if date > today { fail Refusal { reasons: ["{date} is in the future"] } }
+}
+
+// Renaming the files of a collection inside this one would make its own history wrong.
+fn refuse_if_nested(listing: Listing) {
+  refuse_if_any(listing.filter_map((path, _) => {
+    folder = try path.strip_suffix("/{history_name}")
+    "{folder} is a collection with its own history"
+  }))
 }

@@ -1,4 +1,5 @@
 // These tests run the real main on a simulated machine.
+import file_details
 import io
 import sim
 import server/scenarios {
@@ -34,6 +35,22 @@ test "a plan warns of a numbered folder" with scenarios {
     result = run_command("plan m c.csv")
     expect result.stdout == "number 85.1 -> 85.2\nfile 85.1/85.1.jpg -> 85.1/85.2.jpg\n"
     expect result.stderr == "renumber: 85.1 is a folder, and keeps its name\n"
+  })
+}
+
+test "a plan warns of a link that would lead to another object" with scenarios {
+  with_museum("85.1.jpg 85.2.jpg", "85.1>85.2 85.2>85.1", () => {
+    main_host().run_function(() => file_details.make_symlink("85.1.jpg", "m/best.jpg"))
+    expect run_command("plan m c.csv").stderr
+      == "renumber: best.jpg is a symbolic link, and will still point to 85.1.jpg\n"
+  })
+}
+
+test "a collection inside this one is left alone" with scenarios {
+  with_museum("d/85.1.jpg", "85.1>85.2", () => {
+    expect run_command("apply m/d c.csv").exit_code == 0
+    write_sheet("85.2>85.3")
+    expect run_command("apply m c.csv") == failed(1, ["d is a collection with its own history"])
   })
 }
 

@@ -7,7 +7,7 @@ import ./refusal { refuse_if_any }
 import ./renames { Rename, split_path }
 import ./survey { Listing, Move, blocked_goals }
 
-pub data Plan { renumbering: Renumbering, moves: List<Move>, warnings: List<Text> }
+pub data Plan { renumbering: Renumbering, moves: List<Move> }
 
 // `recorded` has the objects that earlier jobs numbered.
 pub fn derive(
@@ -19,17 +19,33 @@ pub fn derive(
   files = numbered_files(listing)
   renumbering =
     Catalog { with_files: subjects_of(files), recorded }.renumber(corrections, allows_unknown)
+  Plan { renumbering, moves: moves_of(files, corrections, listing) }
+}
 
-  var warnings = List<Text>()
+// What will still have a former number in it after the job.
+pub fn warnings(
+  corrections: Corrections,
+  listing: Listing,
+  link_targets: Map<Text, Text>,
+) -> List<Text> {
+  var lines = List<Text>()
   for path, stat in listing {
-    if stat.kind is :folder
-        and names.parse(split_path(path).1) is some(name)
-        and is_affected(name, corrections) {
-      warnings.push("{path} is a folder, and keeps its name")
+    if stat.kind is :folder and has_affected_name(path, corrections) {
+      lines.push("{path} is a folder, and keeps its name")
     }
   }
 
-  Plan { renumbering, moves: moves_of(files, corrections, listing), warnings }
+  for path, target in link_targets {
+    if has_affected_name(target, corrections) {
+      lines.push("{path} is a symbolic link, and will still point to {target}")
+    }
+  }
+
+  lines
+}
+
+fn has_affected_name(path: Str, corrections: Corrections) -> Bool {
+  names.parse(split_path(path).1) is some(name) and is_affected(name, corrections)
 }
 
 // The files whose names start with a number, by their paths.
