@@ -1,0 +1,80 @@
+#!/usr/bin/env python3
+"""Kills the built program at each of its renames on a real disk, and checks the files by inode."""
+import itertools
+import os
+import shutil
+import signal
+import subprocess
+import sys
+
+PROGRAM = os.environ["PROGRAM"]
+APPLY = ["apply", "m", "c.csv", "--date", "2020-01-05"]
+NEW_ITEM = {1: 2, 2: 1, 3: 4, 4: 5, 5: 3, 6: 7, 7: 8}  # a swap, a cycle of three and a chain
+
+
+def run(*arguments):
+    return subprocess.run([PROGRAM, *arguments], check=True, capture_output=True, text=True).stdout
+
+
+def is_killed_at_rename(count, *arguments):
+    injection = f"inject=renameat2:error=EINTR:signal=KILL:when={count}"
+    command = ["strace", "-f", "-o", "/dev/null", "-e", injection, PROGRAM, *arguments]
+    code = subprocess.run(command, stdout=subprocess.DEVNULL).returncode
+    assert code in (0, -signal.SIGKILL), code
+    return code != 0
+
+
+def inodes():
+    return {entry.name: entry.inode() for entry in os.scandir(b"m/files")}
+
+
+def make_collection():
+    """Returns each file's inode by its name, as they are now and as they should become."""
+    shutil.rmtree("m", ignore_errors=True)
+    os.makedirs("m/files")
+    new_names = {}
+
+    def path_of(item, suffix):
+        name = b"1985.12.%d%s" % (item, suffix)
+        new_names[name] = b"1985.12.%d%s" % (NEW_ITEM[item], suffix)
+        return b"m/files/" + name
+
+    for item in NEW_ITEM:
+        open(path_of(item, b"a.jpg"), "w").close()
+    for suffix in (" théière".encode(), " théière".encode("latin-1"), b" two\nlines"):
+        open(path_of(1, suffix), "w").close()
+    os.mkfifo(path_of(2, b".pipe"))
+    os.symlink("/nowhere", path_of(2, b".link"))
+    for item in (1, 2, 3, 6, 7):
+        os.link(b"m/files/1985.12.1a.jpg", path_of(item, b".tif"))
+
+    original = inodes()
+    return original, {new_names[name]: inode for name, inode in original.items()}
+
+
+if not shutil.which("strace") or subprocess.run(["strace", "-o", "/dev/null", "true"]).returncode:
+    with open(os.environ["SKIP_FILE"], "w") as reason:
+        reason.write("strace can't be used here")
+    sys.exit(0)
+
+with open("c.csv", "w") as sheet:
+    sheet.write("former,new\n")
+    sheet.writelines(f"1985.12.{former},1985.12.{new}\n" for former, new in NEW_ITEM.items())
+
+for count in itertools.count(1):
+    original, renumbered = make_collection()
+    if not is_killed_at_rename(count, *APPLY):
+        break
+    if "is unfinished, with" in run("status", "m"):
+        run("reverse", "m")
+    assert inodes() == original, count
+
+    assert is_killed_at_rename(count, *APPLY)
+    for _ in range(2):
+        run(*APPLY)
+        assert inodes() == renumbered, count
+    assert run("lookup", "m", "1985.12.5a", "2020-01-04") == "1985.12.3a\n"
+
+# Three of the 17 files are hard links whose goals they already have, and two cycles take one more.
+assert count - 1 == 16, f"{count - 1} renames were interrupted"
+assert inodes() == renumbered

@@ -1,0 +1,32 @@
+#!/usr/bin/env python3
+"""Renumbers 6,000 files among 60,000, with one chain through 3,000 corrections."""
+import os
+import subprocess
+
+PROGRAM = os.environ["PROGRAM"]
+ACCESSIONS = 10
+ITEMS = 3000
+
+
+def run(*arguments):
+    return subprocess.run([PROGRAM, *arguments], check=True, capture_output=True, text=True).stdout
+
+
+for accession in range(ACCESSIONS):
+    os.makedirs(f"m/{accession}")
+    for item in range(ITEMS):
+        for part in "ab":
+            open(f"m/{accession}/1985.{accession}.{item}{part}.jpg", "w").close()
+
+with open("c.csv", "w") as sheet:
+    sheet.write("former,new\n")
+    sheet.writelines(f"1985.0.{item},1985.0.{item + 1}\n" for item in range(ITEMS))
+
+before = [os.stat(f"m/0/1985.0.{item}b.jpg").st_ino for item in range(ITEMS)]
+assert len(run("plan", "m", "c.csv").splitlines()) == 5 * ITEMS
+run("apply", "m", "c.csv", "--date", "2020-01-05")
+assert [os.stat(f"m/0/1985.0.{item + 1}b.jpg").st_ino for item in range(ITEMS)] == before
+assert len(open("m/former-numbers.csv").readlines()) == 1 + 3 * ITEMS
+assert run("lookup", "m", "1985.0.2999a", "2020-01-04") == "1985.0.3000a\n"
+assert run("lookup", "m", "1985.0", "2020-01-04") == "1985.0\n"
+assert run("status", "m").endswith("no job is unfinished\n")
