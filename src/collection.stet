@@ -75,6 +75,14 @@ pub fn Collection.save_table(self, text: Str) { @folder.save(table_name, text) }
 // Each rename is durable before the next begins, so a power cut can't keep a rename and lose the
 // one that freed its name.
 pub fn Collection.rename(self, step: Rename) {
+  // The file is identified again just before it's renamed.
+  claim before io.Folder.rename_new(_, from, to, _, _) {
+    from == step.from
+      and to == step.to
+      and last io.Folder.stat(_, from) returned some(stat)
+      and stat.inode == step.inode
+  }
+
   if @folder.stat(step.from)?.inode != step.inode { fail @folder.error(step.from, :changed) }
   @folder.rename_new(step.from, step.to, durable: false)
   @folder.sync(folder_of(step))

@@ -1,5 +1,6 @@
 // What each command does, and what it prints.
 import cli
+import io
 import time { Date }
 import ./collection { Collection, history_name, table_name }
 import ./corrections { Corrections }
@@ -21,6 +22,8 @@ pub data JobOptions {
 pub JobOptions is cli.Cli { date as "--date YYYY-MM-DD", repeat as "--repeat JOB" }
 
 pub fn show_plan(folder: Path, corrections: Corrections, options: JobOptions, today: Date) {
+  claim io.Folder.rename_new never called and io.Folder.save never called
+
   collection = Collection.open_to_read(folder)
   open = prepare(collection, collection.load_history(), corrections, options, today)
   for change in open.job.renumbering.changes {
@@ -72,6 +75,8 @@ pub fn reverse_job(folder: Path, waivers: Waivers) {
 }
 
 pub fn show_status(folder: Path) {
+  claim io.Folder.rename_new never called and io.Folder.save never called
+
   collection = Collection.open_to_read(folder)
   history = collection.load_history()
   for index, job in history.finished { report.print("job {index + 1} of {job.date} is finished") }
@@ -86,6 +91,8 @@ pub fn show_status(folder: Path) {
 
 // Standard output has only the present number. Anything that qualifies it goes to standard error.
 pub fn look_up(folder: Path, number: Number, date: Date, today: Date) {
+  claim io.Folder.rename_new never called and io.Folder.save never called
+
   collection = Collection.open_to_read(folder)
   history = collection.load_history()
   refuse_if_open(history)

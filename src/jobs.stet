@@ -8,7 +8,7 @@ import ./plan
 import ./refusal { Refusal, refuse_if_any }
 import ./renames { in_order }
 import ./report
-import ./survey { Listing, Move, Survey, survey }
+import ./survey { Listing, Move, Survey, is_at, survey }
 
 // The job stopped, and may have renamed only some of its files.
 pub data Interrupted { reasons: List<Text> }
@@ -22,12 +22,21 @@ pub data Waivers {
 pub Waivers is cli.Cli
 
 pub fn begin(collection: Collection, take finished: List<Job>, open: OpenJob) {
+  // Nothing is renamed until the job has been saved.
+  claim before Collection.rename(_, _) {
+    any Collection.save_history(_, saved) returned _ { saved.open is not none }
+  }
+
   _ = checked_table(collection, finished + [open.job])
   collection.save_history(History { finished, open })
   finish(collection, finished, open, Waivers {})
 }
 
 pub fn finish(collection: Collection, finished: List<Job>, open: OpenJob, waivers: Waivers) {
+  claim before Collection.save_history(_, _) {
+    settle returned _ and Collection.save_table returned _
+  }
+
   as_interruption(() => {
     jobs = finished + [open.job]
     listing = settle(collection, open.moves, waivers)
@@ -41,6 +50,8 @@ pub fn finish(collection: Collection, finished: List<Job>, open: OpenJob, waiver
 }
 
 pub fn reverse_job(collection: Collection, finished: List<Job>, open: OpenJob, waivers: Waivers) {
+  claim before Collection.save_history(_, _) { settle returned _ }
+
   as_interruption(() => {
     _ = settle(collection, open.moves.map(move => move.reversed()), waivers)
 
@@ -78,6 +89,10 @@ fn checked_table(collection: Collection, jobs: [Job]) -> Text {
 
 // Takes each file to its goal from wherever it is, and returns what's in the collection then.
 fn settle(collection: Collection, moves: [Move], waivers: Waivers) -> Listing {
+  claim if succeeds and not waivers.skip_missing {
+    every move in moves { is_at(result, move.rename.to, move.rename.inode) }
+  }
+
   // A run that was killed may have made a rename that isn't durable yet.
   collection.sync_folders_of(moves.map(move => move.rename))
 
