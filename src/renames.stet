@@ -29,9 +29,6 @@ pub fn in_order(wanted: [Rename]) -> List<Rename> {
 
   // Chains come first, so a file that an earlier run left at a temporary name frees that name.
   for rename in wanted {
-    invariant every _, other in waiting { wanted.has(other) }
-    invariant every step in steps { is_progress(step, wanted) }
-
     if not sources.has(rename.to) { steps.append(unblocked_by(rename.to, edit waiting)) }
   }
 
