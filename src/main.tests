@@ -1,6 +1,7 @@
 // These tests run the real main on a simulated machine.
 import file_details
 import io
+import random
 import sim
 import server/scenarios {
   CommandResult, check_concurrent, kill, main_host, power_loss, read_file, remove_file, run_command,
@@ -367,43 +368,62 @@ fn apply_rows(rows: [Row], day: Int) -> CommandResult {
   run_command(if asked is some(job) { "{command} --repeat {job.trim()}" } else { command })
 }
 
+// Runs a job for each sheet, and then looks up every number that every object ever had. Returns how
+// many of the jobs were accepted.
+fn check_against_model(first_labels: List<Label>, sheets: [List<Row>]) -> Int {
+  files = first_labels.map(label => "{label.text()}.jpg")
+  add_files("notes.txt {files.join(" ")}")
+
+  // Jobs are on even days, and this has every object's label on each odd one.
+  var labels_by_day: List<(Int, List<Label>)> = [(1, first_labels)], labels = first_labels
+  var accepted = 0
+  for index, rows in sheets {
+    if rows.is_empty() { continue }
+    expected = model.corrected(labels, rows)
+    result = apply_rows(rows, 2 * index + 2)
+    if result.exit_code == 0 {
+      labels = expected else panic("corrections that can't be made were accepted")
+      accepted += 1
+    } else {
+      // After a job, a number may also be held by an object without files, which isn't modeled.
+      expect result.exit_code == 1 and (expected is none or accepted > 0)
+    }
+
+    labels_by_day.push((2 * index + 3, labels))
+    for at, label in labels { expect read_file("m/{label.text()}.jpg") == files[at] }
+  }
+
+  for (day, then) in labels_by_day {
+    for at, label in then {
+      answer = run_command("lookup m {label.text()} 2020-01-{day.zero_pad(2)}")
+      expect answer.stdout == "{labels[at].text()}\n"
+    }
+  }
+
+  accepted
+}
+
 test "files and lookups agree with a simple model" (
   objects: List<Label>,
   sheets: [List<(Label, Label, Bool)>; 3],
 ) with scenarios {
-  first_labels = Set.of(objects).keys()
-  files = first_labels.map(label => "{label.text()}.jpg")
-  with_museum("notes.txt {files.join(" ")}", "", () => {
-    // Jobs are on even days, and this has every object's label on each odd one.
-    var labels_by_day: List<(Int, List<Label>)> = [(1, first_labels)], labels = first_labels
-    var is_first_job = true
-    for index, sheet in sheets {
-      rows = model.distinct(sheet.first_items(3).flat_map(((a, b, is_swap)) => {
-        both: List<Row> = [Row { former: a, new: b }, Row { former: b, new: a }]
-        copy both.first_items(if is_swap { 2 } else { 1 })
-      }))
+  rows = sheets.map(sheet => model.sheet_of(sheet.first_items(3)))
+  with_museum("", "", () => { _ = check_against_model(Set.of(objects).keys(), rows) })
+}
 
-      if rows.is_empty() { continue }
-
-      expected = model.corrected(labels, rows)
-      result = apply_rows(rows, 2 * index + 2)
-      if result.exit_code == 0 {
-        labels = expected else panic("corrections that can't be made were accepted")
-        is_first_job = false
-      } else {
-        // After a job, a number may also be held by an object without files, which isn't modeled.
-        expect result.exit_code == 1 and (expected is none or not is_first_job)
-      }
-
-      labels_by_day.push((2 * index + 3, labels))
-      for at, label in labels { expect read_file("m/{label.text()}.jpg") == files[at] }
+// Generated sheets are so often refused that they seldom make a history of three jobs.
+test "a long history agrees with the simple model" with scenarios {
+  var rng = random.new(each(0..30))
+  var objects = Set<Label>(), sheets = List<List<Row>>()
+  for _ in 0..5 { objects.add(model.random_label(edit rng)) }
+  for index in 0..15 {
+    var wishes = List<(Label, Label, Bool)>()
+    for _ in 0..=index % 2 {
+      wishes.push((model.random_label(edit rng), model.random_label(edit rng), index % 3 > 0))
     }
 
-    for (day, then) in labels_by_day {
-      for at, label in then {
-        expect run_command("lookup m {label.text()} 2020-01-0{day}").stdout
-          == "{labels[at].text()}\n"
-      }
-    }
-  })
+    sheets.push(model.sheet_of(wishes))
+  }
+
+  with_museum("", "", () => { expect check_against_model(objects.keys(), sheets) >= 3 })
 }

@@ -1,4 +1,5 @@
 // A slow and obvious museum, written from SPEC.md. It calls none of the program's code.
+import random
 
 pub type Item = Int where 1 <= it <= 4
 
@@ -14,11 +15,21 @@ pub fn Label.text(self) -> Text { "85.{@item}{@part.letter}" }
 
 pub data Row { former: Label, new: Label }
 
-// Turns any rows into a sheet that names each former number once, and each new one once.
-pub fn distinct(rows: [Row]) -> List<Row> {
+pub fn random_label(edit rng: random.Rng) -> Label {
+  Label { item: 1 + rng.below(4), part: Part.all[rng.below(3)] }
+}
+
+// Each wish is two labels, and whether to swap them or only move the first. A row is left out if
+// the sheet already has its former number or its new one.
+pub fn sheet_of(wishes: [(Label, Label, Bool)]) -> List<Row> {
   var kept = List<Row>()
-  for row in rows {
-    if not kept.any(other => other.former == row.former or other.new == row.new) { kept.push(row) }
+  for (a, b, is_swap) in wishes {
+    both = [Row { former: a, new: b }, Row { former: b, new: a }]
+    for row in both.first_items(if is_swap { 2 } else { 1 }) {
+      if not kept.any(other => other.former == row.former or other.new == row.new) {
+        kept.push(row)
+      }
+    }
   }
 
   kept
