@@ -1,9 +1,10 @@
 # Notes
 
 ## Open questions
-- **How are the museum's numbers written?** SPEC.md doesn't say. The program takes dotted numbers with small letters for parts, as in 1985.12.3a or X984.7, at the start of a file's name.
-- **Which object held a number on the day that it changed hands?** The program answers for the end of that day, and also names any object that held it earlier in the day.
-- **Is there a catalog apart from the files?** None is mentioned, so the program knows an object only from a file or a correction. It can't tell when an object was acquired or left the museum.
+- **How are the museum's numbers written?** SPEC.md doesn't say. The program takes dotted numbers with letters for parts, as in 1985.12.3a or X984.7, at the start of a file's name. A name that starts with a dotted date, such as 2019.12.05, reads as one too.
+- **Which object held a number on the day that it changed hands?** The program answers with the last object to hold it that day, and names any earlier ones on standard error.
+- **Is there a catalog apart from the files?** None is mentioned, so the program knows an object only from a file or a correction. It can't tell when an object was acquired or left the museum. If a number that a job left vacant is used again outside a job, a lookup for a date in between says that it can't tell.
+- **Should folders that are named after numbers be renamed?** SPEC.md speaks only of files. Folders keep their names, with a warning, and a file stays in its folder.
 
 ## Rules that must always hold
 1. No file is ever overwritten or lost.
@@ -12,3 +13,20 @@
 4. Parts follow their parent, unless a correction says otherwise.
 5. Two objects never end up with one number.
 6. A former number and a date lead to exactly the object that held that number then.
+
+## Other rules
+- Only the number at the start of a name changes. Hidden folders and lost+found aren't searched, and any other folder that can't be read stops the command.
+- A name may list parts, as in 85.1a-c.jpg or 85.1a,b.jpg. It moves if those parts keep their letters under one parent. Otherwise the job is refused until someone renames the file. A correction can't name such a list.
+- A job is refused if a new name would be taken, would be over 255 bytes, or would read as another number.
+- A lettered part has no parts, so an object with parts becomes one only if each of its parts is corrected too.
+- A number stays taken while it or one of its parts has a file, or was numbered by a job. But a set with no files of its own may give its number to one of its parts.
+- Numbers keep their spelling. A job is refused if a correction's number differs from a known one only by leading zeros or capitals, unless it corrects that spelling.
+- A symbolic link is renamed like a file, and what it points to isn't changed. A link to a file that will be renamed gets a warning.
+- A file in a cycle waits in its own folder as .renumber-INODE.
+- A job keeps the date that it began with, however late it's finished. Today is the machine's local date, and a future date is refused.
+- While a job is unfinished, lookups and other jobs are refused. A file that arrives meanwhile keeps its name, with a warning if the corrections would have changed it.
+- A finished job can't be reversed, so a mistake is mended by a new job. A reversed job leaves no rows in the table.
+- A lookup of a set names the parts that have left it. If nothing is left of the set, it prints each part's present number. A part that nothing records is taken to have followed its parent, with a note.
+- The table is written again from the history at each job. If someone has changed or added to its rows, jobs are refused until it's moved aside.
+- A job is refused if a subfolder has its own history.
+- Runs on one folder wait for each other.
