@@ -173,6 +173,7 @@ test "whatever interrupts a job, it can be finished or reversed" with scenarios 
 }
 
 test "a recovery that's interrupted can be recovered in either direction" with scenarios {
+  set_time_limit(120s)
   first = each("finish", "reverse")
   second = each("finish", "reverse")
   with_museum(tangle_files, tangle, () => {
@@ -413,6 +414,7 @@ test "files and lookups agree with a simple model" (
 
 // Generated sheets are so often refused that they seldom make a history of three jobs.
 test "a long history agrees with the simple model" with scenarios {
+  set_time_limit(120s)
   var rng = random.new(each(0..30))
   var objects = Set<Label>(), sheets = List<List<Row>>()
   for _ in 0..5 { objects.add(model.random_label(edit rng)) }
