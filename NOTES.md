@@ -1,10 +1,7 @@
 # Notes
 
 ## Open questions
-- **How are the museum's numbers written?** SPEC.md doesn't say. The program takes dotted numbers with letters for parts, as in 1985.12.3a or X984.7, at the start of a file's name. A name that starts with a dotted date, such as 2019.12.05, reads as one too.
-- **Which object held a number on the day that it changed hands?** The program answers with the last object to hold it that day, and names any earlier ones on standard error.
-- **Is there a catalog apart from the files?** None is mentioned, so the program knows an object only from a file or a correction. It can't tell when an object was acquired or left the museum. If a number that a job left vacant is used again outside a job, a lookup for a date in between says that it can't tell.
-- **Should folders that are named after numbers be renamed?** SPEC.md speaks only of files. Folders keep their names, with a warning, and a file stays in its folder.
+None.
 
 ## Rules that must always hold
 1. No file is ever overwritten or lost.
@@ -15,6 +12,10 @@
 6. A former number and a date lead to exactly the object that held that number then.
 
 ## Other rules
+- A number is dotted, with letters for parts, as in 1985.12.3a or X984.7, and starts a file's name. A name that starts with a dotted date, such as 2019.12.05, reads as one too.
+- For the day on which a number changed hands, a lookup gives the last object to hold it that day, and names any earlier ones on standard error.
+- There's no catalog apart from the files, so an object is known only from a file or a correction, and nothing says when it was acquired or left the museum. If a number that a job left vacant is used again outside a job, a lookup for a date in between says that it can't tell.
+- A folder that's named after a number keeps its name, with a warning, and a file stays in its folder.
 - Only the number at the start of a name changes. Hidden folders and lost+found aren't searched, and any other folder that can't be read stops the command.
 - A name may list parts, as in 85.1a-c.jpg or 85.1a,b.jpg. It moves if those parts keep their letters under one parent. Otherwise the job is refused until someone renames the file. A correction can't name such a list.
 - A job is refused if a new name would be taken, would be over 255 bytes, or would read as another number.
