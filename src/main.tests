@@ -8,7 +8,7 @@ import server/scenarios {
   write_file,
 }
 import ./model { Label, Row }
-import ./museum { add_files, failed, printed, renamed, write_sheet }
+import ./museum { add_files, all_files, failed, printed, renamed, write_sheet }
 
 fn with_museum(files: Str, corrections: Str, scene: fn()) {
   scenarios.run(main, autostart: false, () => {
@@ -358,6 +358,34 @@ test "a lookup says why it has no answer" with scenarios {
       "job 1 left 85.1 vacant, and nothing records whether it was in use again by 2020-01-06",
       "the object that took it is now 85.1",
     ])
+  })
+}
+
+const swap_sheet = "85.1>85.2 85.2>85.1"
+
+// Returns the message.
+fn expect_refusal(command: Str) -> Text {
+  before = all_files()
+  result = run_command(command)
+  expect result.exit_code == 1 and result.stdout == "" and all_files() == before
+  result.stderr
+}
+
+test "a folder inside a collection is refused" with scenarios {
+  with_museum("img/85.1.jpg img/85.2.jpg", swap_sheet, () => {
+    expect run_command("apply m c.csv --date 2020-01-05").exit_code == 0
+    command = each("lookup m/img 85.1 2020-01-04", "apply m/img c.csv --date 2020-01-05")
+    expect expect_refusal(command)
+      == "renumber: m/img is inside /here/m, a collection with its own history\n"
+    expect run_command("lookup m 85.1 2020-01-04") == printed(["85.2"])
+  })
+}
+
+test "a folder with a collection inside it is refused" with scenarios {
+  with_museum("img/85.1.jpg img/85.2.jpg", swap_sheet, () => {
+    expect run_command("apply m/img c.csv --date 2020-01-05").exit_code == 0
+    expect expect_refusal("lookup m 85.1 2020-01-04")
+      == "renumber: m/img is a collection with its own history\n"
   })
 }
 

@@ -26,6 +26,8 @@ pub fn renamed() -> Text {
   moved.sorted().join(" ")
 }
 
+pub fn all_files() -> Map<Text, List<u8>> { main_host().edit_disk(disk => disk.files) }
+
 pub fn printed(lines: [Text]) -> CommandResult {
   CommandResult { stdout: lines.map(line => "{line}\n").join("") }
 }
