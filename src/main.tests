@@ -3,6 +3,7 @@ import file_details
 import io
 import random
 import sim
+import system
 import server/scenarios {
   CommandResult, check_concurrent, kill, main_host, power_loss, read_file, remove_file, run_command,
   write_file,
@@ -386,6 +387,75 @@ test "a folder with a collection inside it is refused" with scenarios {
     expect run_command("apply m/img c.csv --date 2020-01-05").exit_code == 0
     expect expect_refusal("lookup m 85.1 2020-01-04")
       == "renumber: m/img is a collection with its own history\n"
+  })
+}
+
+fn every_command(folder: Str) -> List<Text> {
+  [
+    "lookup {folder} 85.1 2020-01-04",
+    "status {folder}",
+    "plan {folder} c.csv",
+    "finish {folder}",
+    "reverse {folder}",
+    "apply {folder} c.csv --date 2020-01-05",
+  ]
+}
+
+// The files that a job on this folder would rename.
+fn files_reached_from(folder: Str) -> Set<Text> {
+  Set.of(run_command("plan {folder} c.csv").stdout
+    .lines()
+    .filter_map(line => { "{folder}/{(try line.strip_prefix("file ")).cut(' ').0}" }))
+}
+
+const tree = ["m", "m/a", "m/ab", "m/a/b/c", "m/a/.old", "m/a/.old/b", "m/a/lost+found/b"]
+
+test "two folders have separate histories if, and only if, they share no files" with scenarios {
+  set_time_limit(120s)
+  first = each(tree)
+  second = each(tree)
+  if first == second { return }
+  with_museum("", swap_sheet, () => {
+    for folder in [first, second] {
+      for name in ["85.1.jpg", "85.2.jpg"] { write_file("{folder}/{name}", name) }
+    }
+
+    main_host().run_function(() => file_details.make_symlink(system.any_path(second), "link"))
+    share_files = files_reached_from(first).has_any(files_reached_from(second))
+    expect run_command("apply {first} c.csv --date 2020-01-05").exit_code == 0
+
+    commands = every_command(each(second, "{second}/.", "link"))
+    if share_files {
+      other = if first.size < second.size { "/here/{first}," } else { first[second.size..] }
+      for command in commands {
+        message = expect_refusal(command)
+        expect message.contains("collection") and message.contains(other)
+      }
+    } else {
+      expect commands.map(command => run_command(command).exit_code) == [0, 0, 0, 0, 1, 0]
+      for folder in [first, second] {
+        expect run_command("lookup {folder} 85.1 2020-01-04") == printed(["85.2"])
+        expect read_file("{folder}/85.2.jpg") == "85.1.jpg"
+      }
+    }
+  })
+}
+
+test "a swap that's asked for at two levels at once doesn't swap back" with scenarios {
+  set_time_limit(120s)
+  (first, second) = each(("m", "m/img"), ("m/img", "m"))
+  with_museum("img/85.1.jpg img/85.2.jpg", swap_sheet, () => {
+    operation = each(1..=120)
+    (_, meanwhile) = sim.pause_at_file_operation(
+      operation,
+      1m,
+      () => run_command("apply {first} c.csv"),
+      _ => run_command("apply {second} c.csv"),
+    )
+
+    if operation == 120 { expect meanwhile is none }  // So no operation was left out.
+    expect read_file("m/img/85.1.jpg") == "img/85.2.jpg"
+    expect read_file("m/img/85.2.jpg") == "img/85.1.jpg"
   })
 }
 
