@@ -5,11 +5,11 @@ None.
 
 ## Rules that must always hold
 1. No file is ever overwritten or lost.
-2. A swap that's resumed, or asked for again, never swaps back.
+2. A swap that's resumed, or asked for again, never swaps back, whichever folder of the collection is named.
 3. An interrupted job can be finished or reversed, and then every file has its new name, or every file has its old one.
 4. Parts follow their parent, unless a correction says otherwise.
 5. Two objects never end up with one number.
-6. A former number and a date lead to exactly the object that held that number then.
+6. A former number and a date lead to exactly the object that held that number then. A lookup refuses, and names no object, if its folder lies inside a collection or has one inside it.
 
 ## Other rules
 - A number is dotted, with letters for parts, as in 1985.12.3a or X984.7, and starts a file's name. A name that starts with a dotted date, such as 2019.12.05, reads as one too.
@@ -29,5 +29,6 @@ None.
 - A finished job can't be reversed, so a mistake is mended by a new job. A reversed job leaves no rows in the table.
 - A lookup of a set names the parts that have left it. If nothing is left of the set, it prints each part's present number. A part that nothing records is taken to have followed its parent, with a note.
 - The table is written again from the history at each job. If someone has changed or added to its rows, jobs are refused until it's moved aside.
-- A job is refused if a subfolder has its own history.
-- Runs on one folder wait for each other.
+- A folder counts as a collection if it has a .renumber.json, even one whose only job was reversed.
+- In the folders above the one that's given, the program only looks for a history, and changes nothing. It passes over one that it may not look in, or may not reach from the root.
+- Runs on one folder wait for each other. Runs on a folder and its subfolder don't, so if neither has a history yet, two jobs that begin at the same moment may both be saved. Both folders are then refused.

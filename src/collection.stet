@@ -4,6 +4,7 @@ import io
 import json
 import system
 import ./history { History }
+import ./nesting
 import ./refusal { Refusal }
 import ./renames { Rename, split_path }
 import ./survey { Listing }
@@ -13,7 +14,7 @@ pub const table_name = "former-numbers.csv"
 
 // It's locked for as long as it's open. Readers share the lock, and a writer has it alone. Both
 // sync it first, since a run that was killed may have saved a history that isn't durable yet.
-pub program_only type Collection { folder: io.Folder, lock: io.Lock }
+pub program_only type Collection { path: Path, folder: io.Folder, lock: io.Lock }
 
 pub fn Collection.open_to_read(path: Path) -> Collection {
   folder = io.Folder.open_to_read(path)
@@ -21,14 +22,14 @@ pub fn Collection.open_to_read(path: Path) -> Collection {
 
   // as on an archive disc
   folder.sync() catch io.Error { reason: :read_only | :unsupported, .. } {}
-  Collection { folder, lock }
+  Collection { path, folder, lock }
 }
 
 pub fn Collection.open_to_edit(path: Path) -> Collection {
   folder = io.Folder.open_to_edit(path)
   lock = folder.lock()
   folder.sync()
-  Collection { folder, lock }
+  Collection { path, folder, lock }
 }
 
 // A folder that can't be read is a failure, since its files would be left with old numbers.
@@ -39,8 +40,25 @@ pub fn Collection.list(self) -> Listing {
 }
 
 // Hidden folders hold such things as snapshots and thumbnails, which other programs own.
-fn is_searched(folder: Str) -> Bool {
+pub fn is_searched(folder: Str) -> Bool {
   not split_path(folder).1.starts_with(".") and folder != "lost+found"
+}
+
+// Describes each collection above or below this one, whose history covers some of the same files.
+// Its runs don't wait for ours, but a job is saved before its first rename. So histories are looked
+// for after the listing was made, and if none is found, no job of theirs had changed the listing.
+pub fn Collection.overlaps(self, listing: Listing) -> List<Text> {
+  var reasons = nesting.collections_above(@path).map(above => {
+    "{@folder.name} is inside {above}, a collection with its own history"
+  })
+
+  for path, stat in listing {
+    if stat.kind is :folder and is_searched(path) and @folder.exists("{path}/{history_name}") {
+      reasons.push("{@folder.name_of(path)} is a collection with its own history")
+    }
+  }
+
+  reasons
 }
 
 // What each symbolic link in the listing points to.

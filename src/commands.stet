@@ -2,7 +2,7 @@
 import cli
 import io
 import time { Date }
-import ./collection { Collection, history_name, table_name }
+import ./collection { Collection, table_name }
 import ./corrections { Corrections }
 import ./history { History, Job, OpenJob }
 import ./jobs { Waivers }
@@ -25,7 +25,9 @@ pub fn show_plan(folder: Path, corrections: Corrections, options: JobOptions, to
   claim io.Folder.rename_new never called and io.Folder.save never called
 
   collection = Collection.open_to_read(folder)
-  open = prepare(collection, collection.load_history(), corrections, options, today)
+  history = collection.load_history()
+  listing = checked_listing(collection, history)
+  open = prepare(collection, history, listing, corrections, options, today)
   for change in open.job.renumbering.changes {
     report.print("number {change.former} -> {change.new}")
   }
@@ -38,18 +40,19 @@ pub fn apply(folder: Path, corrections: Corrections, options: JobOptions, today:
   history = collection.load_history()
 
   // After a crash, the natural thing is to run the same command again.
-  if history.open is some(open) {
-    if open.job.corrections == corrections {
-      return finish_open(collection, history, open, Waivers {})
-    }
-  } else if history.finished.last() is some(last) and last.corrections == corrections {
+  if history.open is some(open) and open.job.corrections == corrections {
+    return finish_open(collection, history, open, Waivers {})
+  }
+
+  listing = checked_listing(collection, history)
+  if history.finished.last() is some(last) and last.corrections == corrections {
     job_number = history.finished.size
     if options.repeat != job_number {
       return report.print("job {job_number} of {last.date} already made these corrections")
     }
   }
 
-  open = prepare(collection, history, corrections, options, today)
+  open = prepare(collection, history, listing, corrections, options, today)
   jobs.begin(collection, history.finished, open)
   report_finished(history.next_job_number(), open.job)
 }
@@ -57,7 +60,7 @@ pub fn apply(folder: Path, corrections: Corrections, options: JobOptions, today:
 pub fn finish(folder: Path, waivers: Waivers) {
   collection = Collection.open_to_edit(folder)
   history = collection.load_history()
-  open = history.open else return report.print("no job is unfinished")
+  open = unfinished_job(collection, history) else return report.print("no job is unfinished")
   finish_open(collection, history, open, waivers)
 }
 
@@ -69,7 +72,8 @@ fn finish_open(collection: Collection, history: History, open: OpenJob, waivers:
 pub fn reverse_job(folder: Path, waivers: Waivers) {
   collection = Collection.open_to_edit(folder)
   history = collection.load_history()
-  open = history.open else fail Refusal { reasons: ["no job is unfinished, so none was reversed"] }
+  open = unfinished_job(collection, history)
+    else fail Refusal { reasons: ["no job is unfinished, so none was reversed"] }
   jobs.reverse_job(collection, history.finished, open, waivers)
   report.print("job {history.next_job_number()} of {open.job.date} is reversed")
 }
@@ -79,8 +83,9 @@ pub fn show_status(folder: Path) {
 
   collection = Collection.open_to_read(folder)
   history = collection.load_history()
+  unfinished = unfinished_job(collection, history)
   for index, job in history.finished { report.print("job {index + 1} of {job.date} is finished") }
-  open = history.open else return report.print("no job is unfinished")
+  open = unfinished else return report.print("no job is unfinished")
 
   found = survey(open.moves, collection.list())
   renamed = open.moves.size - found.remaining.size - found.missing.size
@@ -95,9 +100,9 @@ pub fn look_up(folder: Path, number: Number, date: Date, today: Date) {
 
   collection = Collection.open_to_read(folder)
   history = collection.load_history()
-  refuse_if_open(history)
+  listing = checked_listing(collection, history)
   refuse_if_future(date, today)
-  with_files = plan.subjects_of(plan.numbered_files(collection.list()))
+  with_files = plan.subjects_of(plan.numbered_files(listing))
   present = with_files.union(history.recorded_numbers())
 
   reasons: List<Text> = match lookup.find(history.finished, present, number, date, today) {
@@ -142,18 +147,16 @@ fn report_finished(job_number: Int, job: Job) {
 fn prepare(
   collection: Collection,
   history: History,
+  listing: Listing,
   corrections: Corrections,
   options: JobOptions,
   today: Date,
 ) -> OpenJob {
-  refuse_if_open(history)
   history.check_repeat(corrections, options.repeat)
   date = options.date else today
   refuse_if_future(date, today)
   history.check_date(date)
 
-  listing = collection.list()
-  refuse_if_nested(listing)
   Plan { renumbering, moves } =
     plan.derive(corrections, listing, history.recorded_numbers(), options.without_files)
   for warning in plan.warnings(corrections, listing, collection.link_targets(listing)) {
@@ -163,21 +166,28 @@ fn prepare(
   OpenJob { job: Job { date, corrections, renumbering }, moves }
 }
 
-fn refuse_if_open(history: History) {
-  if history.open is none { return }
-  fail Refusal {
-    reasons: ["job {history.next_job_number()} is unfinished: run finish or reverse first"],
+// Lists the files, or refuses if this history's finished jobs may not be all that has renamed them.
+fn checked_listing(collection: Collection, history: History) -> Listing {
+  claim if succeeds {
+    any Collection.overlaps(_, _) returned found { found.is_empty() }
   }
+
+  listing = collection.list()
+  var reasons = collection.overlaps(listing)
+  if history.open is not none {
+    reasons.push("job {history.next_job_number()} is unfinished: run finish or reverse first")
+  }
+
+  refuse_if_any(reasons)
+  listing
+}
+
+// The folder is checked only if there's none, so that nothing stands in the way of a recovery.
+fn unfinished_job(collection: Collection, history: History) -> OpenJob? {
+  if history.open is none { _ = checked_listing(collection, history) }
+  history.open
 }
 
 fn refuse_if_future(date: Date, today: Date) {
   if date > today { fail Refusal { reasons: ["{date} is in the future"] } }
-}
-
-// Renaming the files of a collection inside this one would make its own history wrong.
-fn refuse_if_nested(listing: Listing) {
-  refuse_if_any(listing.filter_map((path, _) => {
-    folder = try path.strip_suffix("/{history_name}")
-    "{folder} is a collection with its own history"
-  }))
 }

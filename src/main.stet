@@ -44,6 +44,15 @@ table Failure | exit_code: u8 {
 }
 
 fn run(command: Command) {
+  // Apart from recovering an unfinished job, no command goes on until its folder has been checked.
+  claim if succeeds {
+    commands.checked_listing returned _
+      or any collection.Collection.load_history(_) returned history { history.open is not none }
+  }
+
+  claim before jobs.begin(_, _, _) { commands.checked_listing returned _ }
+  claim before commands.report_holders(_, _, _) { commands.checked_listing returned _ }
+
   match command {
     :plan(folder, file, options) =>
       commands.show_plan(folder.path(), read_sheet(file), options, today())

@@ -52,7 +52,7 @@ test "a collection inside this one is left alone" with scenarios {
   with_museum("d/85.1.jpg", "85.1>85.2", () => {
     expect run_command("apply m/d c.csv").exit_code == 0
     write_sheet("85.2>85.3")
-    expect run_command("apply m c.csv") == failed(1, ["d is a collection with its own history"])
+    expect run_command("apply m c.csv") == failed(1, ["m/d is a collection with its own history"])
   })
 }
 
@@ -387,6 +387,33 @@ test "a folder with a collection inside it is refused" with scenarios {
     expect run_command("apply m/img c.csv --date 2020-01-05").exit_code == 0
     expect expect_refusal("lookup m 85.1 2020-01-04")
       == "renumber: m/img is a collection with its own history\n"
+  })
+}
+
+test "a folder above that can't be looked in is passed over" with scenarios {
+  with_museum("a/b/85.1.jpg a/b/85.2.jpg", swap_sheet, () => {
+    main_host().edit_disk(disk => { disk.denied = ["m/a/.renumber.json"] })
+    expect run_command("status m/a/b") == printed(["no job is unfinished"])
+    write_file("m/.renumber.json", "")
+    expect expect_refusal("status m/a/b").contains("inside /here/m, a collection")
+  })
+}
+
+test "an unfinished job is recovered, whatever is above or below it" with scenarios {
+  with_museum(tangle_files, tangle, () => {
+    interrupt_tangle_mid_swap()
+    other = each(".renumber.json", "m/d/.renumber.json")
+    write_file(other, "")
+    expect run_command("status m")
+      == printed(["job 1 of 2020-01-05 is unfinished, with 3 of 6 files renamed"])
+    message = expect_refusal("lookup m 85.1 2020-01-04")
+    expect message.contains("collection") and message.contains("job 1 is unfinished")
+
+    command = each("finish m", apply_tangle, "reverse m")
+    expect run_command(command).exit_code == 0
+    expect expect_refusal("status m").contains("collection")
+    remove_file(other)
+    if command == "reverse m" { expect_tangle_untouched() } else { expect_tangle_finished() }
   })
 }
 

@@ -35,3 +35,14 @@ expect_exit 0 "$PROGRAM" apply m swap.csv
 expect_text m/1985.12.4a.jpg 1985.12.3a.jpg
 expect_text m/1985.12.3.jpg 1985.12.4.jpg
 expect_text m/former-numbers.csv ',1,1985.12.3a,1985.12.4a,followed its parent'
+
+# A subfolder is refused by where it really is, even below a name that isn't UTF-8.
+outer=$(printf 'mus\351e')
+mv m "$outer"
+mkdir "$outer/img"
+ln -s "$outer/img" link
+expect_exit 1 "$PROGRAM" status link
+expect_text err 'a collection with its own history'
+cd "$outer/img"
+expect_exit 1 "$PROGRAM" status .
+expect_text err 'a collection with its own history'
