@@ -486,6 +486,21 @@ test "a swap that's asked for at two levels at once doesn't swap back" with scen
   })
 }
 
+test "a copy without its hidden files is refused" with scenarios {
+  with_museum("img/85.1.jpg img/85.2.jpg", swap_sheet, () => {
+    expect run_command("apply m c.csv --date 2020-01-05").exit_code == 0
+    for path in ["img/85.1.jpg", "img/85.2.jpg", "former-numbers.csv"] {
+      write_file("d/{path}", read_file("m/{path}") else panic("{path} is missing"))
+    }
+
+    command = each("lookup d 85.1 2020-01-04", "apply d c.csv --date 2020-01-05", "apply d c.csv")
+    expect expect_refusal(command).lines() == [
+      "renumber: former-numbers.csv has a row for job 1, which .renumber.json doesn't have",
+      "renumber: restore .renumber.json from the original folder or from the latest backup",
+    ]
+  })
+}
+
 // Runs the sheet as a job on that day of January, and passes --repeat if the program asks for it.
 fn apply_rows(rows: [Row], day: Int) -> CommandResult {
   write_sheet(rows.map(row => "{row.former.text()}>{row.new.text()}").join(" "))
