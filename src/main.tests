@@ -501,6 +501,67 @@ test "a copy without its hidden files is refused" with scenarios {
   })
 }
 
+// What people and spreadsheets do to a table, while its last job's rows stay in it.
+type TableEdit =
+  | untouched
+  | saved_by_spreadsheet
+  | semicolons
+  | sorted
+  | column_added
+  | annotated
+  | only_last_row
+
+fn edited(text: Str, change: TableEdit) -> Text {
+  lines = text.lines()
+  match change {
+    :untouched => text
+    :saved_by_spreadsheet => {
+      quoted = lines.map(line => "\"{line.replace("2020-01-", "1/").replace(",", "\",\"")}\"\r\n")
+      "\u{feff}{quoted.join("")}"
+    }
+    :semicolons => text.replace(",", ";")
+    :sorted => lines.sorted().join("\n")
+    :column_added => lines.map(line => "\"9, 9\",{line}\n").join("")
+    :annotated => "\"checked by Anne,2024\n{text.replace("corrected", "a 5\" jug")}total,9,,,\n"
+    :only_last_row => lines[lines.size - 1]
+  }
+}
+
+fn put_back(path: Str, contents: Text?) {
+  if contents is some(text) { write_file(path, text) } else { remove_file(path) }
+}
+
+test "a table is refused if, and only if, it's from later than the history" with scenarios {
+  set_time_limit(120s)
+  with_museum("85.1.jpg 85.2.jpg 85.3.jpg", "", () => {
+    var histories: List<Text?> = [none], tables: List<Text> = ["date,job,former,new,reason\n"]
+    for corrections in [swap_sheet, "85.3>85.4", "85.4>85.5"] {
+      write_sheet(corrections)
+      expect run_command("apply m c.csv --date 2020-01-05").exit_code == 0
+      histories.push(read_file("m/.renumber.json"))
+      tables.push(read_file("m/former-numbers.csv") else panic("no table was written"))
+    }
+
+    history_jobs = each(0..=3)
+    table_jobs = each(0..=3)
+    put_back("m/.renumber.json", histories[history_jobs])
+    remove_file("m/former-numbers.csv")
+    commands = every_command("m")
+    all_but_apply = commands.filter(command => not command.starts_with("apply"))
+    without_table = all_but_apply.map(command => run_command(command))
+
+    write_file("m/former-numbers.csv", edited(tables[table_jobs], each(TableEdit.all)))
+    if table_jobs > history_jobs {
+      for command in commands {
+        message = expect_refusal(command)
+        expect message.contains("restore .renumber.json") and not message.contains("aside")
+      }
+    } else {
+      expect all_but_apply.map(command => run_command(command)) == without_table
+    }
+  })
+}
+
 // Runs the sheet as a job on that day of January, and passes --repeat if the program asks for it.
 fn apply_rows(rows: [Row], day: Int) -> CommandResult {
   write_sheet(rows.map(row => "{row.former.text()}>{row.new.text()}").join(" "))
