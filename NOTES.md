@@ -1,7 +1,8 @@
 # Notes
 
 ## Open questions
-None.
+- **Should an unfinished job be finished when the table has a later job's rows?** That history may be a backup that was made during the job. The ticket keeps recovery as it was, so `finish` and `reverse` still rename the files. `finish` then stops with 3, leaves the table alone and says to restore the history.
+- **Should a table in a subfolder count, when no history is beside it?** It could be what's left of a collection, or just a copy that someone filed there. Only the table at the top of the folder that's given is read.
 
 ## Rules that must always hold
 1. No file is ever overwritten or lost.
@@ -9,7 +10,7 @@ None.
 3. An interrupted job can be finished or reversed, and then every file has its new name, or every file has its old one.
 4. Parts follow their parent, unless a correction says otherwise.
 5. Two objects never end up with one number.
-6. A former number and a date lead to exactly the object that held that number then. A lookup refuses, and names no object, if its folder lies inside a collection or has one inside it.
+6. A former number and a date lead to exactly the object that held that number then. A lookup refuses, and names no object, if its folder lies inside a collection or has one inside it, or if the table has a job that the history lacks.
 
 ## Other rules
 - A number is dotted, with letters for parts, as in 1985.12.3a or X984.7, and starts a file's name. A name that starts with a dotted date, such as 2019.12.05, reads as one too.
@@ -28,7 +29,8 @@ None.
 - While a job is unfinished, lookups and other jobs are refused. A file that arrives meanwhile keeps its name, with a warning if the corrections would have changed it.
 - A finished job can't be reversed, so a mistake is mended by a new job. A reversed job leaves no rows in the table.
 - A lookup of a set names the parts that have left it. If nothing is left of the set, it prints each part's present number. A part that nothing records is taken to have followed its parent, with a note.
-- The table is written again from the history at each job. If someone has changed or added to its rows, jobs are refused until it's moved aside.
+- The table is written again from the history at each job. If someone has changed or added to its rows, other than by a row for a later job, jobs are refused until it's moved aside.
+- A line of the table is a row for a job if it has a whole number in the job column and an object number in any column, however a spreadsheet has saved it. Jobs are told apart by their numbers alone. A table that can't be read stops the command.
 - A folder counts as a collection if it has a .renumber.json, even one whose only job was reversed.
 - In the folders above the one that's given, the program only looks for a history, and changes nothing. It passes over one that it may not look in, or may not reach from the root.
 - Runs on one folder wait for each other. Runs on a folder and its subfolder don't, so if neither has a history yet, two jobs that begin at the same moment may both be saved. Both folders are then refused.

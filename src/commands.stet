@@ -172,8 +172,13 @@ fn checked_listing(collection: Collection, history: History) -> Listing {
     any Collection.overlaps(_, _) returned found { found.is_empty() }
   }
 
+  claim if succeeds {
+    any jobs.lost_jobs(_, _) returned lost { lost.is_empty() }
+  }
+
   listing = collection.list()
   var reasons = collection.overlaps(listing)
+  reasons.append(jobs.lost_jobs(collection.load_table(), history.job_count()))
   if history.open is not none {
     reasons.push("job {history.next_job_number()} is unfinished: run finish or reverse first")
   }

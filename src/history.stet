@@ -27,6 +27,11 @@ pub History is Json { is_saved = true }
 
 pub fn History.next_job_number(self) -> Int { @finished.size + 1 }
 
+// An open job counts, since its rows are written just before it's saved as finished.
+pub fn History.job_count(self) -> Int {
+  @finished.size + (if @open is none { 0 } else { 1 })
+}
+
 // Jobs have to be in order of their dates, for a date to say which numbers held.
 pub fn History.check_date(self, date: Date) {
   if @finished.last() is some(last) and date < last.date {
@@ -79,4 +84,29 @@ pub fn table_of_former_numbers(jobs: [Job]) -> Text {
   }
 
   rows.take_text()
+}
+
+// The latest job that the table has a row for. People edit the table and spreadsheets save it in
+// their own ways, so nothing here is an error, and a line that isn't a job's row is passed over.
+pub fn latest_job_in_table(contents: [u8]) -> Int? {
+  rows = lenient_rows(contents.utf8_lossy())
+  headings = rows.filter_map(row => row.find_where(cell => cell.equals_no_case_ascii("job")))
+  column = headings.first() else 1
+  rows
+    .filter_map(row => {
+      job = try (try row.get(column)).to_int()
+      if row.any(cell => Number.read(cell) is not none) { job } else { none }
+    })
+    .max()
+}
+
+fn lenient_rows(text: Str) -> List<List<Text>> {
+  separator = csv.guess_separator(text)
+
+  // One stray quote mustn't hide the rows after it.
+  rows: List<List<Text>> = csv.rows(text, separator) catch _ {
+    text.replace("\r", "\n").lines().map(line => line.split(separator).map(cell => "{cell}"))
+  }
+
+  rows.map(row => row.map(cell => "{cell.trim().trim_chars("\"")}"))
 }

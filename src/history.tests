@@ -35,3 +35,7 @@ test "a set that a part replaces is no longer recorded" {
 test "a history reads back as it was saved" {
   expect json.decode_saved<History>(json.encode(two_jobs())) == two_jobs()
 }
+
+test "a table of any bytes can be read for its jobs" (contents: List<u8>) {
+  _ = latest_job_in_table(contents)
+}

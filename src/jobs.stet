@@ -3,7 +3,7 @@
 import cli
 import io
 import ./collection { Collection, history_name, table_name }
-import ./history { History, Job, OpenJob, table_of_former_numbers }
+import ./history { History, Job, OpenJob, latest_job_in_table, table_of_former_numbers }
 import ./plan
 import ./refusal { Refusal, refuse_if_any }
 import ./renames { in_order }
@@ -78,13 +78,26 @@ fn as_interruption(work: fn() fails Refusal | io.Error) {
 // Returns the table for these jobs, if writing it would lose nothing that's in the present one.
 fn checked_table(collection: Collection, jobs: [Job]) -> Text {
   text = table_of_former_numbers(jobs)
-  if text.bytes.starts_with(collection.load_table()) { return text }
+  present = collection.load_table()
+  if text.bytes.starts_with(present) { return text }
+  refuse_if_any(lost_jobs(present, jobs.size))
   fail Refusal {
     reasons: [
       "{table_name} doesn't match {history_name}",
       "if the table was edited, move it aside, and it will be written again",
     ],
   }
+}
+
+// Says so if the table shows that a history of this many jobs is missing or is an older copy. The
+// table may then be the only record left.
+pub fn lost_jobs(contents: [u8], job_count: Int) -> List<Text> {
+  latest = latest_job_in_table(contents) else return []
+  if latest <= job_count { return [] }
+  [
+    "{table_name} has a row for job {latest}, which {history_name} doesn't have",
+    "restore {history_name} from the original folder or from the latest backup",
+  ]
 }
 
 // Takes each file to its goal from wherever it is, and returns what's in the collection then.

@@ -501,6 +501,44 @@ test "a copy without its hidden files is refused" with scenarios {
   })
 }
 
+test "an unfinished job is recovered beside a later job's row, which is kept" with scenarios {
+  with_museum(tangle_files, tangle, () => {
+    interrupt_tangle_mid_swap()
+    rows = "date,job,former,new,reason\n2020-01-06,2,85.5,85.6,corrected\n"
+    write_file("m/former-numbers.csv", rows)
+    expect run_command("status m")
+      == printed(["job 1 of 2020-01-05 is unfinished, with 3 of 6 files renamed"])
+    expect expect_refusal("lookup m 85.1 2020-01-04").contains("restore .renumber.json")
+
+    // As with any table that doesn't match, the job stays open and the table isn't written over.
+    expect run_command("finish m") == failed(3, [
+      "former-numbers.csv has a row for job 2, which .renumber.json doesn't have",
+      "restore .renumber.json from the original folder or from the latest backup",
+      "the job is unfinished: run finish or reverse",
+    ])
+    expect read_file("m/former-numbers.csv") == rows
+
+    command = each("finish m", "reverse m")
+    if command == "finish m" { remove_file("m/former-numbers.csv") }
+    expect run_command(command).exit_code == 0
+    if command == "finish m" { return expect_tangle_finished() }
+    expect renamed() == "" and read_file("m/former-numbers.csv") == rows
+  })
+}
+
+test "a table that was edited in another way only holds up jobs" with scenarios {
+  with_museum("85.1.jpg", "85.1>85.2", () => {
+    expect run_command("apply m c.csv --date 2020-01-05").exit_code == 0
+    write_file("m/former-numbers.csv", "date,job,former,new,reason\n2020-01-06,1,85.1,85.7,mine\n")
+    expect run_command("lookup m 85.1 2020-01-04") == printed(["85.2"])
+    write_sheet("85.2>85.3")
+    expect run_command("apply m c.csv") == failed(1, [
+      "former-numbers.csv doesn't match .renumber.json",
+      "if the table was edited, move it aside, and it will be written again",
+    ])
+  })
+}
+
 // What people and spreadsheets do to a table, while its last job's rows stay in it.
 type TableEdit =
   | untouched
