@@ -27,6 +27,7 @@
 - A file in a cycle waits in its own folder as .renumber-INODE.
 - A job keeps the date that it began with, however late it's finished. Today is the machine's local date, and a future date is refused.
 - While a job is unfinished, lookups and other jobs are refused. A file that arrives meanwhile keeps its name, with a warning if the corrections would have changed it.
+- A new job is refused if `--repeat` names a job that hasn't been finished yet.
 - A finished job can't be reversed, so a mistake is mended by a new job. A reversed job leaves no rows in the table.
 - A lookup of a set names the parts that have left it. If nothing is left of the set, it prints each part's present number. A part that nothing records is taken to have followed its parent, with a note.
 - The table is written again from the history at each job. If someone has changed or added to its rows, other than by a row for a later job, jobs are refused until it's moved aside.

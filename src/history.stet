@@ -55,6 +55,11 @@ pub fn History.check_repeat(self, corrections: Corrections, allowed_job: Int?) {
       }
     }
   }
+
+  // Otherwise this job could get that number, and the same command would then repeat it.
+  if allowed_job is some(number) and not (1 <= number <= @finished.size) {
+    fail Refusal { reasons: ["there is no job {number} to repeat"] }
+  }
 }
 
 // The present numbers of the objects that jobs have numbered. They stay taken even without files,

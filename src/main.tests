@@ -258,6 +258,15 @@ test "a swap is repeated only on request, and once for each request" with scenar
   })
 }
 
+test "a repeat can't be asked for before the job that it names" with scenarios {
+  with_museum("85.1.jpg 85.2.jpg", "85.1>85.2 85.2>85.1", () => {
+    job = each(-1, 0, 1, 2)
+    expect run_command("{each("plan", "apply")} m c.csv --repeat={job}")
+      == failed(1, ["there is no job {job} to repeat"])
+    expect renamed() == ""
+  })
+}
+
 test "a sheet that has gained a row doesn't swap back" with scenarios {
   with_museum("85.1.jpg 85.2.jpg 85.3.jpg", "85.1>85.2 85.2>85.1", () => {
     expect run_command("apply m c.csv --date 2020-01-05").exit_code == 0
