@@ -39,11 +39,42 @@ pub fn History.check_date(self, date: Date) {
   }
 }
 
+// Whether the sheet has a row that changes a number, and that this job had too.
+pub spec fn repeats(corrections: Corrections, job: Job) -> Bool {
+  any former, new in corrections.new_by_former {
+    former != new and job.corrections.new_by_former.get(former) == new
+  }
+}
+
+// Whether a new job may make these corrections, given the job that the user asked to repeat.
+pub spec fn is_allowed(finished: [Job], corrections: Corrections, allowed_job: Int?) -> Bool {
+  match allowed_job {
+    none => every job in finished { not repeats(corrections, job) }
+    some(number) => 1 <= number <= finished.size
+      and every at in number..finished.size { not repeats(corrections, finished[at]) }
+      and (repeats(corrections, finished[number - 1])
+        or every job in finished { not repeats(corrections, job) })
+  }
+}
+
+// Once a command has made a job, it can't make another, whatever jobs follow. That holds even if
+// its sheet has changed, as long as one row that changes a number is still there.
+pub proof fn a_command_acts_once(finished: [Job], at: Size, allowed_job: Int?, again: Corrections) {
+  require at < finished.size, is_allowed(finished[..at], finished[at].corrections, allowed_job)
+  require repeats(again, finished[at])
+
+  claim not is_allowed(finished, again, allowed_job)
+}
+
 // A sheet that's applied again would swap its objects back, even if it has gained rows since. So
 // the user has to name the latest job that made any of its corrections. Unlike a plain "yes", that
 // permission runs out once it's used, so the same command is still safe to run twice.
 pub fn History.check_repeat(self, corrections: Corrections, allowed_job: Int?) {
+  claim succeeds == is_allowed(@finished, corrections, allowed_job)
+
   for index, job in reverse @finished {
+    invariant every at in index..@finished.size { not repeats(corrections, @finished[at]) }
+
     for former, new in corrections.new_by_former {
       if former == new or job.corrections.new_by_former.get(former) != new { continue }
       if allowed_job == index + 1 { return }

@@ -24,7 +24,12 @@ pub Waivers is cli.Cli
 pub fn begin(collection: Collection, take finished: List<Job>, open: OpenJob) {
   // Nothing is renamed until the job has been saved.
   claim before Collection.rename(_, _) {
-    any Collection.save_history(_, saved) returned _ { saved.open is not none }
+    last Collection.save_history(_, saved) returned _ and identical(saved.open, open)
+  }
+
+  // The earlier jobs are kept.
+  claim before Collection.save_history(_, saved) {
+    identical(saved.finished, old finished) or identical(saved.finished, old finished + [open.job])
   }
 
   _ = checked_table(collection, finished + [open.job])
@@ -35,6 +40,12 @@ pub fn begin(collection: Collection, take finished: List<Job>, open: OpenJob) {
 pub fn finish(collection: Collection, finished: List<Job>, open: OpenJob, waivers: Waivers) {
   claim before Collection.save_history(_, _) {
     settle returned _ and Collection.save_table returned _
+  }
+
+  // The job joins the earlier ones, so a later run knows that its corrections were made.
+  claim if succeeds { Collection.save_history returned _ }
+  claim before Collection.save_history(_, saved) {
+    identical(saved.finished, finished + [open.job]) and saved.open is none
   }
 
   as_interruption(() => {
@@ -51,6 +62,12 @@ pub fn finish(collection: Collection, finished: List<Job>, open: OpenJob, waiver
 
 pub fn reverse_job(collection: Collection, finished: List<Job>, open: OpenJob, waivers: Waivers) {
   claim before Collection.save_history(_, _) { settle returned _ }
+
+  // The history is left as it was before the job.
+  claim if succeeds { Collection.save_history returned _ }
+  claim before Collection.save_history(_, saved) {
+    identical(saved.finished, finished) and saved.open is none
+  }
 
   as_interruption(() => {
     _ = settle(collection, open.moves.map(move => move.reversed()), waivers)

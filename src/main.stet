@@ -4,9 +4,10 @@ import io
 import system
 import time { Date }
 import zone
-import ./collection { history_name, table_name }
+import ./collection { Collection, history_name, table_name }
 import ./commands { JobOptions }
 import ./corrections { Corrections }
+import ./history { Job, OpenJob, is_allowed }
 import ./jobs { Interrupted, Waivers }
 import ./numbers { Number }
 import ./refusal { Refusal }
@@ -26,6 +27,11 @@ claim never uses files except [
 
 claim before io.Folder.save(_, path, _, _, _) { path == history_name or path == table_name }
 
+// There's no way to rename a file or save the history that goes round the claims in jobs.stet.
+claim never uses io.Folder.rename_new except [Collection.rename]
+claim never uses Collection.rename except [jobs.finish, jobs.reverse_job]
+claim never uses Collection.save_history except [jobs.begin, jobs.finish, jobs.reverse_job]
+
 // Renumbers a museum's objects, and the files that are named after them.
 type Command =
   | plan(folder: cli.File, corrections: cli.File, JobOptions)  // show what the corrections would do
@@ -43,15 +49,41 @@ table Failure | exit_code: u8 {
   interrupted | 3
 }
 
+spec fn was_loaded(finished: [Job], open: OpenJob?) -> Bool {
+  last Collection.load_history returned loaded
+    and identical(loaded.finished, finished)
+    and identical(loaded.open, open)
+}
+
+spec fn was_saved(finished: [Job], open: OpenJob) -> Bool {
+  last Collection.save_history(_, saved) returned _
+    and identical(saved.finished, finished)
+    and identical(saved.open, open)
+}
+
 fn run(command: Command) {
   // Apart from recovering an unfinished job, no command goes on until its folder has been checked.
   claim if succeeds {
     commands.checked_listing returned _
-      or any collection.Collection.load_history(_) returned history { history.open is not none }
+      or any Collection.load_history(_) returned history { history.open is not none }
   }
 
   claim before jobs.begin(_, _, _) { commands.checked_listing returned _ }
   claim before commands.report_holders(_, _, _) { commands.checked_listing returned _ }
+
+  // Only `apply` begins a job, and only one that the history it has read allows.
+  claim before jobs.begin(_, finished, open) {
+    command is :apply(_, _, options)
+      and was_loaded(finished, none)
+      and is_allowed(finished, open.job.corrections, options.repeat)
+  }
+
+  // The job that's finished or reversed is the one that was saved, and is never planned again.
+  claim before jobs.finish(_, finished, open, _) {
+    was_loaded(finished, open) or (was_loaded(finished, none) and was_saved(finished, open))
+  }
+
+  claim before jobs.reverse_job(_, finished, open, _) { was_loaded(finished, open) }
 
   match command {
     :plan(folder, file, options) =>
