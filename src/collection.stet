@@ -48,17 +48,35 @@ pub fn is_searched(folder: Str) -> Bool {
 // Its runs don't wait for ours, but a job is saved before its first rename. So histories are looked
 // for after the listing was made, and if none is found, no job of theirs had changed the listing.
 pub fn Collection.overlaps(self, listing: Listing) -> List<Text> {
+  claim if succeeds and result.is_empty() {
+    last nesting.collections_above(below) returned above
+      and identical(below, @path)
+      and above.is_empty()
+  }
+
+  claim if succeeds and result.is_empty() {
+    every path, stat in listing {
+      stat.kind is not :folder
+        or not is_searched(path)
+        or Collection.has_history_in(_, path) returned false
+    }
+  }
+
   var reasons = nesting.collections_above(@path).map(above => {
     "{@folder.name} is inside {above}, a collection with its own history"
   })
 
   for path, stat in listing {
-    if stat.kind is :folder and is_searched(path) and @folder.exists("{path}/{history_name}") {
+    if stat.kind is :folder and is_searched(path) and @has_history_in(path) {
       reasons.push("{@folder.name_of(path)} is a collection with its own history")
     }
   }
 
   reasons
+}
+
+fn Collection.has_history_in(self, subfolder: Str) -> Bool {
+  @folder.exists("{subfolder}/{history_name}")
 }
 
 // What each symbolic link in the listing points to.

@@ -4,7 +4,7 @@ import io
 import time { Date }
 import ./collection { Collection, table_name }
 import ./corrections { Corrections }
-import ./history { History, Job, OpenJob }
+import ./history { History, Job, OpenJob, latest_job_in_table }
 import ./jobs { Waivers }
 import ./lookup { Holder }
 import ./numbers { Number }
@@ -168,12 +168,23 @@ fn prepare(
 
 // Lists the files, or refuses if this history's finished jobs may not be all that has renamed them.
 fn checked_listing(collection: Collection, history: History) -> Listing {
+  // What's returned is this collection's listing, and is the one that was searched for histories.
   claim if succeeds {
-    any Collection.overlaps(_, _) returned found { found.is_empty() }
+    last Collection.list(listed) returned listing
+      and identical(listed, collection)
+      and identical(listing, result)
+      and last Collection.overlaps(searched, given) returned found
+      and identical(searched, collection)
+      and identical(given, result)
+      and found.is_empty()
   }
 
+  // Its table has no job beyond this history's, which are all finished.
   claim if succeeds {
-    any jobs.lost_jobs(_, _) returned lost { lost.is_empty() }
+    history.open is none
+      and last Collection.load_table(read) returned contents
+      and identical(read, collection)
+      and (latest_job_in_table(contents) else 0) <= history.finished.size
   }
 
   listing = collection.list()

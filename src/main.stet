@@ -10,6 +10,7 @@ import ./corrections { Corrections }
 import ./history { Job, OpenJob, is_allowed }
 import ./jobs { Interrupted, Waivers }
 import ./numbers { Number }
+import ./plan
 import ./refusal { Refusal }
 import ./report
 import ./sheet
@@ -43,6 +44,13 @@ type Command =
 
 Command is cli.Cli
 
+spec fn Command.folder(self) -> cli.File {
+  match self {
+    :plan(folder, _, _) | :apply(folder, _, _) | :lookup(folder, _, _) => folder
+    :status(folder) | :finish(folder, _) | :reverse(folder, _) => folder
+  }
+}
+
 table Failure | exit_code: u8 {
   refused     | 1
   unable      | 2
@@ -70,6 +78,18 @@ fn run(command: Command) {
 
   claim before jobs.begin(_, _, _) { commands.checked_listing returned _ }
   claim before commands.report_holders(_, _, _) { commands.checked_listing returned _ }
+
+  // There's one collection, which is the folder that was named, and it's checked against its
+  // history.
+  claim Collection.open_to_read.calls.size + Collection.open_to_edit.calls.size <= 1
+  claim before Collection.open_to_read(path) { identical(path, command.folder().path()) }
+  claim before Collection.open_to_edit(path) { identical(path, command.folder().path()) }
+  claim before commands.checked_listing(_, checked) { was_loaded(checked.finished, checked.open) }
+
+  // A job is planned from the listing that was checked.
+  claim before plan.derive(_, listing, _, _) {
+    last commands.checked_listing returned checked and identical(checked, listing)
+  }
 
   // Only `apply` begins a job, and only one that the history it has read allows.
   claim before jobs.begin(_, finished, open) {
