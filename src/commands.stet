@@ -98,6 +98,24 @@ pub fn show_status(folder: Path) {
 pub fn look_up(folder: Path, number: Number, date: Date, today: Date) {
   claim io.Folder.rename_new never called and io.Folder.save never called
 
+  // The answer is for the number and the date that were asked about, from this folder's history.
+  claim before lookup.find(finished, _, asked, day, _) {
+    asked == number
+      and day == date
+      and last Collection.load_history returned loaded
+      and identical(loaded.finished, finished)
+  }
+
+  claim before report_holders(asked, holder, others) {
+    asked == number
+      and last lookup.find returned :held(found, earlier)
+      and identical(found, holder)
+      and identical(earlier, others)
+  }
+
+  claim if succeeds { report_holders.calls.size == 1 }
+  claim never uses report.print except [report_holders]
+
   collection = Collection.open_to_read(folder)
   history = collection.load_history()
   listing = checked_listing(collection, history)
@@ -119,6 +137,11 @@ pub fn look_up(folder: Path, number: Number, date: Date, today: Date) {
 }
 
 fn report_holders(number: Number, last: Holder, earlier: [Holder]) {
+  claim if last is :known(_, _) | :unrecorded(_) { report.print.calls.size == 1 }
+  claim before report.print(line) {
+    if last is :known(now, _) | :unrecorded(now) { line == now.text() }
+  }
+
   for now in present_numbers(last) { report.print(now) }
   match last {
     :known(_, departed) | :split(departed) => for part in departed {

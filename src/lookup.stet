@@ -3,7 +3,7 @@ import time { Date }
 import ./corrections { Change }
 import ./history { Job }
 import ./numbers { Number }
-import ./timeline
+import ./timeline { after_all, is_close_of, is_during, is_in_order }
 
 // Each case gives present numbers. `departed` has the parts that have since gone their own way.
 pub type Holder =
@@ -19,11 +19,91 @@ pub type Answer =
   // Someone has used the number again since that job, and nothing records on which day.
   | reissued(since_job: Int, holder: Holder)
 
+// Whether this is what `later` jobs made of whatever had the number just before them.
+spec fn is_outcome(holder: Holder, later: [Job], number: Number) -> Bool {
+  match holder {
+    :known(now, departed) => after_all(later, number) == now and are_parts(departed, later, number)
+    :split(departed) => are_parts(departed, later, number)
+    :unrecorded(now) => after_all(later, number) == now
+  }
+}
+
+spec fn are_parts(departed: [Change], later: [Job], whole: Number) -> Bool {
+  every part in departed {
+    part.former.is_strictly_within(whole) and after_all(later, part.former) == part.new
+  }
+}
+
+spec fn held_it(holder: Holder, jobs: [Job], number: Number, date: Date) -> Bool {
+  any done in 0..=jobs.size {
+    is_during(jobs, done, date) and is_outcome(holder, jobs[done..], number)
+  }
+}
+
+// The present number of the object that had this one before `later` jobs, if it's a known object.
+spec fn known_now(later: [Job], present: Set<Number>, number: Number) -> Number? {
+  now = after_all(later, number) else return none
+  if number.can_be_written() and present.has(now) { now } else { none }
+}
+
+spec fn Holder.is_known_as(self, number: Number) -> Bool {
+  self is :known(now, _) and now == number
+}
+
+// Whether an object that was there before these jobs has this number after them.
+spec fn is_held_after(jobs: [Job], number: Number) -> Bool {
+  any first: Number { first.can_be_written() and after_all(jobs, first) == number }
+}
+
 // `present` has all the numbers that objects are known to have today.
 pub fn find(jobs: [Job], present: Set<Number>, number: Number, date: Date, today: Date) -> Answer {
-  done = jobs.partition_point(job => job.date <= date)
+  proved require is_in_order(jobs)
+
+  // Whatever is named had the number at some time that day.
+  claim if result is :held(last, earlier) {
+    held_it(last, jobs, number, date)
+      and every holder in earlier { held_it(holder, jobs, number, date) }
+  }
+
+  // The object that had it at the end of the day is the answer, if it's still known. If it was
+  // given a vacant number outside any job, nothing says on which day, so the answer may say that
+  // instead.
+  claim every count in 0..=jobs.size {
+    if is_close_of(jobs, count, date) and known_now(jobs[count..], present, number) is some(now) {
+      if is_held_after(jobs[..count], number) {
+        result is :held(last, _) and last.is_known_as(now)
+      } else {
+        result is :held(_, _) or (result is :reissued(_, holder) and holder.is_known_as(now))
+      }
+    }
+  }
+
+  // An object that lost the number during the day is named too.
+  claim every at, job in jobs {
+    if job.date == date
+        and job.takes_away(number)
+        and known_now(jobs[at..], present, number) is some(now) {
+      result is :held(last, earlier) and any holder in earlier + [last] { holder.is_known_as(now) }
+    }
+  }
+
+  done = timeline.done_by(jobs, date)
+  prove every count in 0..=jobs.size {
+    if is_close_of(jobs, count, date) { count == done }
+  }
+
   var holders = List<Holder>()
   for at, job in jobs[..done] {
+    invariant every holder in holders { held_it(holder, jobs, number, date) }
+    invariant every earlier in 0..at {
+      if jobs[earlier].date == date
+          and jobs[earlier].takes_away(number)
+          and known_now(jobs[earlier..], present, number) is some(now) {
+        any holder in holders { holder.is_known_as(now) }
+      }
+    }
+
+    prove if job.date == date { is_during(jobs, at, date) }
     if job.date == date
         and job.takes_away(number)
         and follow(jobs[at..], present, number) is some(holder) {
@@ -31,6 +111,7 @@ pub fn find(jobs: [Job], present: Set<Number>, number: Number, date: Date, today
     }
   }
 
+  prove is_during(jobs, done, date)
   at_close = follow(jobs[done..], present, number)
   is_evident = at_close is some(:known(_, _)) | some(:split(_))
   vacated_by = if is_evident and date >= today {
@@ -54,8 +135,10 @@ pub fn find(jobs: [Job], present: Set<Number>, number: Number, date: Date, today
 
 // What `later` jobs have made of the object that held the number just before them.
 fn follow(later: [Job], present: Set<Number>, number: Number) -> Holder? {
-  claim if result is some(:known(now, _)) { timeline.forward(later, number) == now }
-  claim if result is some(:unrecorded(now)) { timeline.forward(later, number) == now }
+  claim if result is some(holder) { is_outcome(holder, later, number) }
+  claim if known_now(later, present, number) is some(now) {
+    result is some(holder) and holder.is_known_as(now)
+  }
 
   whole = timeline.forward(later, number)
   departed = departed_parts(later, number, whole)
@@ -74,6 +157,8 @@ fn was_within(later: [Job], piece: Number, whole: Number) -> Bool {
 
 // A part can only leave by a correction of its own, so those are all that's searched.
 fn departed_parts(later: [Job], number: Number, whole_now: Number?) -> List<Change> {
+  claim are_parts(result, later, number)
+
   var departed = List<Change>()
   for at, job in later {
     for corrected, _ in job.corrections.new_by_former {
@@ -90,8 +175,12 @@ fn departed_parts(later: [Job], number: Number, whole_now: Number?) -> List<Chan
 
 // The job after which nothing had this number, unless a later one of these filled it again.
 fn job_that_vacated(jobs: [Job], number: Number) -> Int? {
+  claim if is_held_after(jobs, number) { result is none }
+
   var then = number
   for at, job in reverse jobs {
+    invariant if is_held_after(jobs, number) { is_held_after(jobs[..at], then) }
+
     if job.renumbering.changes.any(change => change.new.is_within(then)) { return none }
     then = job.corrections.predecessor(then) else return at + 1
   }
