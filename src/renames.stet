@@ -1,4 +1,8 @@
 // Puts renames in an order in which each one's new name is free when its turn comes.
+part proofs/renames
+
+import ./disk { can_be_made, inode_at }
+import ./survey { Listing }
 
 // Paths are relative to the collection. A file never leaves its folder.
 pub data Rename { from: Text, to: Text, inode: Int }
@@ -14,32 +18,117 @@ pub fn Rename.temporary_path(self) -> Text { "{split_path(@to).0}.renumber-{@ino
 
 // Whether this step takes a file to its goal or to its temporary name, and so not backward.
 pub spec fn is_progress(step: Rename, wanted: [Rename]) -> Bool {
+  opaque
   any rename in wanted {
-    rename.inode == step.inode and (step.to == rename.to or step.to == rename.temporary_path())
+    rename.inode == step.inode
+      and (step.from == rename.from or step.from == rename.temporary_path())
+      and (step.to == rename.to or step.to == rename.temporary_path())
   }
 }
 
-// No two of `wanted` may have the same source, or the same target. A chain is renamed from its free
-// end, and only a cycle needs a temporary name.
+// No two have the same source or the same goal, and no goal is a temporary name.
+pub spec fn are_separate(wanted: [Rename]) -> Bool {
+  every at, one in wanted {
+    every other_at, other in wanted {
+      one.to != other.temporary_path()
+        and (at == other_at or (one.from != other.from and one.to != other.to))
+    }
+  }
+}
+
+// Each file is where its rename says, and nothing but those files has a goal or a temporary name.
+pub spec fn is_ready(wanted: [Rename], listing: Listing) -> Bool {
+  every rename in wanted {
+    listing.get(rename.from)?.inode == rename.inode
+      and (not listing.has(rename.to) or any other in wanted { other.from == rename.to })
+      and (not listing.has(rename.temporary_path())
+        or any other in wanted { other.from == rename.temporary_path() })
+  }
+}
+
+// A chain is renamed from its free end, and only a cycle needs a temporary name.
 pub fn in_order(wanted: [Rename]) -> List<Rename> {
   claim every step in result { is_progress(step, wanted) }
+
+  // Each step goes to a name that's free, and after the last one every file is at its goal.
+  claim every listing: Listing {
+    if are_separate(wanted) and is_ready(wanted, listing) {
+      can_be_made(listing, result)
+        and every rename in wanted { inode_at(listing, result, rename.to) == rename.inode }
+    }
+  }
 
   sources = Set.of(wanted.map(rename => rename.from))
   var waiting = Map.of(wanted, rename => (rename.to, rename)), steps = List<Rename>()
 
   // Chains come first, so a file that an earlier run left at a temporary name frees that name.
-  for rename in wanted {
-    if not sources.has(rename.to) { steps.append(unblocked_by(rename.to, edit waiting)) }
+  for at, rename in wanted {
+    invariant is_drawn_from(waiting, wanted)
+    invariant every step in steps { is_progress(step, wanted) }
+    invariant if are_separate(wanted) {
+      every goal, _ in waiting {
+        is_leaving(waiting, goal)
+          or (not sources.has(goal) and every done in wanted[..at] { done.to != goal })
+      }
+    }
+
+    invariant every listing: Listing {
+      if are_separate(wanted) and is_ready(wanted, listing) {
+        is_on_track(listing, wanted, waiting, steps)
+      }
+    }
+
+    if sources.has(rename.to) { continue }
+    spec before = waiting
+    chain = unblocked_by(rename.to, edit waiting)
+    prove every goal, _ in waiting {
+      if is_leaving(before, goal) { is_leaving(waiting, goal) }
+    }
+
+    prove every listing: Listing {
+      if are_separate(wanted) and is_ready(wanted, listing) {
+        is_on_track(listing, wanted, waiting, steps + chain)
+      }
+    } by {
+      a_chain_stays_on_track(listing, wanted, before, waiting, steps, chain, rename.to)
+    }
+
+    steps.append(chain)
   }
 
-  for rename in wanted {
-    invariant every _, other in waiting { wanted.has(other) }
+  for at, rename in wanted {
+    invariant is_drawn_from(waiting, wanted)
     invariant every step in steps { is_progress(step, wanted) }
+    invariant every done in wanted[..at] { not waiting.has(done.to) }
+    invariant if are_separate(wanted) {
+      every goal, _ in waiting { is_leaving(waiting, goal) }
+    }
 
+    invariant every listing: Listing {
+      if are_separate(wanted) and is_ready(wanted, listing) {
+        is_on_track(listing, wanted, waiting, steps)
+      }
+    }
+
+    spec before = waiting
     if waiting.swap_remove(rename.to) is none { continue }
-    steps.push(Rename { ..rename, to: rename.temporary_path() })
-    steps.append(unblocked_by(rename.from, edit waiting))
-    steps.push(Rename { ..rename, from: rename.temporary_path() })
+    spec others = waiting
+    chain = unblocked_by(rename.from, edit waiting)
+    aside = Rename { ..rename, to: rename.temporary_path() }
+    back = Rename { ..rename, from: rename.temporary_path() }
+    proof a_cycle_was_taken(wanted, before, others, waiting, rename, chain)
+    prove is_progress(aside, wanted) and is_progress(back, wanted)
+    prove every listing: Listing {
+      if are_separate(wanted) and is_ready(wanted, listing) {
+        is_on_track(listing, wanted, waiting, steps + [aside] + chain + [back])
+      }
+    } by {
+      a_cycle_stays_on_track(listing, wanted, before, waiting, steps, rename, chain)
+    }
+
+    steps.push(aside)
+    steps.append(chain)
+    steps.push(back)
   }
 
   steps
@@ -47,14 +136,15 @@ pub fn in_order(wanted: [Rename]) -> List<Rename> {
 
 // Takes the rename that waits for a free name, then the one that waits for its source, and so on.
 fn unblocked_by(free_path: Str, edit waiting: Map<Text, Rename>) -> List<Rename> {
-  claim every rename in result {
-    any _, other in old waiting { other == rename }
-  }
-
-  claim every path, rename in waiting { (old waiting).get(path) == rename }
+  proved require every goal, rename in waiting { rename.to == goal }
+  claim is_chain(result, free_path) and is_whole(result, free_path, waiting)
+  claim was_taken(result, old waiting, waiting)
 
   var path: Text = free_path, chain = List<Rename>()
   while waiting.swap_remove(path) is some(rename) {
+    invariant is_chain(chain, free_path) and was_taken(chain, old waiting, waiting)
+    invariant path == if chain.last() is some(last) { last.from } else { free_path }
+
     path = rename.from
     chain.push(rename)
   }
