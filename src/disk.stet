@@ -19,3 +19,29 @@ pub spec fn can_be_made(listing: Listing, steps: [Rename]) -> Bool {
     and inode_at(listing, earlier, last.from) == last.inode
     and inode_at(listing, earlier, last.to) is none
 }
+
+// Whether `after` is what one step makes of `before`. A step that can't be made changes nothing.
+pub spec fn is_renamed(before: Listing, step: Rename, after: Listing) -> Bool {
+  can_be_made(before, [step]) and every path: Text {
+    after.get(path)
+      == if path == step.to {
+        before.get(step.from)
+      } else if path == step.from {
+        none
+      } else {
+        before.get(path)
+      }
+  }
+}
+
+// Nothing takes the place of a file that isn't renamed itself.
+pub proof fn a_file_stays(listing: Listing, steps: [Rename], path: Str, inode: Int) {
+  require can_be_made(listing, steps)
+
+  claim if listing.get(path)?.inode == inode
+      and (every step in steps { step.from != path or step.inode != inode }) {
+    inode_at(listing, steps, path) == inode
+  }
+
+  if steps.size > 0 { a_file_stays(listing, steps[..steps.size - 1], path, inode) }
+}

@@ -5,6 +5,7 @@ import io
 import ./collection { Collection, history_name, table_name }
 import ./history { History, Job, OpenJob, latest_job_in_table, table_of_former_numbers }
 import ./plan
+import ./recovery { are_at_goals, is_underway }
 import ./refusal { Refusal, refuse_if_any }
 import ./renames { in_order }
 import ./report
@@ -42,6 +43,8 @@ pub fn finish(collection: Collection, finished: List<Job>, open: OpenJob, waiver
     settle returned _ and Collection.save_table returned _
   }
 
+  claim before settle(_, moves, waived) { identical(moves, open.moves) and waived == waivers }
+
   // The job joins the earlier ones, so a later run knows that its corrections were made.
   claim if succeeds { Collection.save_history returned _ }
   claim before Collection.save_history(_, saved) {
@@ -62,6 +65,9 @@ pub fn finish(collection: Collection, finished: List<Job>, open: OpenJob, waiver
 
 pub fn reverse_job(collection: Collection, finished: List<Job>, open: OpenJob, waivers: Waivers) {
   claim before Collection.save_history(_, _) { settle returned _ }
+  claim before settle(_, moves, waived) {
+    identical(moves, open.moves.map(move => move.reversed())) and waived == waivers
+  }
 
   // The history is left as it was before the job.
   claim if succeeds { Collection.save_history returned _ }
@@ -123,6 +129,27 @@ fn settle(collection: Collection, moves: [Move], waivers: Waivers) -> Listing {
     every move in moves { is_at(result, move.rename.to, move.rename.inode) }
   }
 
+  // The renames are the steps that recovery.stet is about, in their order.
+  claim before Collection.rename(_, step) {
+    last Collection.list returned listing
+      and in_order(survey(moves, listing).remaining).get(Collection.rename.calls.size) == step
+  }
+
+  // Whatever the folder holds, a file only goes to its goal or its temporary name.
+  claim before Collection.rename(_, step) {
+    any move in moves {
+      move.rename.inode == step.inode
+        and (step.to == move.rename.to or step.to == move.rename.temporary_path())
+    }
+  }
+
+  // A job that's underway is only refused if its files aren't at their goals after those steps.
+  claim if fails Refusal(_) {
+    last Collection.list returned listing
+      and (not is_underway(moves, listing)
+        or (Collection.list.calls.size == 2 and not are_at_goals(moves, listing)))
+  }
+
   // A run that was killed may have made a rename that isn't durable yet.
   collection.sync_folders_of(moves.map(move => move.rename))
 
@@ -132,6 +159,7 @@ fn settle(collection: Collection, moves: [Move], waivers: Waivers) -> Listing {
 
   listing = collection.list()
   after = survey(moves, listing)
+  proof recovery.nothing_is_left_at_the_end(moves, listing, after.remaining)
   refuse_if_any(troubles(after, waivers))
   refuse_if_any(after.remaining.map(rename => "{rename.from} was moved by another program"))
   for rename in after.missing { report.warn("skipped the file that should be {rename.to}") }

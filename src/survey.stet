@@ -1,6 +1,7 @@
 // Finds a job's files by their inodes, to see what's left to do. The job keeps no count of its
 // progress, since a count can disagree with the disk after a crash.
 import system { FileTime, Stat }
+import ./recovery { is_name_of, is_place_of, is_rest_of, is_underway }
 import ./renames { Rename, split_path }
 
 // Everything in the collection, by its path.
@@ -12,6 +13,8 @@ pub type Listing = Map<Text, Stat>
 pub data Move { rename: Rename, size: Int, modified: FileTime }
 
 pub fn Move.reversed(self) -> Move {
+  claim result.rename.to == @rename.from and result.rename.inode == @rename.inode
+
   Move { ..self, rename: Rename { ..@rename, from: @rename.to, to: @rename.from } }
 }
 
@@ -23,6 +26,10 @@ pub data Survey {
   doubled: List<Text> = [],    // one name too many, as a rename that's cut short leaves on NFS
 }
 
+pub spec fn Survey.is_clear(self) -> Bool {
+  @missing.is_empty() and @edited.is_empty() and @blocked.is_empty() and @doubled.is_empty()
+}
+
 pub fn is_at(listing: Listing, path: Str, inode: Int) -> Bool {
   listing.get(path) is some(stat) and stat.inode == inode and stat.kind is not :folder
 }
@@ -32,7 +39,7 @@ type LinkGroup = (Text, Int)
 
 fn link_group(rename: Rename) -> LinkGroup { (split_path(rename.to).0, rename.inode) }
 
-spec fn is_goal(moves: [Move], path: Str, inode: Int) -> Bool {
+pub spec fn is_goal(moves: [Move], path: Str, inode: Int) -> Bool {
   any move in moves { move.rename.to == path and move.rename.inode == inode }
 }
 
@@ -51,9 +58,19 @@ pub fn survey(moves: [Move], listing: Listing) -> Survey {
     }
   }
 
+  // If nothing else has touched the files, each one is found and nothing stops the job.
+  claim if is_underway(moves, listing) {
+    result.is_clear() and is_rest_of(result.remaining, moves, listing)
+  }
+
   var strays = find_strays(moves, listing), found = Survey {}
-  for move in moves {
+  for at, move in moves {
     invariant are_strays(strays, moves, listing)
+    invariant if is_underway(moves, listing) {
+      found.is_clear()
+        and is_rest_of(found.remaining, moves[..at], listing)
+        and are_strays_of(strays, moves[at..], listing)
+    }
 
     var path = move.rename.to
     if not is_at(listing, path, move.rename.inode) {
@@ -82,15 +99,84 @@ spec fn are_strays(strays: Map<LinkGroup, List<Text>>, moves: [Move], listing: L
   }
 }
 
+// Whether these are the places of just those files that aren't at their goals.
+spec fn are_strays_of(strays: Map<LinkGroup, List<Text>>, moves: [Move], listing: Listing) -> Bool {
+  (every group, paths in strays {
+    paths.is_empty()
+      or (paths.size == 1 and any move in moves {
+        link_group(move.rename) == group
+          and paths[0] != move.rename.to
+          and is_place_of(move, listing, paths[0])
+      })
+  })
+    and every move in moves {
+      is_place_of(move, listing, move.rename.to)
+        or (strays.get(link_group(move.rename)) is some(paths) and paths.size > 0)
+    }
+}
+
+spec fn is_stray_at(path: Str, rename: Rename, listing: Listing) -> Bool {
+  path != rename.to and is_at(listing, path, rename.inode)
+}
+
+spec fn has_found(
+  strays: Map<LinkGroup, List<Text>>,
+  seen: Set<Text>,
+  moves: [Move],
+  listing: Listing,
+) -> Bool {
+  are_strays_of(strays, moves, listing) and every path in seen {
+    any move in moves { is_at(listing, path, move.rename.inode) }
+  }
+}
+
 // The old and temporary names at which the job's files still are.
 fn find_strays(moves: [Move], listing: Listing) -> Map<LinkGroup, List<Text>> {
   claim are_strays(result, moves, listing)
+  claim if is_underway(moves, listing) { are_strays_of(result, moves, listing) }
 
   goals = Set.of(moves.map(move => (move.rename.to, move.rename.inode)))
   var strays = Map<LinkGroup, List<Text>>(), seen = Set<Text>()
-  for move in reverse moves {
+  for at, move in reverse moves {
+    invariant are_strays(strays, moves, listing)
+    invariant if is_underway(moves, listing) { has_found(strays, seen, moves[at..], listing) }
+
     rename = move.rename
-    for path in [rename.from, rename.temporary_path()] {
+    names = [rename.from, rename.temporary_path()]
+    prove moves[at..] == [move] + moves[at + 1..]
+    prove if is_underway(moves, listing) {
+      every done in moves[at + 1..] { done.rename.inode != rename.inode }
+    }
+
+    prove if is_underway(moves, listing) {
+      every name in names {
+        if is_at(listing, name, rename.inode) { is_place_of(move, listing, name) }
+      }
+    }
+
+    prove if is_underway(moves, listing) {
+      every name in names { goals.has((name, rename.inode)) == (name == rename.to) }
+    }
+
+    prove if is_underway(moves, listing) {
+      names[0] != names[1]
+        and (is_place_of(move, listing, rename.to)
+          or is_stray_at(names[0], rename, listing)
+          or is_stray_at(names[1], rename, listing))
+        and not (is_at(listing, names[0], rename.inode) and is_at(listing, names[1], rename.inode))
+    }
+
+    for tried, path in names {
+      invariant are_strays(strays, moves, listing)
+      invariant if is_underway(moves, listing) {
+        if (tried > 0 and is_stray_at(names[0], rename, listing))
+            or (tried > 1 and is_stray_at(names[1], rename, listing)) {
+          has_found(strays, seen, moves[at..], listing)
+        } else {
+          has_found(strays, seen, moves[at + 1..], listing)
+        }
+      }
+
       if is_at(listing, path, rename.inode)
           and not goals.has((path, rename.inode))
           and not seen.has(path) {
@@ -104,6 +190,10 @@ fn find_strays(moves: [Move], listing: Listing) -> Map<LinkGroup, List<Text>> {
 }
 
 pub fn blocked_goals(renames: [Rename], listing: Listing) -> List<Text> {
+  claim result.is_empty() == every rename in renames {
+    not listing.has(rename.to) or any other in renames { other.from == rename.to }
+  }
+
   sources = Set.of(renames.map(rename => rename.from))
   renames.map(rename => rename.to).filter(goal => listing.has(goal) and not sources.has(goal))
 }

@@ -1,0 +1,149 @@
+// Why a job can be finished or reversed wherever it stops. A job that's underway stays so through
+// each rename in either direction, and from any such state the next run reaches the end. Only
+// claims use this.
+import ./disk { a_file_stays, can_be_made, inode_at, is_renamed }
+import ./renames { Rename, are_separate, in_order, is_progress, is_ready, split_path }
+import ./survey { Listing, Move, is_at, is_goal, survey }
+
+// No two of the files are hard links to each other, or have the same old name or the same goal.
+// Each stays in its folder, and none of those names is a temporary one.
+pub spec fn is_plain(moves: [Move]) -> Bool {
+  every at, move in moves {
+    one = move.rename
+    split_path(one.from).0 == split_path(one.to).0 and every other_at, other_move in moves {
+      other = other_move.rename
+      one.from != other.temporary_path()
+        and one.to != other.temporary_path()
+        and (at == other_at
+          or (one.from != other.from and one.to != other.to and one.inode != other.inode))
+    }
+  }
+}
+
+pub spec fn is_name_of(move: Move, path: Str) -> Bool {
+  path == move.rename.from or path == move.rename.to or path == move.rename.temporary_path()
+}
+
+// Whether the file is here, unchanged, and this is one of the three names that it may have.
+pub spec fn is_place_of(move: Move, listing: Listing, path: Str) -> Bool {
+  is_name_of(move, path)
+    and is_at(listing, path, move.rename.inode)
+    and listing.get(path) is some(stat)
+    and stat.size == move.size
+    and stat.modified == move.modified
+}
+
+// Each file has exactly one of its names, and nothing else has any of them.
+pub spec fn is_underway(moves: [Move], listing: Listing) -> Bool {
+  opaque
+  is_plain(moves)
+    and (every move in moves {
+      any path: Text { is_place_of(move, listing, path) }
+    })
+    and (every move in moves {
+      every one: Text {
+        every other: Text {
+          if is_place_of(move, listing, one) and is_place_of(move, listing, other) { one == other }
+        }
+      }
+    })
+    and every move in moves {
+      every path: Text {
+        if is_name_of(move, path) and listing.has(path) {
+          any owner in moves { is_place_of(owner, listing, path) }
+        }
+      }
+    }
+}
+
+// All that's left to do takes each file that isn't at its goal from where it is to there.
+pub spec fn is_rest_of(remaining: [Rename], moves: [Move], listing: Listing) -> Bool {
+  remaining.all_distinct(rename => rename.to)
+    and (every rename in remaining {
+      rename.from != rename.to and any move in moves {
+        move.rename.to == rename.to
+          and move.rename.inode == rename.inode
+          and is_place_of(move, listing, rename.from)
+      }
+    })
+    and every move in moves {
+      is_place_of(move, listing, move.rename.to)
+        or any rename in remaining { rename.to == move.rename.to }
+    }
+}
+
+proof fn the_rest_is_ready(moves: [Move], listing: Listing, remaining: [Rename]) {
+  require is_underway(moves, listing), is_rest_of(remaining, moves, listing)
+
+  claim are_separate(remaining), is_ready(remaining, listing)
+}
+
+pub proof fn a_job_can_turn_around(moves: [Move], listing: Listing) {
+  claim is_underway(moves.map(move => move.reversed()), listing) == is_underway(moves, listing)
+}
+
+// Whether this step is from one of a file's names to another.
+pub spec fn is_step_of(step: Rename, moves: [Move]) -> Bool {
+  any move in moves {
+    move.rename.inode == step.inode and is_name_of(move, step.from) and is_name_of(move, step.to)
+  }
+}
+
+pub proof fn a_step_leaves_it_underway(
+  moves: [Move],
+  before: Listing,
+  step: Rename,
+  after: Listing,
+) {
+  require is_underway(moves, before), is_step_of(step, moves), is_renamed(before, step, after)
+
+  claim is_underway(moves, after)
+}
+
+// A run's steps can all be made, and leave each file at its goal. Each is one that keeps the job
+// underway, so that holds for the next run too, wherever this one stops.
+pub proof fn a_run_reaches_the_end(moves: [Move], listing: Listing) {
+  require is_underway(moves, listing)
+
+  spec remaining = survey(moves, listing).remaining
+  spec steps = in_order(remaining)
+  claim can_be_made(listing, steps)
+  claim every move in moves {
+    inode_at(listing, steps, move.rename.to) == move.rename.inode
+  }
+
+  // No file leaves its goal, so a swap doesn't swap back.
+  claim every step in steps {
+    is_step_of(step, moves) and not is_goal(moves, step.from, step.inode)
+  }
+
+  the_rest_is_ready(moves, listing, remaining)
+  prove every step in steps {
+    is_step_of(step, moves) and not is_goal(moves, step.from, step.inode)
+  }
+
+  prove every move in moves {
+    inode_at(listing, steps, move.rename.to) == move.rename.inode
+  } by {
+    a_file_stays(listing, steps, move.rename.to, move.rename.inode)
+  }
+}
+
+pub spec fn are_at_goals(moves: [Move], listing: Listing) -> Bool {
+  every move in moves { is_at(listing, move.rename.to, move.rename.inode) }
+}
+
+// A swap that's done has the same names as one that hasn't begun, but leaves nothing to do.
+pub proof fn nothing_is_left_at_the_end(moves: [Move], listing: Listing, remaining: [Rename]) {
+  claim if is_underway(moves, listing)
+      and is_rest_of(remaining, moves, listing)
+      and are_at_goals(moves, listing) {
+    remaining.is_empty()
+  }
+
+  prove if is_underway(moves, listing) and are_at_goals(moves, listing) {
+    every move in moves { is_place_of(move, listing, move.rename.to) }
+  }
+
+  if remaining.first() is some(rename) { prove remaining.has(rename) }
+}
