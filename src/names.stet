@@ -19,6 +19,8 @@ const max_name_bytes = 255  // Linux's NAME_MAX
 const numeric_extensions: List<Text> = ["7z", "3ds", "3dm", "3fr", "3g2", "3gp", "3mf"]
 
 pub fn parse(name: Str) -> FileName? {
+  claim if result is some(read) { name.get(0) != '.' and name.has('/') == read.suffix.has('/') }
+
   (before_dot, extension) = name.cut_last('.')
   is_numeric = extension is some(text) and numeric_extensions.has(text.lower_ascii())
   stem = if is_numeric { before_dot } else { name }

@@ -33,12 +33,18 @@ fn is_part(step: Str) -> Bool { step.bytes.all(byte => byte.is_letter()) }
 
 // Returns the longest number that the text starts with, and the text after it.
 pub fn read_start(text: Str) -> (Number, Str)? {
+  claim if result is some((_, rest)) {
+    text.get(0) != '.' and rest.size < text.size and not text[..text.size - rest.size].has('/')
+  }
+
   year_start = text.skip(0, letters)
   var end = text.skip(year_start, digits)
   if end == year_start { return none }
 
   var steps: List<Text> = [text[..end]]
   while text.get(end) == '.' and text.get(end + 1) is some(next) and next.is_digit() {
+    invariant every at in 0..end { text[at] != '/' }
+
     start = end + 1
     end = text.skip(start, digits)
     steps.push(text[start..end])

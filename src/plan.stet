@@ -3,8 +3,9 @@ import ./catalog { Catalog, Renumbering }
 import ./corrections { Corrections }
 import ./names { FileName }
 import ./numbers { Number }
+import ./recovery { is_fresh, is_ordinary, is_underway }
 import ./refusal { refuse_if_any }
-import ./renames { Rename, split_path }
+import ./renames { Rename, is_hidden, sibling, split_path }
 import ./survey { Listing, Move, blocked_goals }
 
 pub data Plan { renumbering: Renumbering, moves: List<Move> }
@@ -16,6 +17,8 @@ pub fn derive(
   take recorded: Set<Number>,
   allows_unknown: Bool,
 ) -> Plan {
+  claim if succeeds and is_ordinary(result.moves, listing) { is_underway(result.moves, listing) }
+
   files = numbered_files(listing)
   renumbering =
     Catalog { with_files: subjects_of(files), recorded }.renumber(corrections, allows_unknown)
@@ -48,8 +51,19 @@ fn has_affected_name(path: Str, corrections: Corrections) -> Bool {
   names.parse(split_path(path).1) is some(name) and is_affected(name, corrections)
 }
 
+spec fn is_numbered(listing: Listing, path: Str, name: FileName) -> Bool {
+  listing.get(path) is some(stat) and stat.kind is not :folder and not name.suffix.has('/')
+}
+
 // The files whose names start with a number, by their paths.
 pub fn numbered_files(listing: Listing) -> Map<Text, FileName> {
+  claim every path, name in result { is_numbered(listing, path, name) }
+  claim every path, stat in listing {
+    if stat.kind is not :folder and names.parse(split_path(path).1) is some(name) {
+      result.get(path) == name
+    }
+  }
+
   var files = Map<Text, FileName>()
   for path, stat in listing {
     if stat.kind is not :folder and names.parse(split_path(path).1) is some(name) {
@@ -81,15 +95,27 @@ fn is_affected(name: FileName, corrections: Corrections) -> Bool {
 }
 
 fn moves_of(files: Map<Text, FileName>, corrections: Corrections, listing: Listing) -> List<Move> {
+  proved require every path, name in files { is_numbered(listing, path, name) }
+  claim if succeeds and is_ordinary(result, listing) { is_underway(result, listing) }
+
   var moves = List<Move>(), reasons = List<Text>(), source_by_goal = Map<Text, Text>()
   for path, name in files {
+    invariant every move in moves {
+      is_fresh(move, listing)
+        and source_by_goal.has(move.rename.to)
+        and not _rest.has(move.rename.from)
+    }
+
+    invariant moves.all_distinct(move => move.rename.from)
+    invariant if reasons.is_empty() { moves.all_distinct(move => move.rename.to) }
+
     if not is_affected(name, corrections) { continue }
     new_name = name.corrected(corrections) catch obstacle {
       reasons.push("{path} has to be given another name first: {obstacle.explanation}")
       continue
     }
 
-    goal = "{split_path(path).0}{new_name}"
+    goal = sibling(path, new_name)
     if goal == path { continue }
     if source_by_goal.get(goal) is some(other) {
       reasons.push("{other} and {path} would both become {goal}")
@@ -106,5 +132,6 @@ fn moves_of(files: Map<Text, FileName>, corrections: Corrections, listing: Listi
   }
 
   refuse_if_any(reasons)
+  proof recovery.a_new_job_is_underway(moves, listing)
   moves
 }

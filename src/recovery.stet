@@ -1,8 +1,8 @@
-// Why a job can be finished or reversed wherever it stops. A job that's underway stays so through
-// each rename in either direction, and from any such state the next run reaches the end. Only
-// claims use this.
+// Why a job can be finished or reversed wherever it stops. It's underway once it's planned (see
+// plan.derive), it stays so through each rename in either direction, and from any such state the
+// next run reaches the end. Only claims use this.
 import ./disk { a_file_stays, can_be_made, inode_at, is_renamed }
-import ./renames { Rename, are_separate, in_order, is_progress, is_ready, split_path }
+import ./renames { Rename, are_separate, in_order, is_hidden, is_ready, split_path }
 import ./survey { Listing, Move, is_at, is_goal, survey }
 
 // No two of the files are hard links to each other, or have the same old name or the same goal.
@@ -79,7 +79,30 @@ proof fn the_rest_is_ready(moves: [Move], listing: Listing, remaining: [Rename])
 }
 
 pub proof fn a_job_can_turn_around(moves: [Move], listing: Listing) {
-  claim is_underway(moves.map(move => move.reversed()), listing) == is_underway(moves, listing)
+  spec back = moves.map(move => move.reversed())
+  claim is_underway(back, listing) == is_underway(moves, listing)
+
+  if is_underway(moves, listing) { its_reverse_is_underway(moves, back, listing) }
+  if is_underway(back, listing) { its_reverse_is_underway(back, moves, listing) }
+}
+
+proof fn its_reverse_is_underway(moves: [Move], back: [Move], listing: Listing) {
+  require is_underway(moves, listing), back.size == moves.size
+  require every at, move in back { move == moves[at].reversed() }
+
+  claim is_underway(back, listing)
+
+  prove every at, move in back {
+    move.rename.temporary_path() == moves[at].rename.temporary_path()
+  }
+
+  prove is_plain(back)
+  prove every at, move in back {
+    every path: Text {
+      is_name_of(move, path) == is_name_of(moves[at], path)
+        and is_place_of(move, listing, path) == is_place_of(moves[at], listing, path)
+    }
+  }
 }
 
 // Whether this step is from one of a file's names to another.
@@ -146,4 +169,42 @@ pub proof fn nothing_is_left_at_the_end(moves: [Move], listing: Listing, remaini
   }
 
   if remaining.first() is some(rename) { prove remaining.has(rename) }
+}
+
+// The two things that the proofs take for granted of a new job: no two of its files are hard links
+// to each other, and nothing has one of their temporary names.
+pub spec fn is_ordinary(moves: [Move], listing: Listing) -> Bool {
+  moves.all_distinct(move => move.rename.inode) and every move in moves {
+    move.rename.temporary_path() returns _ and not listing.has(move.rename.temporary_path())
+  }
+}
+
+// Whether this takes a file from where it is to a name in the same folder that isn't hidden.
+pub spec fn is_fresh(move: Move, listing: Listing) -> Bool {
+  is_place_of(move, listing, move.rename.from)
+    and split_path(move.rename.from).0 == split_path(move.rename.to).0
+    and not is_hidden(move.rename.to)
+}
+
+pub proof fn a_new_job_is_underway(moves: [Move], listing: Listing) {
+  require every move in moves { is_fresh(move, listing) }
+  require moves.all_distinct(move => move.rename.from), moves.all_distinct(move => move.rename.to)
+  require every move in moves {
+    not listing.has(move.rename.to) or any other in moves { other.rename.from == move.rename.to }
+  }
+
+  claim if is_ordinary(moves, listing) { is_underway(moves, listing) }
+
+  prove if is_ordinary(moves, listing) {
+    every move in moves { is_hidden(move.rename.temporary_path()) }
+  }
+
+  prove if is_ordinary(moves, listing) { is_plain(moves) }
+  prove if is_ordinary(moves, listing) {
+    every move in moves {
+      every path: Text {
+        if is_place_of(move, listing, path) { path == move.rename.from }
+      }
+    }
+  }
 }

@@ -13,8 +13,22 @@ pub fn split_path(path: Str) -> (Str, Str) {
   (path[..name_start], path[name_start..])
 }
 
+pub spec fn is_hidden(path: Str) -> Bool { split_path(path).1.get(0) == '.' }
+
+// The path of this name, in the folder that has `path`.
+pub fn sibling(path: Str, name: Str) -> Text {
+  claim if not name.has('/') { split_path(result) == (split_path(path).0, name) }
+
+  "{split_path(path).0}{name}"
+}
+
 // Where a file waits while the rest of its cycle moves. A later run can work this name out again.
-pub fn Rename.temporary_path(self) -> Text { "{split_path(@to).0}.renumber-{@inode}" }
+pub fn Rename.temporary_path(self) -> Text {
+  claim is_hidden(result)
+
+  name = ".renumber-{@inode}"
+  sibling(@to, name)
+}
 
 // Whether this step takes a file to its goal or to its temporary name, and so not backward.
 pub spec fn is_progress(step: Rename, wanted: [Rename]) -> Bool {
