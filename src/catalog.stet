@@ -13,17 +13,47 @@ pub data Renumbering {
   dissolved: List<Number>,
 }
 
+// Whether the number's holder gets a number, or else its place goes to what was inside it.
+spec fn is_accounted_for(number: Number, corrections: Corrections) -> Bool {
+  corrections.successor(number) is not none
+    or corrections.origin(corrections.destination(number)).is_strictly_within(number)
+}
+
+spec fn are_changes_of(changes: [Change], formers: Set<Number>, corrections: Corrections) -> Bool {
+  (every change in changes { corrections.successor(change.former) == change.new })
+    and every former in formers { is_listed(former, changes, corrections) }
+}
+
+spec fn is_listed(former: Number, changes: [Change], corrections: Corrections) -> Bool {
+  if corrections.successor(former) is some(new) and new != former {
+    any change in changes { change.former == former }
+  }
+}
+
 pub fn Catalog.renumber(self, corrections: Corrections, allows_unknown: Bool) -> Renumbering {
   claim if succeeds {
     every number in @with_files { corrections.successor(number) is not none }
   }
 
+  claim if succeeds {
+    every number in @recorded { is_accounted_for(number, corrections) }
+  }
+
+  // The changes, from which the table is written, are true and have each number whose files move.
+  claim if succeeds { are_changes_of(result.changes, @with_files, corrections) }
+
   known = @with_files.union(@recorded)
   var with_parents = copy known
-  for number in known { with_parents.extend(number.ancestors()) }
+  for number in known {
+    invariant every kept in known { with_parents.has(kept) }
+
+    with_parents.extend(number.ancestors())
+  }
 
   var reasons = misspellings(known, corrections)
   for former, _ in corrections.new_by_former {
+    invariant every kept in known { with_parents.has(kept) }
+
     if not allows_unknown and not with_parents.has(former) {
       reasons.push("no file carries {former}; if the number is right, pass --without-files")
     }
@@ -32,7 +62,12 @@ pub fn Catalog.renumber(self, corrections: Corrections, allows_unknown: Bool) ->
   }
 
   var dissolved = List<Number>()
-  for number in @recorded.difference(@with_files) {
+  without_files = @recorded.difference(@with_files)
+  for number in without_files {
+    invariant if reasons.is_empty() {
+      every done in without_files { _rest.has(done) or is_accounted_for(done, corrections) }
+    }
+
     if corrections.successor(number) is not none { continue }
     if corrections.origin(corrections.destination(number)).is_strictly_within(number) {
       dissolved.push(number)
@@ -46,12 +81,18 @@ pub fn Catalog.renumber(self, corrections: Corrections, allows_unknown: Bool) ->
   }
 
   refuse_if_any(reasons)
+  prove every number in @with_files { with_parents.has(number) }
   Renumbering { changes: changes_of(with_parents, corrections), dissolved }
 }
 
 fn changes_of(formers: Set<Number>, corrections: Corrections) -> List<Change> {
+  claim are_changes_of(result, formers, corrections)
+
   var changes = List<Change>()
   for former in formers {
+    invariant every change in changes { corrections.successor(change.former) == change.new }
+    invariant every done in formers { _rest.has(done) or is_listed(done, changes, corrections) }
+
     // A parent that was only inferred has no successor if its parts have made way for another.
     new = corrections.successor(former) else continue
     if new != former or corrections.new_by_former.has(former) {

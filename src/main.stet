@@ -91,6 +91,14 @@ fn run(command: Command) {
     last commands.checked_listing returned checked and identical(checked, listing)
   }
 
+  // The job that's begun has the renames and the new numbers that its corrections were planned to.
+  claim before jobs.begin(_, _, open) {
+    last plan.derive(given, _, _, _) returned planned
+      and identical(given, open.job.corrections)
+      and identical(planned.renumbering, open.job.renumbering)
+      and identical(planned.moves, open.moves)
+  }
+
   // Only `apply` begins a job, and only one that the history it has read allows.
   claim before jobs.begin(_, finished, open) {
     command is :apply(_, _, options)

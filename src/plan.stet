@@ -10,6 +10,23 @@ import ./survey { Listing, Move, blocked_goals }
 
 pub data Plan { renumbering: Renumbering, moves: List<Move> }
 
+// A file is renamed if the corrections change its name, and to just that name.
+spec fn are_moves_for(moves: [Move], files: Map<Text, FileName>, corrections: Corrections) -> Bool {
+  (every move in moves {
+    files.get(move.rename.from) is some(name)
+      and move.rename.to == goal_of(move.rename.from, name, corrections)
+  })
+    and every path, name in files {
+      not is_affected(name, corrections)
+        or goal_of(path, name, corrections) == path
+        or any move in moves { move.rename.from == path }
+    }
+}
+
+spec fn goal_of(path: Str, name: FileName, corrections: Corrections) -> Text? {
+  if name.corrected(corrections) returns new_name { sibling(path, new_name) } else { none }
+}
+
 // `recorded` has the objects that earlier jobs numbered.
 pub fn derive(
   corrections: Corrections,
@@ -18,6 +35,9 @@ pub fn derive(
   allows_unknown: Bool,
 ) -> Plan {
   claim if succeeds and is_ordinary(result.moves, listing) { is_underway(result.moves, listing) }
+  claim if succeeds {
+    are_moves_for(result.moves, numbered_files(listing), corrections)
+  }
 
   files = numbered_files(listing)
   renumbering =
@@ -97,6 +117,7 @@ fn is_affected(name: FileName, corrections: Corrections) -> Bool {
 fn moves_of(files: Map<Text, FileName>, corrections: Corrections, listing: Listing) -> List<Move> {
   proved require every path, name in files { is_numbered(listing, path, name) }
   claim if succeeds and is_ordinary(result, listing) { is_underway(result, listing) }
+  claim if succeeds { are_moves_for(result, files, corrections) }
 
   var moves = List<Move>(), reasons = List<Text>(), source_by_goal = Map<Text, Text>()
   for path, name in files {
@@ -108,6 +129,19 @@ fn moves_of(files: Map<Text, FileName>, corrections: Corrections, listing: Listi
 
     invariant moves.all_distinct(move => move.rename.from)
     invariant if reasons.is_empty() { moves.all_distinct(move => move.rename.to) }
+    invariant every move in moves {
+      files.get(move.rename.from) is some(name)
+        and move.rename.to == goal_of(move.rename.from, name, corrections)
+    }
+
+    invariant if reasons.is_empty() {
+      every done, name in files {
+        _rest.has(done)
+          or not is_affected(name, corrections)
+          or goal_of(done, name, corrections) == done
+          or any move in moves { move.rename.from == done }
+      }
+    }
 
     if not is_affected(name, corrections) { continue }
     new_name = name.corrected(corrections) catch obstacle {
