@@ -8,7 +8,7 @@ import server/scenarios {
   CommandResult, check_concurrent, kill, main_host, power_loss, read_file, remove_file, run_command,
   write_file,
 }
-import ./model { Label, Row }
+import ./model { Label, Museum, date_of, is_in }
 import ./museum { add_files, all_files, failed, printed, renamed, write_sheet }
 
 fn with_museum(files: Str, corrections: Str, scene: fn()) {
@@ -609,71 +609,145 @@ test "a table is refused if, and only if, it's from later than the history" with
   })
 }
 
-// Runs the sheet as a job on that day of January, and passes --repeat if the program asks for it.
-fn apply_rows(rows: [Row], day: Int) -> CommandResult {
-  write_sheet(rows.map(row => "{row.former.text()}>{row.new.text()}").join(" "))
-  command = "apply m c.csv --without-files --date 2020-01-{day.zero_pad(2)}"
-  asked = run_command("plan m c.csv --without-files").stderr.cut_text("--repeat ").1
-  run_command(if asked is some(job) { "{command} --repeat {job.trim()}" } else { command })
+fn add_museum(numbers: [Text]) -> Museum {
+  modeled = Museum.of(Set.of(numbers).keys())
+  add_files("notes.txt {modeled.things.filter_map(thing => thing.file).join(" ")}")
+  modeled
 }
 
-// Runs a job for each sheet, and then looks up every number that every object ever had. Returns how
-// many of the jobs were accepted.
-fn check_against_model(first_labels: List<Label>, sheets: [List<Row>]) -> Int {
-  files = first_labels.map(label => "{label.text()}.jpg")
-  add_files("notes.txt {files.join(" ")}")
-
-  // Jobs are on even days, and this has every object's label on each odd one.
-  var labels_by_day: List<(Int, List<Label>)> = [(1, first_labels)], labels = first_labels
-  var accepted = 0
-  for index, rows in sheets {
-    if rows.is_empty() { continue }
-    expected = model.corrected(labels, rows)
-    result = apply_rows(rows, 2 * index + 2)
-    if result.exit_code == 0 {
-      labels = expected else panic("corrections that can't be made were accepted")
-      accepted += 1
-    } else {
-      // After a job, a number may also be held by an object without files, which isn't modeled.
-      expect result.exit_code == 1 and (expected is none or accepted > 0)
-    }
-
-    labels_by_day.push((2 * index + 3, labels))
-    for at, label in labels { expect read_file("m/{label.text()}.jpg") == files[at] }
+// Runs the job on both the program and the model, which have to agree on whether it's refused, on
+// the files and on the table.
+fn check_job(edit modeled: Museum, job: model.Job) {
+  if job.rows.is_empty() { return }
+  write_sheet(job.rows.map(row => "{row.former}>{row.new}").join(" "))
+  var command = "apply m c.csv --without-files --date {date_of(job.day)}"
+  if modeled.job_to_repeat(job.rows) is some(earlier) {
+    expect_no_change(command)
+    command.add(" --repeat {earlier}")
   }
 
-  for (day, then) in labels_by_day {
-    for at, label in then {
-      answer = run_command("lookup m {label.text()} 2020-01-{day.zero_pad(2)}")
-      expect answer.stdout == "{labels[at].text()}\n"
-    }
+  after = modeled.after(job) else {
+    _ = expect_refusal(command)
+    return
   }
 
-  accepted
+  modeled = after
+  finished = "job {modeled.jobs.size} of {date_of(job.day)} is finished: see former-numbers.csv"
+  expect run_command(command) == printed([finished])
+  for thing in modeled.things {
+    if thing.file is some(file) { expect read_file("m/{thing.now() else "?"}.jpg") == file }
+  }
+
+  written = read_file("m/former-numbers.csv") else panic("no table was written")
+  expect written.lines().map(line => copy line).sorted() == modeled.table_lines().sorted()
+  expect_no_change(command)
 }
 
-test "files and lookups agree with a simple model" (
+fn expect_no_change(command: Str) {
+  before = all_files()
+  result = run_command(command)
+  expect "{result.stdout}{result.stderr}".contains("already") and all_files() == before
+}
+
+// Looks up every number that anything ever had, on each job's day and on the days around it.
+fn check_lookups(modeled: Museum) {
+  days = Set.of([1] + modeled.jobs.flat_map(job => [job.day, job.day + 1]))
+  for number in Set.of(modeled.things.flat_map(thing => thing.numbers.filter_map(held => held))) {
+    for day in days { check_lookup(modeled, number, day) }
+  }
+}
+
+fn check_lookup(modeled: Museum, number: Str, day: Int) {
+  answer = run_command("lookup m {number} {date_of(day)}")
+  earlier = answer.stderr.lines().filter_map(line => line.cut_text("belonged to what is now ").1)
+  named = earlier.flat_map(now => now.split_text(" and ")) + answer.stdout.lines()
+  holders = modeled.holders(number, day)
+  expect answer.exit_code == if named.is_empty() { 1 } else { 0 }
+
+  expect is_subsequence(holders, named)
+  if not holders.is_empty() { expect not answer.stderr.contains("nothing shows") }
+
+  for thing in modeled.things {
+    now = thing.now() else continue
+    then = modeled.numbers_on(day, thing)
+    if then.last() is some(at_close) and at_close == number {
+      expect answer.stdout == "{now}\n"
+      check_departed_parts(modeled, number, day, now, answer.stderr)
+    }
+
+    // Nothing else is named, except that a set which is gone is answered by its parts.
+    was_part = then.any(held => held is some(part) and part != number and is_in(part, number))
+    if thing.known_since < day and not was_part {
+      expect named.count(name => name == now) == holders.count(holder => holder == now)
+    }
+  }
+}
+
+// Each of that day's parts is still in its set, or else the notes say where it has gone.
+fn check_departed_parts(modeled: Museum, whole: Str, day: Int, whole_now: Str, notes: Str) {
+  departed = notes.lines().filter_map(line => (try line.cut_text("its part ").1).words().last())
+  expect departed.all(part => not is_in(part, whole_now))
+  for thing in modeled.things {
+    if modeled.numbers_on(day, thing).last() is some(some(part))
+        and is_in(part, whole)
+        and thing.now() is some(now) {
+      expect is_in(now, whole_now) or departed.any(gone => is_in(now, gone))
+    }
+  }
+}
+
+fn is_subsequence(wanted: [Text], all: [Str]) -> Bool {
+  var found = 0
+  for item in all {
+    if wanted.get(found) == item { found += 1 }
+  }
+
+  found == wanted.size
+}
+
+// The wishes for a sheet, and whether it has the same date as the one before.
+type Sheet = (List<(Label, Label, Bool)>, Bool)
+
+test "files, the table and lookups agree with a simple model" (
   objects: List<Label>,
-  sheets: [List<(Label, Label, Bool)>; 3],
+  sheets: [Sheet; 3],
 ) with scenarios {
-  rows = sheets.map(sheet => model.sheet_of(sheet.first_items(3)))
-  with_museum("", "", () => { _ = check_against_model(Set.of(objects).keys(), rows) })
+  with_museum("", "", () => {
+    var modeled = add_museum(objects.map(label => label.text())), day = 2
+    for (wishes, is_same_day) in sheets {
+      if not is_same_day { day += 2 }
+      rows = model.sheet_of(
+        wishes.first_items(3).map(((a, b, is_swap)) => (a.text(), b.text(), is_swap))
+      )
+      check_job(edit modeled, model.Job { day, rows })
+    }
+
+    check_lookups(modeled)
+  })
 }
 
 // Generated sheets are so often refused that they seldom make a history of three jobs.
 test "a long history agrees with the simple model" with scenarios {
   set_time_limit(120s)
   var rng = random.new(each(0..30))
-  var objects = Set<Label>(), sheets = List<List<Row>>()
-  for _ in 0..5 { objects.add(model.random_label(edit rng)) }
-  for index in 0..15 {
-    var wishes = List<(Label, Label, Bool)>()
-    for _ in 0..=index % 2 {
-      wishes.push((model.random_label(edit rng), model.random_label(edit rng), index % 3 > 0))
+  with_museum("", "", () => {
+    var objects = List<Text>()
+    for _ in 0..5 { objects.push(Museum.of([]).random_number(edit rng)) }
+    var modeled = add_museum(objects)
+    for index in 0..200 {
+      if modeled.jobs.size == 10 { break }
+      var wishes = List<(Text, Text, Bool)>()
+      for _ in 0..=index % 2 {
+        wishes.push(
+          (modeled.random_number(edit rng), modeled.random_number(edit rng), index % 3 > 0)
+        )
+      }
+
+      day = (modeled.jobs.last()?.day else 2) + 2 * rng.below(2)
+      check_job(edit modeled, model.Job { day, rows: model.sheet_of(wishes) })
     }
 
-    sheets.push(model.sheet_of(wishes))
-  }
-
-  with_museum("", "", () => { expect check_against_model(objects.keys(), sheets) >= 3 })
+    expect modeled.jobs.size == 10
+    check_lookups(modeled)
+  })
 }

@@ -1,7 +1,14 @@
-// A slow and obvious museum, written from SPEC.md. It calls none of the program's code.
+// A slow and obvious museum, written from SPEC.md and NOTES.md. It keeps each object's number after
+// each job, treats numbers as plain text, and calls none of the program's code.
 import random
 
 pub type Item = Int where 1 <= it <= 4
+
+pub table Piece | text: Str {
+  whole         | ""
+  first         | ".1"
+  second        | ".2"
+}
 
 pub table Part | letter: Str {
   whole        | ""
@@ -9,19 +16,15 @@ pub table Part | letter: Str {
   lid          | "b"
 }
 
-pub data Label { item: Item, part: Part }
+pub data Label { item: Item, piece: Piece, part: Part }
 
-pub fn Label.text(self) -> Text { "85.{@item}{@part.letter}" }
+pub fn Label.text(self) -> Text { "85.{@item}{@piece.text}{@part.letter}" }
 
-pub data Row { former: Label, new: Label }
+pub data Row { former: Text, new: Text }
 
-pub fn random_label(edit rng: random.Rng) -> Label {
-  Label { item: 1 + rng.below(4), part: Part.all[rng.below(3)] }
-}
-
-// Each wish is two labels, and whether to swap them or only move the first. A row is left out if
+// Each wish is two numbers, and whether to swap them or only move the first. A row is left out if
 // the sheet already has its former number or its new one.
-pub fn sheet_of(wishes: [(Label, Label, Bool)]) -> List<Row> {
+pub fn sheet_of(wishes: [(Text, Text, Bool)]) -> List<Row> {
   var kept = List<Row>()
   for (a, b, is_swap) in wishes {
     both = [Row { former: a, new: b }, Row { former: b, new: a }]
@@ -35,22 +38,144 @@ pub fn sheet_of(wishes: [(Label, Label, Bool)]) -> List<Row> {
   kept
 }
 
-// The objects' labels after the corrections, in the same order, or none if they can't be made.
-pub fn corrected(labels: [Label], rows: [Row]) -> List<Label>? {
-  var after = List<Label>()
-  for label in labels { after.push(try corrected_label(label, rows)) }
-  after
+// An object, a part or a set. One without a file is known from the day of the job that numbered it.
+// `numbers` has its number at the start and after each job, or none where it has no known number.
+pub data Thing { file: Text?, known_since: Int, numbers: List<Text?> }
+
+pub fn Thing.now(self) -> Text? { @numbers[@numbers.size - 1] }
+
+pub data Job { day: Int, rows: List<Row> }
+
+pub data Museum { things: List<Thing>, jobs: List<Job> = [] }
+
+pub fn Museum.of(numbers: [Text]) -> Museum {
+  Museum {
+    things: numbers.map(number => Thing {
+      file: "{number}.jpg",
+      known_since: 0,
+      numbers: [number],
+    }),
+  }
 }
 
-fn corrected_label(label: Label, rows: [Row]) -> Label? {
-  if rows.first_where(row => row.former == label) is some(own) { return own.new }
+pub fn Museum.numbers(self) -> List<Text> { @things.filter_map(thing => thing.now()) }
 
-  parent = Label { ..label, part: :whole }
-  if rows.first_where(row => row.former == parent) is some(parents) {
-    followed = Label { ..label, item: parents.new.item }
-    has_room = parents.new.part is :whole and not rows.any(row => row.new == followed)
-    return if has_room { followed } else { none }
+// The museum after this job, or none if the job has to be refused.
+pub fn Museum.after(self, job: Job) -> Museum? {
+  var things = copy @things
+  sets = @numbers().flat_map(number => sets_above(number))
+  for number in Set.of(sets + job.rows.map(row => row.former)) {
+    // A job numbers what it corrects, and a set whose number it changes.
+    is_numbered = fate(number, job.rows) is :becomes(new)
+      and (new != number or job.rows.any(row => row.former == number))
+    if is_numbered and not @numbers().has(number) {
+      unknown: List<Text?> = List.filled(@jobs.size, none)
+      things.push(Thing { file: none, known_since: job.day, numbers: unknown + [number] })
+    }
   }
 
-  if rows.any(row => row.new == label or row.new == parent) { none } else { label }
+  for edit thing in things {
+    new: Text? = match thing.now().map(number => fate(number, job.rows)) {
+      none => none
+      some(:becomes(number)) => number
+      some(:replaced_by_its_part) if thing.file is none => none
+      some(_) => return none
+    }
+
+    thing.numbers.push(new)
+  }
+
+  Museum { things, jobs: @jobs + [job] }
+}
+
+type Fate = becomes(Text) | replaced_by_its_part | no_room
+
+fn fate(number: Str, rows: [Row]) -> Fate {
+  nearest = rows.filter(row => is_in(number, row.former)).max_by(row => row.former.size)
+  var new: Text = number
+  if nearest is some(row) {
+    if row.former != number and is_lettered(row.new) { return :no_room }
+    new = "{row.new}{number[row.former.size..]}"
+  }
+
+  // A correction gives away a number along with all that's under it.
+  taker = rows.filter(row => is_in(new, row.new)).max_by(row => row.new.size)
+  if taker == nearest { return :becomes(new) }
+  if taker is some(row) and is_in(row.former, number) { :replaced_by_its_part } else { :no_room }
+}
+
+fn is_lettered(number: Str) -> Bool { number[number.size - 1].is_letter() }
+
+pub fn is_in(number: Str, whole: Str) -> Bool { number == whole or sets_above(number).has(whole) }
+
+fn sets_above(number: Str) -> List<Text> {
+  var sets = List<Text>()
+  for end in "85.1".size..number.size {
+    if not number[end].is_digit() { sets.push(number[..end]) }
+  }
+
+  sets
+}
+
+// The job that --repeat has to name for this sheet to be applied.
+pub fn Museum.job_to_repeat(self, rows: [Row]) -> Int? {
+  if @jobs.last() is some(last) and Set.of(last.rows) == Set.of(rows) { return @jobs.size }
+  changes = rows.filter(row => row.former != row.new)
+  1 + (try @jobs.find_last_where(job => changes.any(row => job.rows.has(row))))
+}
+
+pub fn date_of(day: Int) -> Text { "2020-01-{day.zero_pad(2)}" }
+
+// The lines of former-numbers.csv, in no particular order.
+pub fn Museum.table_lines(self) -> List<Text> {
+  var lines: List<Text> = if @jobs.is_empty() { [] } else { ["date,job,former,new,reason"] }
+  for at, job in @jobs {
+    for thing in @things {
+      (some(former), some(new)) = (thing.numbers[at], thing.numbers[at + 1]) else continue
+      reason = if job.rows.any(row => row.former == former) {
+        "corrected"
+      } else {
+        "followed its parent"
+      }
+
+      if former != new {
+        lines.push("{date_of(job.day)},{at + 1},{former},{new},{reason}")
+      }
+    }
+  }
+
+  lines
+}
+
+// The thing's numbers on this day: in the morning, and after each of the day's jobs.
+pub fn Museum.numbers_on(self, day: Int, thing: Thing) -> List<Text?> {
+  if day < thing.known_since { return [] }
+  thing.numbers[@jobs.count(job => job.day < day)..@jobs.count(job => job.day <= day) + 1]
+}
+
+// The present numbers of the things that had this one that day, in the order that they had it.
+pub fn Museum.holders(self, number: Str, day: Int) -> List<Text> {
+  var turns = List<(Int, Text)>()
+  for thing in @things {
+    now = thing.now() else continue
+    then = @numbers_on(day, thing)
+    for at, held in then {
+      if held == number and (at == then.size - 1 or then[at + 1] != number) {
+        turns.push((at, now))
+      }
+    }
+  }
+
+  turns.sorted().map(turn => turn.1)
+}
+
+// Half of these are in use or are sets, so that corrections often meet.
+pub fn Museum.random_number(self, edit rng: random.Rng) -> Text {
+  in_use = @numbers().flat_map(number => sets_above(number) + [number])
+  if rng.below(2) == 0 and rng.choice(in_use) is some(number) { return number }
+  Label {
+    item: 1 + rng.below(4),
+    piece: Piece.all[rng.below(3)],
+    part: Part.all[rng.below(3)],
+  }.text()
 }
