@@ -1,27 +1,50 @@
 #!/usr/bin/env python3
-"""Kills the built program at each of its renames on a real disk, and checks the files by inode."""
-import itertools
+"""Kills the built program after each rename on a real disk, and checks the files by inode."""
+import fcntl
 import os
 import shutil
 import signal
 import subprocess
-import sys
 
 PROGRAM = os.environ["PROGRAM"]
 APPLY = ["apply", "m", "c.csv", "--date", "2020-01-05"]
 NEW_ITEM = {1: 2, 2: 1, 3: 4, 4: 5, 5: 3, 6: 7, 7: 8}  # a swap, a cycle of three and a chain
+
+# Three of the 17 files are hard links whose goals they already have, and two cycles take one more.
+FILE_RENAMES = 16
+# A save is a rename too: the history's comes first, and the table's and the history's come last.
+ALL_RENAMES = 1 + FILE_RENAMES + 2
 
 
 def run(*arguments):
     return subprocess.run([PROGRAM, *arguments], check=True, capture_output=True, text=True).stdout
 
 
-def is_killed_at_rename(count, *arguments):
-    injection = f"inject=renameat2:error=EINTR:signal=KILL:when={count}"
-    command = ["strace", "-f", "-o", "/dev/null", "-e", injection, PROGRAM, *arguments]
-    code = subprocess.run(command, stdout=subprocess.DEVNULL).returncode
-    assert code in (0, -signal.SIGKILL), code
-    return code != 0
+def stop_after_each_rename():
+    """Has the kernel stop this process whenever a rename in the collection returns (dnotify)."""
+    for folder in ("m", "m/files"):
+        watch = os.open(folder, os.O_RDONLY)
+        os.set_inheritable(watch, True)
+        fcntl.fcntl(watch, fcntl.F_SETSIG, signal.SIGSTOP)
+        fcntl.fcntl(watch, fcntl.F_NOTIFY, fcntl.DN_RENAME | fcntl.DN_MULTISHOT)
+
+
+def is_killed_after_rename(count, *arguments):
+    child = subprocess.Popen(
+        [PROGRAM, *arguments],
+        stdout=subprocess.DEVNULL,
+        preexec_fn=stop_after_each_rename,
+        close_fds=False,
+    )
+    for done in range(1, count + 1):
+        _, status = os.waitpid(child.pid, os.WUNTRACED)
+        if not os.WIFSTOPPED(status):
+            assert status == 0, status
+            return False
+        os.kill(child.pid, signal.SIGKILL if done == count else signal.SIGCONT)
+
+    assert child.wait() == -signal.SIGKILL
+    return True
 
 
 def inodes():
@@ -52,29 +75,29 @@ def make_collection():
     return original, {new_names[name]: inode for name, inode in original.items()}
 
 
-if not shutil.which("strace") or subprocess.run(["strace", "-o", "/dev/null", "true"]).returncode:
-    with open(os.environ["SKIP_FILE"], "w") as reason:
-        reason.write("strace can't be used here")
-    sys.exit(0)
-
 with open("c.csv", "w") as sheet:
     sheet.write("former,new\n")
     sheet.writelines(f"1985.12.{former},1985.12.{new}\n" for former, new in NEW_ITEM.items())
 
-for count in itertools.count(1):
+for count in range(1, ALL_RENAMES + 1):
     original, renumbered = make_collection()
-    if not is_killed_at_rename(count, *APPLY):
-        break
-    if "is unfinished, with" in run("status", "m"):
-        run("reverse", "m")
-    assert inodes() == original, count
+    assert is_killed_after_rename(count, *APPLY), count
 
-    assert is_killed_at_rename(count, *APPLY)
+    # The kill came where it was meant to.
+    assert (inodes() == original) == (count == 1), count
+    assert (inodes() == renumbered) == (count > FILE_RENAMES), count
+    assert ("is unfinished, with" in run("status", "m")) == (count < ALL_RENAMES), count
+
+    if count < ALL_RENAMES:
+        run("reverse", "m")
+        assert inodes() == original, count
+        assert is_killed_after_rename(count, *APPLY), count
+
     for _ in range(2):
         run(*APPLY)
         assert inodes() == renumbered, count
     assert run("lookup", "m", "1985.12.5a", "2020-01-04") == "1985.12.3a\n"
 
-# Three of the 17 files are hard links whose goals they already have, and two cycles take one more.
-assert count - 1 == 16, f"{count - 1} renames were interrupted"
+original, renumbered = make_collection()
+assert not is_killed_after_rename(ALL_RENAMES + 1, *APPLY), "there are more renames to interrupt"
 assert inodes() == renumbered
