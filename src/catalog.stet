@@ -44,11 +44,7 @@ pub fn Catalog.renumber(self, corrections: Corrections, allows_unknown: Bool) ->
 
   known = @with_files.union(@recorded)
   var with_parents = copy known
-  for number in known {
-    invariant every kept in known { with_parents.has(kept) }
-
-    with_parents.extend(number.ancestors())
-  }
+  for number in known { with_parents.extend(number.ancestors()) }
 
   var reasons = misspellings(known, corrections)
   for former, _ in corrections.new_by_former {
@@ -81,7 +77,6 @@ pub fn Catalog.renumber(self, corrections: Corrections, allows_unknown: Bool) ->
   }
 
   refuse_if_any(reasons)
-  prove every number in @with_files { with_parents.has(number) }
   Renumbering { changes: changes_of(with_parents, corrections), dissolved }
 }
 

@@ -43,8 +43,6 @@ pub fn read_start(text: Str) -> (Number, Str)? {
 
   var steps: List<Text> = [text[..end]]
   while text.get(end) == '.' and text.get(end + 1) is some(next) and next.is_digit() {
-    invariant every at in 0..end { text[at] != '/' }
-
     start = end + 1
     end = text.skip(start, digits)
     steps.push(text[start..end])

@@ -82,6 +82,7 @@ pub proof fn a_job_can_turn_around(moves: [Move], listing: Listing) {
   spec back = moves.map(move => move.reversed())
   claim is_underway(back, listing) == is_underway(moves, listing)
 
+  // Reversing twice gives the job back, so one lemma serves both ways.
   if is_underway(moves, listing) { its_reverse_is_underway(moves, back, listing) }
   if is_underway(back, listing) { its_reverse_is_underway(back, moves, listing) }
 }
@@ -141,9 +142,6 @@ pub proof fn a_run_reaches_the_end(moves: [Move], listing: Listing) {
   }
 
   the_rest_is_ready(moves, listing, remaining)
-  prove every step in steps {
-    is_step_of(step, moves) and not is_goal(moves, step.from, step.inode)
-  }
 
   prove every move in moves {
     inode_at(listing, steps, move.rename.to) == move.rename.inode
@@ -163,12 +161,6 @@ pub proof fn nothing_is_left_at_the_end(moves: [Move], listing: Listing, remaini
       and are_at_goals(moves, listing) {
     remaining.is_empty()
   }
-
-  prove if is_underway(moves, listing) and are_at_goals(moves, listing) {
-    every move in moves { is_place_of(move, listing, move.rename.to) }
-  }
-
-  if remaining.first() is some(rename) { prove remaining.has(rename) }
 }
 
 // The two things that the proofs take for granted of a new job: no two of its files are hard links
@@ -195,16 +187,8 @@ pub proof fn a_new_job_is_underway(moves: [Move], listing: Listing) {
 
   claim if is_ordinary(moves, listing) { is_underway(moves, listing) }
 
+  // A temporary name is hidden, so it can't be a goal.
   prove if is_ordinary(moves, listing) {
     every move in moves { is_hidden(move.rename.temporary_path()) }
-  }
-
-  prove if is_ordinary(moves, listing) { is_plain(moves) }
-  prove if is_ordinary(moves, listing) {
-    every move in moves {
-      every path: Text {
-        if is_place_of(move, listing, path) { path == move.rename.from }
-      }
-    }
   }
 }

@@ -23,15 +23,19 @@ spec fn is_on_track(
   steps: [Rename],
 ) -> Bool {
   opaque
-  can_be_made(listing, steps) and every rename in wanted {
-    is_clear(listing, waiting, steps, rename.temporary_path())
-      and if waiting.has(rename.to) {
+  can_be_made(listing, steps)
+    and (every rename in wanted { is_clear(listing, waiting, steps, rename.temporary_path()) })
+    and (every rename in wanted {
+      if waiting.has(rename.to) {
         inode_at(listing, steps, rename.from) == rename.inode
           and is_clear(listing, waiting, steps, rename.to)
-      } else {
+      }
+    })
+    and every rename in wanted {
+      if not waiting.has(rename.to) {
         inode_at(listing, steps, rename.to) == rename.inode and not is_leaving(waiting, rename.to)
       }
-  }
+    }
 }
 
 // The first rename goes to the free name, and each other one to the name that the last one left.
@@ -88,10 +92,7 @@ proof fn a_chain_can_be_made(listing: Listing, steps: [Rename], chain: [Rename],
   if chain.last() is some(last) {
     earlier = chain[..chain.size - 1]
     a_chain_can_be_made(listing, steps, earlier, free_path)
-    prove steps + chain == (steps + earlier) + [last]
-    prove every rename in earlier { rename.to != last.from }
     prove inode_at(listing, steps + earlier, last.from) == last.inode
-    prove inode_at(listing, steps + earlier, last.to) is none
   }
 }
 
@@ -121,17 +122,6 @@ proof fn sources_are_divided(
         and if after.has(rename.to) { is_leaving(after, rename.from) } else { chain.has(rename) }
     }
   }
-
-  prove every one in wanted {
-    every other in wanted {
-      if one.from == other.from or one.to == other.to { one == other }
-    }
-  }
-
-  prove every rename in chain { wanted.has(rename) }
-  prove every rename in wanted {
-    if before.has(rename.to) { before.get(rename.to) == rename }
-  }
 }
 
 proof fn a_chain_stays_on_track(
@@ -152,11 +142,6 @@ proof fn a_chain_stays_on_track(
   sources_are_divided(wanted, before, after, chain)
   a_chain_can_be_made(listing, steps, chain, free_path)
   prove every at, rename in chain { not is_leaving(after, rename.to) } by { cases at == 0 }
-  prove every path: Text {
-    if is_leaving(after, path) {
-      inode_at(listing, steps + chain, path) == inode_at(listing, steps, path)
-    }
-  }
 
   prove every path: Text {
     if is_clear(listing, before, steps, path) and (every rename in chain { rename.to != path }) {
@@ -180,8 +165,6 @@ proof fn a_chain_stays_on_track(
       inode_at(listing, steps + chain, rename.to) == rename.inode
         and not is_leaving(after, rename.to)
     }
-  } by {
-    cases before.has(rename.to)
   }
 }
 
@@ -195,7 +178,6 @@ proof fn only_cycles_are_left(wanted: [Rename], waiting: Map<Text, Rename>) {
 
   entries = waiting.entry_list()
   sources = entries.map(entry => entry.value.from)
-  prove every entry in entries { sources.has(entry.key) }
   pigeonhole(entries, entry => entry.key, sources)
 }
 
@@ -218,7 +200,8 @@ proof fn a_cycle_closes(
   cycle = [first] + chain
   sources_are_divided(wanted, before, after, cycle)
   end = cycle[chain.size].from
-  prove before.has(end) and not after.has(end)
+
+  // Some file of the cycle waits for that name, and it isn't one of the chain's.
   prove every at, rename in chain { rename.to == cycle[at].from and rename.to != end }
   prove before.get(end) is some(next) and cycle.has(next) and next.to == end
 }
@@ -248,10 +231,6 @@ proof fn a_cycle_was_taken(
   prove every step in chain { before.get(step.to) == step and wanted.has(step) }
 
   if are_separate(wanted) and (every goal, _ in before { is_leaving(before, goal) }) {
-    prove before.get(first.to) == first
-    prove every goal, rename in before { goal == first.to or others.get(goal) == rename }
-    prove every rename in chain { ([first] + chain).has(rename) }
-    prove was_taken([first] + chain, before, after)
     a_cycle_closes(wanted, before, after, first, chain)
   }
 }
@@ -289,6 +268,9 @@ proof fn a_cycle_stays_on_track(
       and rename.to != first.to
   }
 
+  // The chain's files are waiting where they were, and stay there while the first goes aside.
+  prove every rename in chain { wanted.has(rename) and before.has(rename.to) }
+  prove every rename in chain { inode_at(listing, steps, rename.from) == rename.inode }
   prove every rename in chain {
     inode_at(listing, steps + [aside], rename.from) == rename.inode
   }
