@@ -19,7 +19,11 @@ spec fn is_accounted_for(number: Number, corrections: Corrections) -> Bool {
     or corrections.origin(corrections.destination(number)).is_strictly_within(number)
 }
 
-spec fn are_changes_of(changes: [Change], formers: Set<Number>, corrections: Corrections) -> Bool {
+pub spec fn are_changes_of(
+  changes: [Change],
+  formers: Set<Number>,
+  corrections: Corrections,
+) -> Bool {
   (every change in changes { corrections.successor(change.former) == change.new })
     and every former in formers { is_listed(former, changes, corrections) }
 }

@@ -1,5 +1,5 @@
 // Derives all that a set of corrections does to a collection, before anything is renamed.
-import ./catalog { Catalog, Renumbering }
+import ./catalog { Catalog, Renumbering, are_changes_of }
 import ./corrections { Corrections }
 import ./names { FileName }
 import ./numbers { Number }
@@ -37,6 +37,10 @@ pub fn derive(
   claim if succeeds and is_ordinary(result.moves, listing) { is_underway(result.moves, listing) }
   claim if succeeds {
     are_moves_for(result.moves, numbered_files(listing), corrections)
+  }
+
+  claim if succeeds {
+    are_changes_of(result.renumbering.changes, subjects_of(numbered_files(listing)), corrections)
   }
 
   files = numbered_files(listing)
