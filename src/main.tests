@@ -371,6 +371,23 @@ test "a lookup says why it has no answer" with scenarios {
   })
 }
 
+fn apply_on(day: Int, corrections: Str) {
+  write_sheet(corrections)
+  expect run_command("apply m c.csv --date {date_of(day)}").exit_code == 0
+}
+
+test "a set that was made later isn't the answer for an earlier date" with scenarios {
+  with_museum("85.1a.jpg 85.1b.jpg 85.2.jpg 85.3.jpg", "", () => {
+    apply_on(5, "85.1a>85.8 85.1b>85.9")
+    set = each("85.1", "85.7")
+    apply_on(7, "85.2>{set}a 85.3>{set}b")
+    apply_on(9, "{set}>{each("85.5", set)}")
+    expect run_command("lookup m 85.1 2020-01-04").stdout == "85.8\n85.9\n"
+    expect run_command("lookup m {set} 2020-01-06")
+      == failed(1, ["no object is known to have had {set} on 2020-01-06"])
+  })
+}
+
 const swap_sheet = "85.1>85.2 85.2>85.1"
 
 // Returns the message.
