@@ -666,10 +666,11 @@ fn expect_no_change(command: Str) {
   expect "{result.stdout}{result.stderr}".contains("already") and all_files() == before
 }
 
-// Looks up every number that anything ever had, on each job's day and on the days around it.
+// Looks up every number that anything ever had or was under, on and around each job's day.
 fn check_lookups(modeled: Museum) {
   days = Set.of([1] + modeled.jobs.flat_map(job => [job.day, job.day + 1]))
-  for number in Set.of(modeled.things.flat_map(thing => thing.numbers.filter_map(held => held))) {
+  ever_held = modeled.things.flat_map(thing => thing.numbers.filter_map(held => held))
+  for number in Set.of(ever_held.flat_map(held => model.sets_above(held) + [held])) {
     for day in days { check_lookup(modeled, number, day) }
   }
 }
@@ -683,6 +684,13 @@ fn check_lookup(modeled: Museum, number: Str, day: Int) {
 
   expect is_subsequence(holders, named)
   if not holders.is_empty() { expect not answer.stderr.contains("nothing shows") }
+
+  // Whatever is named has something in it that was under the number that day.
+  for name in named {
+    contents = modeled.things.filter(thing => thing.now() is some(now) and is_in(now, name))
+    expect contents.is_empty()
+      or contents.any(thing => modeled.may_have_been_in(thing, number, day))
+  }
 
   for thing in modeled.things {
     now = thing.now() else continue

@@ -40,7 +40,8 @@ pub fn sheet_of(wishes: [(Text, Text, Bool)]) -> List<Row> {
 
 // An object, a part or a set. One without a file is known from the day of the job that numbered it.
 // `numbers` has its number at the start and after each job, or none where it has no known number.
-pub data Thing { file: Text?, known_since: Int, numbers: List<Text?> }
+// `first_parts` has the positions of the things that were in it when a job first numbered it.
+pub data Thing { file: Text?, known_since: Int, numbers: List<Text?>, first_parts: List<Int> = [] }
 
 pub fn Thing.now(self) -> Text? { @numbers[@numbers.size - 1] }
 
@@ -70,7 +71,17 @@ pub fn Museum.after(self, job: Job) -> Museum? {
       and (new != number or job.rows.any(row => row.former == number))
     if is_numbered and not @numbers().has(number) {
       unknown: List<Text?> = List.filled(@jobs.size, none)
-      things.push(Thing { file: none, known_since: job.day, numbers: unknown + [number] })
+      var first_parts = List<Int>()
+      for at, thing in @things {
+        if thing.now() is some(part) and is_in(part, number) { first_parts.push(at) }
+      }
+
+      things.push(Thing {
+        file: none,
+        known_since: job.day,
+        numbers: unknown + [number],
+        first_parts,
+      })
     }
   }
 
@@ -108,7 +119,7 @@ fn is_lettered(number: Str) -> Bool { number[number.size - 1].is_letter() }
 
 pub fn is_in(number: Str, whole: Str) -> Bool { number == whole or sets_above(number).has(whole) }
 
-fn sets_above(number: Str) -> List<Text> {
+pub fn sets_above(number: Str) -> List<Text> {
   var sets = List<Text>()
   for end in "85.1".size..number.size {
     if not number[end].is_digit() { sets.push(number[..end]) }
@@ -151,6 +162,18 @@ pub fn Museum.table_lines(self) -> List<Text> {
 pub fn Museum.numbers_on(self, day: Int, thing: Thing) -> List<Text?> {
   if day < thing.known_since { return [] }
   thing.numbers[@jobs.count(job => job.day < day)..@jobs.count(job => job.day <= day) + 1]
+}
+
+// Whether the thing may have had this number that day, or been a part of what did. One that wasn't
+// known yet may have been anywhere, but a set can only have been where some of its parts were.
+pub fn Museum.may_have_been_in(self, thing: Thing, whole: Str, day: Int) -> Bool {
+  if @numbers_on(day, thing).any(held => held is some(number) and is_in(number, whole)) {
+    return true
+  }
+
+  thing.known_since >= day
+    and (thing.first_parts.is_empty()
+      or thing.first_parts.any(at => @may_have_been_in(@things[at], whole, day)))
 }
 
 // The present numbers of the things that had this one that day, in the order that they had it.
