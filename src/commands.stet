@@ -120,8 +120,7 @@ pub fn look_up(folder: Path, number: Number, date: Date, today: Date) {
   history = collection.load_history()
   listing = checked_listing(collection, history)
   refuse_if_future(date, today)
-  with_files = plan.subjects_of(plan.numbered_files(listing))
-  present = with_files.union(history.recorded_numbers())
+  present = history.present(plan.subjects_of(plan.numbered_files(listing)))
 
   reasons: List<Text> = match lookup.find(history.finished, present, number, date, today) {
     :held(last, earlier) => return report_holders(number, last, earlier)

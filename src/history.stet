@@ -95,15 +95,35 @@ pub fn History.check_repeat(self, corrections: Corrections, allowed_job: Int?) {
 
 // The present numbers of the objects that jobs have numbered. They stay taken even without files,
 // or the table would lead to an object whose number had gone to another.
-pub fn History.recorded_numbers(self) -> Set<Number> {
-  var recorded = Set<Number>()
-  for job in @finished {
-    for number in job.renumbering.dissolved { _ = recorded.swap_remove(number) }
-    for change in job.renumbering.changes { _ = recorded.swap_remove(change.former) }
-    for change in job.renumbering.changes { recorded.add(change.new) }
+pub fn History.recorded_numbers(self) -> Set<Number> { Set.of(@present(Set()).keys()) }
+
+// The numbers that objects have today, each with how many jobs had been done when its object came
+// to be. That's 0, except for a set whose parts jobs had changed before one numbered the set
+// itself.
+pub type Present = Map<Number, Int>
+
+pub fn History.present(self, with_files: Set<Number>) -> Present {
+  var present = Present(), regrouped_by = Map<Number, Int>()
+  for index, job in @finished {
+    changes = job.renumbering.changes
+    sets = Set.of(changes.flat_map(change => change.former.ancestors()))
+    numbered = changes.map(change => {
+      // The parts of a set that keeps its number aren't among the changes.
+      may_be_set = sets.has(change.former) or change.former == change.new
+      made_by = if may_be_set { regrouped_by.get(change.former) else 0 } else { 0 }
+      (change.new, present.get(change.former) else made_by)
+    })
+
+    for number in job.renumbering.dissolved { _ = present.swap_remove(number) }
+    for change in changes { _ = present.swap_remove(change.former) }
+    for (number, since) in numbered { present[number] = since }
+    for set in sets.keys() + changes.flat_map(change => change.new.ancestors()) {
+      regrouped_by[set] = index + 1
+    }
   }
 
-  recorded
+  for number in with_files { present[number] = 0 }
+  present
 }
 
 // A later job only adds rows, so an earlier table is always the start of a later one.

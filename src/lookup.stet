@@ -1,7 +1,7 @@
 // Finds the object that held a number on a date.
 import time { Date }
 import ./corrections { Change }
-import ./history { Job }
+import ./history { Job, Present }
 import ./numbers { Number }
 import ./timeline { after_all, is_close_of, is_during, is_in_order }
 
@@ -40,10 +40,13 @@ spec fn held_it(holder: Holder, jobs: [Job], number: Number, date: Date) -> Bool
   }
 }
 
-// The present number of the object that had this one before `later` jobs, if it's a known object.
-spec fn known_now(later: [Job], present: Set<Number>, number: Number) -> Number? {
-  now = after_all(later, number) else return none
-  if number.can_be_written() and present.has(now) { now } else { none }
+// The present number of the known object that had this one after the first `done` jobs.
+spec fn known_now(jobs: [Job], done: Int, present: Present, number: Number) -> Number? {
+  require 0 <= done <= jobs.size
+
+  now = after_all(jobs[done..], number) else return none
+  since = present.get(now) else return none
+  if number.can_be_written() and since <= done { now } else { none }
 }
 
 spec fn Holder.is_known_as(self, number: Number) -> Bool {
@@ -55,8 +58,7 @@ spec fn is_held_after(jobs: [Job], number: Number) -> Bool {
   any first: Number { first.can_be_written() and after_all(jobs, first) == number }
 }
 
-// `present` has all the numbers that objects are known to have today.
-pub fn find(jobs: [Job], present: Set<Number>, number: Number, date: Date, today: Date) -> Answer {
+pub fn find(jobs: [Job], present: Present, number: Number, date: Date, today: Date) -> Answer {
   proved require is_in_order(jobs)
 
   // Whatever is named had the number at some time that day.
@@ -69,7 +71,7 @@ pub fn find(jobs: [Job], present: Set<Number>, number: Number, date: Date, today
   // given a vacant number outside any job, nothing says on which day, so the answer may say that
   // instead.
   claim every count in 0..=jobs.size {
-    if is_close_of(jobs, count, date) and known_now(jobs[count..], present, number) is some(now) {
+    if is_close_of(jobs, count, date) and known_now(jobs, count, present, number) is some(now) {
       if is_held_after(jobs[..count], number) {
         result is :held(last, _) and last.is_known_as(now)
       } else {
@@ -82,7 +84,7 @@ pub fn find(jobs: [Job], present: Set<Number>, number: Number, date: Date, today
   claim every at, job in jobs {
     if job.date == date
         and job.takes_away(number)
-        and known_now(jobs[at..], present, number) is some(now) {
+        and known_now(jobs, at, present, number) is some(now) {
       result is :held(last, earlier) and any holder in earlier + [last] { holder.is_known_as(now) }
     }
   }
@@ -98,7 +100,7 @@ pub fn find(jobs: [Job], present: Set<Number>, number: Number, date: Date, today
     invariant every earlier in 0..at {
       if jobs[earlier].date == date
           and jobs[earlier].takes_away(number)
-          and known_now(jobs[earlier..], present, number) is some(now) {
+          and known_now(jobs, earlier, present, number) is some(now) {
         any holder in holders { holder.is_known_as(now) }
       }
     }
@@ -106,13 +108,13 @@ pub fn find(jobs: [Job], present: Set<Number>, number: Number, date: Date, today
     prove if job.date == date { is_during(jobs, at, date) }
     if job.date == date
         and job.takes_away(number)
-        and follow(jobs[at..], present, number) is some(holder) {
+        and follow(jobs, at, present, number) is some(holder) {
       holders.push(holder)
     }
   }
 
   prove is_during(jobs, done, date)
-  at_close = follow(jobs[done..], present, number)
+  at_close = follow(jobs, done, present, number)
   is_evident = at_close is some(:known(_, _)) | some(:split(_))
   vacated_by = if is_evident and date >= today {
     none
@@ -133,22 +135,41 @@ pub fn find(jobs: [Job], present: Set<Number>, number: Number, date: Date, today
   }
 }
 
-// What `later` jobs have made of the object that held the number just before them.
-fn follow(later: [Job], present: Set<Number>, number: Number) -> Holder? {
-  claim if result is some(holder) { is_outcome(holder, later, number) }
-  claim if known_now(later, present, number) is some(now) {
+// What has become of the object that held the number after the first `done` jobs.
+fn follow(jobs: [Job], done: Size, present: Present, number: Number) -> Holder? {
+  require done <= jobs.size
+  claim if result is some(holder) { is_outcome(holder, jobs[done..], number) }
+  claim if known_now(jobs, done, present, number) is some(now) {
     result is some(holder) and holder.is_known_as(now)
   }
 
+  later = jobs[done..]
   whole = timeline.forward(later, number)
-  departed = departed_parts(later, number, whole)
-  if whole is some(now)
-      and present.any(piece => piece.is_within(now) and was_within(later, piece, number)) {
+  departed =
+    departed_parts(later, number, whole).filter(part => was_there(part, later, done, present))
+  if whole is some(now) and was_there(Change { former: number, new: now }, later, done, present) {
     return :known(now, departed)
   }
 
   if not departed.is_empty() { return :split(departed) }
-  if whole is some(now) and now != number { :unrecorded(now) } else { none }
+
+  // Anything that's under that number now came from elsewhere.
+  now = try whole
+  if now == number or present.any((piece, _) => piece.is_within(now)) {
+    none
+  } else {
+    :unrecorded(now)
+  }
+}
+
+// Whether something under the new number was under the former one after the first `done` jobs.
+fn was_there(change: Change, later: [Job], done: Int, present: Present) -> Bool {
+  claim if present.get(change.new) is some(since) and since <= done { result }
+
+  if present.get(change.new) is some(since) and since <= done { return true }
+  present.any((piece, since) => {
+    since <= done and piece.is_within(change.new) and was_within(later, piece, change.former)
+  })
 }
 
 fn was_within(later: [Job], piece: Number, whole: Number) -> Bool {

@@ -3,7 +3,7 @@ import ./history { History }
 
 // Asks on January 31, when the files carry the numbers `with_files`.
 fn ask(history: History, with_files: Str, former: Str, day: Int) -> Answer {
-  present = numbers_of(with_files).union(history.recorded_numbers())
+  present = history.present(numbers_of(with_files))
   find(history.finished, present, number(former), january(day), january(31))
 }
 
@@ -45,6 +45,21 @@ test "a new set didn't exist before its parts were joined" {
   var history = History {}
   add_job(edit history, 10, "85.1 85.2", "85.1>85.7a 85.2>85.7b")
   expect ask(history, "85.7a 85.7b", "85.7", 9) == :unknown
+}
+
+test "a set that was made later isn't among the parts that have left" {
+  var history = History {}
+  add_job(edit history, 10, "85.1.1 85.2", "85.2>85.1.2a")
+  add_job(edit history, 20, "85.1.1 85.1.2a", "85.1.2>85.9")
+  expect ask(history, "85.1.1 85.9a", "85.1", 9) == only("85.1")
+  expect ask(history, "85.1.1 85.9a", "85.1", 11) == only("85.1", "85.1.2>85.9")
+}
+
+test "an object without files was there before its only known part left" {
+  var history = History {}
+  add_job(edit history, 10, "85.1b", "85.1b>85.9")
+  add_job(edit history, 20, "85.9", "85.1>85.5")
+  expect ask(history, "85.9", "85.1", 9) == only("85.5", "85.1b>85.9")
 }
 
 test "a set's answer names the parts that have left it" {
