@@ -388,6 +388,19 @@ test "a set that was made later isn't the answer for an earlier date" with scena
   })
 }
 
+test "a set is still found on the day that its parts were promoted" with scenarios {
+  with_museum("85.1a.jpg 85.1b.jpg 85.2.jpg", "", () => {
+    apply_on(5, "85.1a>85.8 85.1b>85.9")
+    expect run_command("lookup m 85.1 2020-01-05").stdout == "85.8\n85.9\n"
+
+    apply_on(5, "85.2>85.1")
+    expect run_command("lookup m 85.1 2020-01-05") == CommandResult {
+      stdout: "85.1\n",
+      stderr: "renumber: earlier that day, 85.1 belonged to what is now 85.8 and 85.9\n",
+    }
+  })
+}
+
 const swap_sheet = "85.1>85.2 85.2>85.1"
 
 // Returns the message.
