@@ -698,6 +698,8 @@ fn check_lookup(modeled: Museum, number: Str, day: Int) {
   expect is_subsequence(holders, named)
   if not holders.is_empty() { expect not answer.stderr.contains("nothing shows") }
 
+  if modeled.things.any(thing => modeled.was_in(thing, number, day)) { expect not named.is_empty() }
+
   // Whatever is named has something in it that was under the number that day.
   for name in named {
     contents = modeled.things.filter(thing => thing.now() is some(now) and is_in(now, name))

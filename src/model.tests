@@ -164,13 +164,14 @@ pub fn Museum.numbers_on(self, day: Int, thing: Thing) -> List<Text?> {
   thing.numbers[@jobs.count(job => job.day < day)..@jobs.count(job => job.day <= day) + 1]
 }
 
-// Whether the thing may have had this number that day, or been a part of what did. One that wasn't
-// known yet may have been anywhere, but a set can only have been where some of its parts were.
-pub fn Museum.may_have_been_in(self, thing: Thing, whole: Str, day: Int) -> Bool {
-  if @numbers_on(day, thing).any(held => held is some(number) and is_in(number, whole)) {
-    return true
-  }
+// Whether the thing had this number that day, or was a part of what did.
+pub fn Museum.was_in(self, thing: Thing, whole: Str, day: Int) -> Bool {
+  @numbers_on(day, thing).any(held => held is some(number) and is_in(number, whole))
+}
 
+// A thing that wasn't known yet may have been anywhere, but a set only where its parts were.
+pub fn Museum.may_have_been_in(self, thing: Thing, whole: Str, day: Int) -> Bool {
+  if @was_in(thing, whole, day) { return true }
   thing.known_since >= day
     and (thing.first_parts.is_empty()
       or thing.first_parts.any(at => @may_have_been_in(@things[at], whole, day)))
