@@ -17,6 +17,12 @@ pub fn Job.takes_away(self, number: Number) -> Bool {
     or @renumbering.changes.any(change => change.former == number and change.new != number)
 }
 
+// Whether the holder of `former` was this set or a part of it, and is still that after this job.
+pub fn Job.keeps_in(self, set: Number, former: Number) -> Bool {
+  new = @corrections.successor(former) else return false
+  former.is_within(set) and new.is_within(set) and (former == set) == (new == set)
+}
+
 pub data OpenJob { job: Job, moves: List<Move> }
 
 // All that's saved. Beginning, finishing and reversing a job each replace it in one step.

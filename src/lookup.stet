@@ -106,9 +106,7 @@ pub fn find(jobs: [Job], present: Present, number: Number, date: Date, today: Da
     }
 
     prove if job.date == date { is_during(jobs, at, date) }
-    if job.date == date
-        and job.takes_away(number)
-        and follow(jobs, at, present, number) is some(holder) {
+    if job.date == date and displaced_by(jobs, at, present, number) is some(holder) {
       holders.push(holder)
     }
   }
@@ -132,6 +130,35 @@ pub fn find(jobs: [Job], present: Present, number: Number, date: Date, today: Da
     :reissued(since_job, holder)
   } else {
     :vacant(since_job)
+  }
+}
+
+// What has become of the object that lost the number in the job at this position. A set that's
+// known only from its parts has no change of its own, and loses its number when the last of them
+// leaves.
+fn displaced_by(jobs: [Job], at: Size, present: Present, number: Number) -> Holder? {
+  require at < jobs.size
+  claim if result is not none or jobs[at].takes_away(number) {
+    result == follow(jobs, at, present, number)
+  }
+
+  job = jobs[at]
+  if job.takes_away(number) { return follow(jobs, at, present, number) }
+  if not job.renumbering.changes.any(change => change.former.is_strictly_within(number)) {
+    return none
+  }
+
+  holder = try follow(jobs, at, present, number)
+  if holder is :known(_, departed) | :split(departed)
+      and departed.any(part => job.keeps_in(number, part.former)) {
+    return none
+  }
+
+  match holder {
+    :known(now, _)
+      if has_piece(now, jobs[at..], at, present, former => job.keeps_in(number, former)) => none
+    :unrecorded(_) => none
+    else => holder
   }
 }
 
@@ -167,13 +194,23 @@ fn was_there(change: Change, later: [Job], done: Int, present: Present) -> Bool 
   claim if present.get(change.new) is some(since) and since <= done { result }
 
   if present.get(change.new) is some(since) and since <= done { return true }
-  present.any((piece, since) => {
-    since <= done and piece.is_within(change.new) and was_within(later, piece, change.former)
-  })
+  has_piece(change.new, later, done, present, former => former.is_within(change.former))
 }
 
-fn was_within(later: [Job], piece: Number, whole: Number) -> Bool {
-  timeline.backward(later, piece) is some(former) and former.is_within(whole)
+// Whether something under `now` was there after the first `done` jobs, with a number that passes.
+fn has_piece(
+  now: Number,
+  later: [Job],
+  done: Int,
+  present: Present,
+  passes: fn(Number) -> Bool,
+) -> Bool {
+  present.any((piece, since) => {
+    since <= done
+      and piece.is_within(now)
+      and timeline.backward(later, piece) is some(former)
+      and passes(former)
+  })
 }
 
 // A part can only leave by a correction of its own, so those are all that's searched.

@@ -70,6 +70,15 @@ test "a set's answer names the parts that have left it" {
   expect ask(history, files, "85.2", 9) == :held(:split(changes("85.2a>85.2 85.2b>85.9")), [])
 }
 
+test "a set loses its number when its last part leaves, even if they come back" {
+  var history = History {}
+  add_job(edit history, 10, "85.1a 85.1b", "85.1a>85.8")
+  add_job(edit history, 15, "85.8 85.1b", "85.1b>85.9")
+  add_job(edit history, 20, "85.8 85.9", "85.8>85.1a 85.9>85.1b")
+  expect ask(history, "85.1a 85.1b", "85.1", each(10, 15, 20)) == only("85.1")
+  expect ask(history, "85.1a 85.1b", "85.1", 16) == :unknown
+}
+
 test "a part with no files follows its parent" {
   var history = History {}
   add_job(edit history, 10, "85.1a", "85.1>85.2")
