@@ -711,7 +711,12 @@ fn check_lookup(modeled: Museum, number: Str, day: Int) {
   expect is_subsequence(holders, named)
   if not holders.is_empty() { expect not answer.stderr.contains("nothing shows") }
 
-  if modeled.things.any(thing => modeled.was_in(thing, number, day)) { expect not named.is_empty() }
+  // What was under the number that day is named, or else the lookup says how it ended.
+  were_there = modeled.things.filter(thing => modeled.was_in(thing, number, day))
+  if named.is_empty() and not were_there.is_empty() {
+    expect were_there.all(thing => thing.now() is none)
+    expect answer.stderr.contains("to one of its parts")
+  }
 
   // Whatever is named has something in it that was under the number that day.
   for name in named {
@@ -779,10 +784,12 @@ test "files, the table and lookups agree with a simple model" (
   })
 }
 
+const seed_with_an_ended_object = 269
+
 // Generated sheets are so often refused that they seldom make a history of three jobs.
 test "a long history agrees with the simple model" with scenarios {
   set_time_limit(120s)
-  var rng = random.new(each(0..30))
+  var rng = random.new(each(List.filled_by(30, seed => seed) + [seed_with_an_ended_object]))
   with_museum("", "", () => {
     var objects = List<Text>()
     for _ in 0..5 { objects.push(Museum.of([]).random_number(edit rng)) }
