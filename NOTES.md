@@ -31,6 +31,7 @@
 - A finished job can't be reversed, so a mistake is mended by a new job. A reversed job leaves no rows in the table.
 - A lookup of a set names the parts that have left it. If nothing is left of the set, it prints each part's present number. A part that nothing records is taken to have followed its parent, with a note.
 - A set with no files of its own is known from its parts until a job numbers it. So it isn't the answer for a date on which they were all elsewhere.
+- If an object has given its number to a part, and none of its parts can be traced back to the date, a lookup names that job and no object.
 - The table is written again from the history at each job. If someone has changed or added to its rows, other than by a row for a later job, jobs are refused until it's moved aside.
 - A line of the table is a row for a job if it has a whole number in the job column and an object number in any column, however a spreadsheet has saved it. Jobs are told apart by their numbers alone. A table that can't be read stops the command.
 - A folder counts as a collection if it has a .renumber.json, even one whose only job was reversed.

@@ -130,6 +130,10 @@ pub fn look_up(folder: Path, number: Number, date: Date, today: Date) {
       "job {job} left {number} vacant, and nothing records whether it was in use again by {date}",
       "the object that took it is now {present_numbers(holder).join(" and ")}",
     ]
+    :ended(job, day, then) => [
+      "job {job} of {day} gave that object's number, by then {then}, to one of its parts",
+      "look up {then} on that date for the parts that it had",
+    ]
   }
 
   fail Refusal { reasons }

@@ -18,6 +18,8 @@ pub type Answer =
   | vacant(since_job: Int)
   // Someone has used the number again since that job, and nothing records on which day.
   | reissued(since_job: Int, holder: Holder)
+  // It has given its number to one of its parts, and none of them can be traced back to the date.
+  | ended(in_job: Int, on: Date, last_number: Number)
 
 // Whether this is what `later` jobs made of whatever had the number just before them.
 spec fn is_outcome(holder: Holder, later: [Job], number: Number) -> Bool {
@@ -125,12 +127,41 @@ pub fn find(jobs: [Job], present: Present, number: Number, date: Date, today: Da
   }
 
   if holders.pop() is some(last) { return :held(last, holders) }
-  since_job = vacated_by else return :unknown
-  if is_evident and at_close is some(holder) {
-    :reissued(since_job, holder)
-  } else {
-    :vacant(since_job)
+  if vacated_by is some(job) and is_evident and at_close is some(holder) {
+    return :reissued(job, holder)
   }
+
+  why_no_holder(jobs, done, number, date, vacated_by)
+}
+
+fn why_no_holder(jobs: [Job], done: Size, number: Number, date: Date, vacated_by: Int?) -> Answer {
+  claim result is :ended(_, _, _) | :vacant(_) | :unknown
+
+  for at, job in jobs {
+    was_held = if at < done {
+      job.date == date and job.takes_away(number)
+    } else {
+      at == done and vacated_by is none
+    }
+
+    if was_held and end_of(jobs, at, number) is some(ended) { return ended }
+  }
+
+  if vacated_by is some(job) { :vacant(job) } else { :unknown }
+}
+
+// Finds the job that dissolved what had this number after the first `done` jobs.
+fn end_of(jobs: [Job], done: Size, number: Number) -> Answer? {
+  claim result is none | some(:ended(_, _, _))
+
+  var then = number
+  for at in done..jobs.size {
+    job = jobs[at]
+    if job.renumbering.dissolved.has(then) { return :ended(at + 1, job.date, then) }
+    then = try job.corrections.successor(then)
+  }
+
+  none
 }
 
 // What has become of the object that lost the number in the job at this position. A set that's
