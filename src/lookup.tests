@@ -93,3 +93,12 @@ test "a number that was used again outside any job isn't given a date" {
   expect ask(history, "85.1 85.2", "85.1", 20) == :reissued(1, known("85.1"))
   expect ask(history, "85.1 85.2", "85.1", 31) == only("85.1")
 }
+
+test "a job that takes a part from a set shows that its number was in use again" {
+  var history = History {}
+  add_job(edit history, 10, "85.1", "85.1>85.2")
+  add_job(edit history, 20, "85.1a 85.1b 85.2", "85.1b>85.9")
+  files = "85.1a 85.2 85.9"
+  expect ask(history, files, "85.1", 19) == :reissued(1, known("85.1", "85.1b>85.9"))
+  expect ask(history, files, "85.1", each(20, 21)) == only("85.1")
+}
