@@ -784,12 +784,13 @@ test "files, the table and lookups agree with a simple model" (
   })
 }
 
-const seed_with_an_ended_object = 269
+// These reach an object that gives way to a later part, and a part that leaves a reused number.
+const rare_seeds: List<Int> = [269, 273]
 
 // Generated sheets are so often refused that they seldom make a history of three jobs.
 test "a long history agrees with the simple model" with scenarios {
   set_time_limit(120s)
-  var rng = random.new(each(List.filled_by(30, seed => seed) + [seed_with_an_ended_object]))
+  var rng = random.new(each(List.filled_by(30, seed => seed) + rare_seeds))
   with_museum("", "", () => {
     var objects = List<Text>()
     for _ in 0..5 { objects.push(Museum.of([]).random_number(edit rng)) }
