@@ -262,7 +262,7 @@ fn departed_parts(later: [Job], number: Number, whole_now: Number?) -> List<Chan
   departed
 }
 
-// The job after which nothing had this number, unless a later one of these filled it again.
+// The job after which nothing had this number, unless a later one filled it or found it in use.
 fn job_that_vacated(jobs: [Job], number: Number) -> Int? {
   claim if is_held_after(jobs, number) { result is none }
 
@@ -272,6 +272,7 @@ fn job_that_vacated(jobs: [Job], number: Number) -> Int? {
 
     if job.renumbering.changes.any(change => change.new.is_within(then)) { return none }
     then = job.corrections.predecessor(then) else return at + 1
+    if job.renumbering.changes.any(change => change.former.is_within(then)) { return none }
   }
 
   none
