@@ -39,3 +39,10 @@ test "a history reads back as it was saved" {
 test "a table of any bytes can be read for its jobs" (contents: List<u8>) {
   _ = latest_job_in_table(contents)
 }
+
+test "a job is found in a table that was saved as UTF-16" {
+  text = table_of_former_numbers(two_jobs().finished)
+  var contents: List<u8> = [0xff, 0xfe]
+  for byte in text.bytes { contents.put_le16(u16(byte)) }
+  expect latest_job_in_table(contents) == 2
+}
