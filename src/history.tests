@@ -82,3 +82,6 @@ test "a table shows the same jobs, however a spreadsheet has saved it" {
   text = rows.map(row => line_of(row, separator, quoting)).join(each("\n", "\r\n", "\r"))
   expect (latest_job_in_table(encoded(text, each(Encoding.all))) else 0) == job_count
 }
+
+// A total isn't a job's row, though 9.00 could be an object number.
+expect latest_job_in_table("date,job,former,new,reason\ntotal,9.00,,,\n") is none
