@@ -306,6 +306,18 @@ test "a missing file stops the job, until it's skipped" with scenarios {
   })
 }
 
+test "a folder that was replaced by a link can be skipped" with scenarios {
+  with_museum(tangle_files, tangle, () => {
+    interrupt_tangle_mid_swap()
+    main_host().run_function(() => {
+      io.rename("m/d", "m/.moved")
+      file_details.make_symlink(".moved", "m/d")
+    })
+
+    expect run_command("{each("finish", "reverse")} m --skip-missing").exit_code == 0
+  })
+}
+
 test "nothing waives a stranger that's in the way" with scenarios {
   with_museum(tangle_files, tangle, () => {
     interrupt_tangle_mid_swap()
