@@ -318,6 +318,43 @@ test "a folder that was replaced by a link can be skipped" with scenarios {
   })
 }
 
+type Replacement = nothing | file | folder | link
+
+// Moves something out of the collection's sight, and puts something else at its name.
+fn replace_with(replacement: Replacement, path: Str) {
+  main_host().run_function(() => {
+    place = system.any_path(path)
+    io.rename(place, "m/.moved")
+    match replacement {
+      :nothing => {}
+      :file => io.save(place, "stranger")
+      :folder => io.make_folders(place)
+      :link => file_details.make_symlink(".moved", place)
+    }
+  })
+}
+
+fn files_at_temporary_names() -> List<Text> {
+  all_files().keys().filter(path => path.contains("/.renumber-"))
+}
+
+test "whatever replaces a file or a folder, the job can be ended without it" with scenarios {
+  with_museum(tangle_files, tangle, () => {
+    interrupt_tangle_mid_swap()
+    path = each(files_at_temporary_names() + ["m/d", "m/85.1.jpg", "m/85.5.jpg", "m/d/85.1a.pdf"])
+    replace_with(each(Replacement.all), path)
+
+    command = "{each("finish", "reverse")} m --skip-missing"
+    var result = run_command(command)
+    if result.stderr.contains("{path.trim_prefix("m/")} is in the way") {
+      main_host().run_function(() => io.rename(system.any_path(path), "aside"))
+      result = run_command(command)
+    }
+
+    expect result.exit_code == 0
+  })
+}
+
 test "nothing waives a stranger that's in the way" with scenarios {
   with_museum(tangle_files, tangle, () => {
     interrupt_tangle_mid_swap()
