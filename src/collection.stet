@@ -124,8 +124,11 @@ pub fn Collection.rename(self, step: Rename) {
   @folder.sync(folder_of(step))
 }
 
-pub fn Collection.sync_folders_of(self, renames: [Rename]) {
-  for folder in Set.of(renames.map(rename => folder_of(rename))) { @folder.sync(folder) }
+// Leaves out a folder that's no longer in the listing, whose files count as missing.
+pub fn Collection.sync_folders_of(self, renames: [Rename], listing: Listing) {
+  for folder in Set.of(renames.map(rename => folder_of(rename))) {
+    if folder.is_empty() or listing.get(folder)?.kind is some(:folder) { @folder.sync(folder) }
+  }
 }
 
 fn folder_of(rename: Rename) -> Text { split_path(rename.to).0.trim_suffix("/") }

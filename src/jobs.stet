@@ -151,9 +151,10 @@ fn settle(collection: Collection, moves: [Move], waivers: Waivers) -> Listing {
   }
 
   // A run that was killed may have made a rename that isn't durable yet.
-  collection.sync_folders_of(moves.map(move => move.rename))
+  at_start = collection.list()
+  collection.sync_folders_of(moves.map(move => move.rename), at_start)
 
-  before = survey(moves, collection.list())
+  before = survey(moves, at_start)
   refuse_if_any(troubles(before, waivers))
   for step in in_order(before.remaining) { collection.rename(step) }
 
