@@ -355,6 +355,18 @@ test "whatever replaces a file or a folder, the job can be ended without it" wit
   })
 }
 
+test "a copy that's left at a temporary name is pointed out" with scenarios {
+  with_museum(tangle_files, tangle, () => {
+    interrupt_tangle_mid_swap()
+    path = files_at_temporary_names()[0]
+    replace_with(:file, path)
+    expect run_command("finish m --skip-missing").stderr.lines() == [
+      "renumber: skipped the file that should be 85.2.jpg",
+      "renumber: the hidden file {path.trim_prefix("m/")} may be a copy of it",
+    ]
+  })
+}
+
 test "nothing waives a stranger that's in the way" with scenarios {
   with_museum(tangle_files, tangle, () => {
     interrupt_tangle_mid_swap()
