@@ -352,6 +352,9 @@ test "whatever replaces a file or a folder, the job can be ended without it" wit
     }
 
     expect result.exit_code == 0
+    for hidden in files_at_temporary_names() {
+      expect result.stderr.contains(hidden.trim_prefix("m/"))
+    }
   })
 }
 
