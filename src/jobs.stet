@@ -7,7 +7,7 @@ import ./history { History, Job, OpenJob, latest_job_in_table, table_of_former_n
 import ./plan
 import ./recovery { are_at_goals, is_underway }
 import ./refusal { Refusal, refuse_if_any }
-import ./renames { in_order }
+import ./renames { Rename, in_order }
 import ./report
 import ./survey { Listing, Move, Survey, is_at, survey }
 
@@ -163,8 +163,15 @@ fn settle(collection: Collection, moves: [Move], waivers: Waivers) -> Listing {
   proof recovery.nothing_is_left_at_the_end(moves, listing, after.remaining)
   refuse_if_any(troubles(after, waivers))
   refuse_if_any(after.remaining.map(rename => "{rename.from} was moved by another program"))
-  for rename in after.missing { report.warn("skipped the file that should be {rename.to}") }
+  for rename in after.missing { report_skipped(rename, listing) }
   listing
+}
+
+fn report_skipped(rename: Rename, listing: Listing) {
+  report.warn("skipped the file that should be {rename.to}")
+  if listing.has(rename.temporary_path()) {
+    report.warn("the hidden file {rename.temporary_path()} may be a copy of it")
+  }
 }
 
 pub fn troubles(found: Survey, waivers: Waivers) -> List<Text> {
