@@ -65,6 +65,15 @@ test "a plan is refused if a file can't have its new name" with scenarios {
   })
 }
 
+test "a job is refused if one of its temporary names is taken" with scenarios {
+  with_museum("85.1.jpg 85.2.jpg", swap_sheet, () => {
+    inode = main_host().run_function(() => io.stat("m/85.1.jpg")?.inode) else panic("it was added")
+    add_files(".renumber-{inode}")
+    expect expect_refusal("{each("apply", "plan")} m c.csv")
+      == "renumber: .renumber-{inode} is in the way: move it aside\n"
+  })
+}
+
 test "what can't be read is a failure" with scenarios {
   with_museum("85.1.jpg", "85.1>85.2", () => {
     expect run_command("plan m x.csv") == failed(2, ["x.csv: no such file or folder"])
