@@ -34,7 +34,7 @@ pub fn derive(
   take recorded: Set<Number>,
   allows_unknown: Bool,
 ) -> Plan {
-  claim if succeeds and is_ordinary(result.moves, listing) { is_underway(result.moves, listing) }
+  claim if succeeds and is_ordinary(result.moves) { is_underway(result.moves, listing) }
   claim if succeeds {
     are_moves_for(result.moves, numbered_files(listing), corrections)
   }
@@ -120,7 +120,7 @@ fn is_affected(name: FileName, corrections: Corrections) -> Bool {
 
 fn moves_of(files: Map<Text, FileName>, corrections: Corrections, listing: Listing) -> List<Move> {
   proved require every path, name in files { is_numbered(listing, path, name) }
-  claim if succeeds and is_ordinary(result, listing) { is_underway(result, listing) }
+  claim if succeeds and is_ordinary(result) { is_underway(result, listing) }
   claim if succeeds { are_moves_for(result, files, corrections) }
 
   var moves = List<Move>(), reasons = List<Text>(), source_by_goal = Map<Text, Text>()

@@ -163,13 +163,8 @@ pub proof fn nothing_is_left_at_the_end(moves: [Move], listing: Listing, remaini
   }
 }
 
-// The two things that the proofs take for granted of a new job: no two of its files are hard links
-// to each other, and nothing has one of their temporary names.
-pub spec fn is_ordinary(moves: [Move], listing: Listing) -> Bool {
-  moves.all_distinct(move => move.rename.inode) and every move in moves {
-    move.rename.temporary_path() returns _ and not listing.has(move.rename.temporary_path())
-  }
-}
+// What the proofs take for granted of a new job: no two of its files are hard links to each other.
+pub spec fn is_ordinary(moves: [Move]) -> Bool { moves.all_distinct(move => move.rename.inode) }
 
 // Whether this takes a file from where it is to a name in the same folder that isn't hidden.
 pub spec fn is_fresh(move: Move, listing: Listing) -> Bool {
@@ -185,10 +180,14 @@ pub proof fn a_new_job_is_underway(moves: [Move], listing: Listing) {
     not listing.has(move.rename.to) or any other in moves { other.rename.from == move.rename.to }
   }
 
-  claim if is_ordinary(moves, listing) { is_underway(moves, listing) }
+  require every move in moves {
+    move.rename.temporary_path() returns _ and not listing.has(move.rename.temporary_path())
+  }
+
+  claim if is_ordinary(moves) { is_underway(moves, listing) }
 
   // A temporary name is hidden, so it can't be a goal.
-  prove if is_ordinary(moves, listing) {
+  prove if is_ordinary(moves) {
     every move in moves { is_hidden(move.rename.temporary_path()) }
   }
 }
