@@ -24,7 +24,7 @@
 - A number stays taken while it or one of its parts has a file, or was numbered by a job. But a set with no files of its own may give its number to one of its parts.
 - Numbers keep their spelling. A job is refused if a correction's number differs from a known one only by leading zeros or capitals, unless it corrects that spelling.
 - A symbolic link is renamed like a file, and what it points to isn't changed. A link to a file that will be renamed gets a warning.
-- A file in a cycle waits in its own folder as .renumber-INODE.
+- A file in a cycle waits in its own folder as .renumber-INODE. A job is refused if that name is taken for any of its files, and `--skip-missing` points out a file that's left there.
 - A job keeps the date that it began with, however late it's finished. Today is the machine's local date, and a future date is refused.
 - While a job is unfinished, lookups and other jobs are refused. A file that arrives meanwhile keeps its name, with a warning if the corrections would have changed it.
 - A new job is refused if `--repeat` names a job that hasn't been finished yet.

@@ -169,6 +169,17 @@ fn moves_of(files: Map<Text, FileName>, corrections: Corrections, listing: Listi
     reasons.push("{source_by_goal[goal]} can't become {goal}, which exists")
   }
 
+  for at, move in moves {
+    invariant if reasons.is_empty() {
+      every done in moves[..at] {
+        done.rename.temporary_path() returns _ and not listing.has(done.rename.temporary_path())
+      }
+    }
+
+    temporary = move.rename.temporary_path()
+    if listing.has(temporary) { reasons.push("{temporary} is in the way: move it aside") }
+  }
+
   refuse_if_any(reasons)
   proof recovery.a_new_job_is_underway(moves, listing)
   moves
