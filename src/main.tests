@@ -287,6 +287,19 @@ test "a sheet that has gained a row doesn't swap back" with scenarios {
   })
 }
 
+test "a sheet that repeats two jobs is told of both" with scenarios {
+  with_museum("85.1.jpg 85.2.jpg 85.3.jpg 85.4.jpg", "", () => {
+    apply_on(5, swap_sheet)
+    apply_on(7, "85.3>85.4 85.4>85.3")
+    write_sheet("{swap_sheet} 85.3>85.4 85.4>85.3")
+    expect run_command("apply m c.csv") == failed(1, [
+      "job 1 of 2020-01-05 already corrected 85.1 to 85.2",
+      "job 2 of 2020-01-07 already corrected 85.3 to 85.4",
+      "to do that again, to the object that now has the number, pass --repeat 2",
+    ])
+  })
+}
+
 test "a file that was edited in place stops the job, until it's accepted" with scenarios {
   with_museum(tangle_files, tangle, () => {
     interrupt_tangle_mid_swap()
