@@ -300,6 +300,26 @@ test "a sheet that repeats two jobs is told of both" with scenarios {
   })
 }
 
+test "taking the advice to repeat swaps back just the jobs that it named" with scenarios {
+  with_museum("85.1a 85.1b 85.2a 85.2b 85.3a 85.3b", "", () => {
+    var again = List<Text>()
+    for job in 1..=3 {
+      corrections = "85.{job}a>85.{job}b 85.{job}b>85.{job}a"
+      apply_on(job, corrections)
+      if each(true, false) { again.push(corrections) }
+    }
+
+    write_sheet(again.join(" "))
+    advice = run_command("plan m c.csv").stderr
+    expect advice.contains("--repeat") != again.is_empty()
+    latest = advice.cut_text("--repeat ").1 else return
+    expect run_command("apply m c.csv --repeat {latest.trim()}").exit_code == 0
+    for job in 1..=3 {
+      expect (read_file("m/85.{job}a") == "85.{job}a") == advice.contains("job {job} of")
+    }
+  })
+}
+
 test "a file that was edited in place stops the job, until it's accepted" with scenarios {
   with_museum(tangle_files, tangle, () => {
     interrupt_tangle_mid_swap()
