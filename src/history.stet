@@ -3,7 +3,7 @@ import csv
 import json { Json }
 import time { Date }
 import ./catalog { Renumbering }
-import ./corrections { Corrections }
+import ./corrections { Change, Corrections }
 import ./numbers { Number }
 import ./refusal { Refusal }
 import ./survey { Move }
@@ -81,22 +81,39 @@ pub fn History.check_repeat(self, corrections: Corrections, allowed_job: Int?) {
   for index, job in reverse @finished {
     invariant every at in index..@finished.size { not repeats(corrections, @finished[at]) }
 
-    for former, new in corrections.new_by_former {
-      if former == new or job.corrections.new_by_former.get(former) != new { continue }
-      if allowed_job == index + 1 { return }
-      fail Refusal {
-        reasons: [
-          "job {index + 1} of {job.date} already corrected {former} to {new}",
-          "to do that again, to the object that now has the number, pass --repeat {index + 1}",
-        ],
-      }
-    }
+    if repeated_row(corrections, job) is none { continue }
+    if allowed_job == index + 1 { return }
+    advice = "to do that again, to the object that now has the number, pass --repeat {index + 1}"
+    fail Refusal { reasons: @describe_repeats(corrections) + [advice] }
   }
 
   // Otherwise this job could get that number, and the same command would then repeat it.
   if allowed_job is some(number) and not (1 <= number <= @finished.size) {
     fail Refusal { reasons: ["there is no job {number} to repeat"] }
   }
+}
+
+fn repeated_row(corrections: Corrections, job: Job) -> Change? {
+  claim (result is not none) == repeats(corrections, job)
+
+  for former, new in corrections.new_by_former {
+    if former != new and job.corrections.new_by_former.get(former) == new {
+      return Change { former, new }
+    }
+  }
+
+  none
+}
+
+// Naming the latest job allows the earlier ones' rows too, so the user is told of each job.
+fn History.describe_repeats(self, corrections: Corrections) -> List<Text> {
+  var lines = List<Text>()
+  for index, job in @finished {
+    row = repeated_row(corrections, job) else continue
+    lines.push("job {index + 1} of {job.date} already corrected {row.former} to {row.new}")
+  }
+
+  lines
 }
 
 // The present numbers of the objects that jobs have numbered. They stay taken even without files,
