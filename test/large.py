@@ -30,3 +30,20 @@ assert len(open("m/former-numbers.csv").readlines()) == 1 + 3 * ITEMS
 assert run("lookup", "m", "1985.0.2999a", "2020-01-04") == "1985.0.3000a\n"
 assert run("lookup", "m", "1985.0", "2020-01-04") == "1985.0\n"
 assert run("status", "m").endswith("no job is unfinished\n")
+
+
+def seconds_to_look_up(number):
+    before = os.times().children_user
+    run("lookup", "hoard", number, "2020-01-04")
+    return os.times().children_user - before
+
+
+# A set with many departed parts takes about as long as one part, since both read the history.
+os.mkdir("hoard")
+with open("c.csv", "w") as sheet:
+    sheet.write("former,new\n")
+    sheet.writelines(f"1985.1.{item},1986.1.{item}\n" for item in range(60_000))
+
+run("apply", "hoard", "c.csv", "--date", "2020-01-05", "--without-files")
+one_part, whole_set = seconds_to_look_up("1985.1.7"), seconds_to_look_up("1985.1")
+assert whole_set < 1 + 10 * one_part, (one_part, whole_set)
