@@ -248,18 +248,18 @@ fn has_piece(
 fn departed_parts(later: [Job], number: Number, whole_now: Number?) -> List<Change> {
   claim are_parts(result, later, number)
 
-  var departed = List<Change>()
+  var departed = Set<Change>()
   for at, job in later {
     for corrected, _ in job.corrections.new_by_former {
       former = timeline.backward(later[..at], corrected) else continue
       if not former.is_strictly_within(number) { continue }
       new = timeline.forward(later, former) else continue
       has_stayed = whole_now is some(whole) and new.is_strictly_within(whole)
-      if not has_stayed { departed.push_unique(Change { former, new }) }
+      if not has_stayed { departed.add(Change { former, new }) }
     }
   }
 
-  departed
+  departed.keys()
 }
 
 // The job after which nothing had this number, unless a later one filled it or found it in use.
