@@ -36,6 +36,11 @@ pub fn show_plan(folder: Path, corrections: Corrections, options: JobOptions, to
 }
 
 pub fn apply(folder: Path, corrections: Corrections, options: JobOptions, today: Date) {
+  // A job has the date that was asked for, which is never in the future.
+  claim before jobs.begin(_, _, begun) {
+    begun.job.date == (options.date else today) and begun.job.date <= today
+  }
+
   collection = Collection.open_to_edit(folder)
   history = collection.load_history()
 
@@ -104,6 +109,13 @@ pub fn look_up(folder: Path, number: Number, date: Date, today: Date) {
       and day == date
       and last Collection.load_history returned loaded
       and identical(loaded.finished, finished)
+  }
+
+  // The objects that it knows are those of the checked listing and of that history.
+  claim before lookup.find(_, known, _, _, _) {
+    last Collection.load_history returned loaded
+      and last checked_listing returned listing
+      and known == loaded.present(plan.subjects_of(plan.numbered_files(listing)))
   }
 
   claim before report_holders(asked, holder, others) {

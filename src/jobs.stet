@@ -22,6 +22,11 @@ pub data Waivers {
 
 pub Waivers is cli.Cli
 
+// Whether the table that was last read is the start of this one.
+spec fn keeps_the_table(text: Str) -> Bool {
+  last Collection.load_table returned present and text.bytes.starts_with(present)
+}
+
 pub fn begin(collection: Collection, take finished: List<Job>, open: OpenJob) {
   // Nothing is renamed until the job has been saved.
   claim before Collection.rename(_, _) {
@@ -43,6 +48,7 @@ pub fn finish(collection: Collection, finished: List<Job>, open: OpenJob, waiver
     settle returned _ and Collection.save_table returned _
   }
 
+  claim before Collection.save_table(_, text) { keeps_the_table(text) }
   claim before settle(_, moves, waived) { identical(moves, open.moves) and waived == waivers }
 
   // The job joins the earlier ones, so a later run knows that its corrections were made.
@@ -100,6 +106,8 @@ fn as_interruption(work: fn() fails Refusal | io.Error) {
 
 // Returns the table for these jobs, if writing it would lose nothing that's in the present one.
 fn checked_table(collection: Collection, jobs: [Job]) -> Text {
+  claim if succeeds { keeps_the_table(result) }
+
   text = table_of_former_numbers(jobs)
   present = collection.load_table()
   if text.bytes.starts_with(present) { return text }

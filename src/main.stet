@@ -86,9 +86,13 @@ fn run(command: Command) {
   claim before Collection.open_to_edit(path) { identical(path, command.folder().path()) }
   claim before commands.checked_listing(_, checked) { was_loaded(checked.finished, checked.open) }
 
-  // A job is planned from the listing that was checked.
+  // A job is planned from the listing that was checked, and the numbers that its history has taken.
   claim before plan.derive(_, listing, _, _) {
     last commands.checked_listing returned checked and identical(checked, listing)
+  }
+
+  claim before plan.derive(_, _, recorded, _) {
+    last Collection.load_history returned loaded and recorded == loaded.recorded_numbers()
   }
 
   // The job that's begun has the renames and the new numbers that its corrections were planned to.
