@@ -1,8 +1,17 @@
 # Notes
 
 ## Open questions
-- **Should an unfinished job be finished when the table has a later job's rows?** That history may be a backup that was made during the job. The ticket keeps recovery as it was, so `finish` and `reverse` still rename the files. `finish` then stops with 3, leaves the table alone and says to restore the history.
-- **Should a table in a subfolder count, when no history is beside it?** It could be what's left of a collection, or just a copy that someone filed there. Only the table at the top of the folder that's given is read.
+- **Should an unfinished job be recovered when the table has a later job's rows?** That history may be a backup that was made during the job. A job can always be recovered, so `finish` and `reverse` still rename the files. `finish` then stops with 3. But `reverse` succeeds, and once the right history is restored, lookups name the wrong files. The alternative is to refuse both until the history is restored.
+- **Should a table in a subfolder count, when no history is beside it?** Only the table at the top is read. So if a collection that has lost its history is named by the folder above it, a lookup names the wrong object and a swap swaps back. Counting it would also refuse a copy that someone had only filed there.
+- **Should `--repeat 2` also allow job 1's rows?** It does, and the refusal that advises it names both jobs. The alternative is to name each job on the command line.
+- **Is a swap of two objects' parts a repeat of the swap of those objects?** Only equal rows count, so after 85.1 and 85.2 are swapped, a sheet that swaps 85.1a and 85.2a sends those parts back. The alternative is to ask for `--repeat` there too.
+- **May the program lock the folders above the one that's given?** It only looks in them, so two first jobs on a folder and its subfolder can both begin (see the last rule below). A lock would make one wait, and be refused.
+- **Does a set end when all its parts are promoted?** If a file named 85.1 arrives afterward, it's taken to be of the old set, and is the answer for earlier dates. The alternative is to treat the number as vacant and used again.
+- **May an object without files give its number to one that was joined to it?** It counts as a set, so it may, and the table then leads both to one number. The alternative is to refuse until the first is given another number.
+- **Does the museum have names like these?** Each is read as shown, and moves accordingly. The alternative is to refuse a job that would rename one.
+  - "85.1a, b.jpg", "85.1a & b.jpg" and "85.1a–c.jpg" (with an en dash) are of part a alone, 85.1ab.jpg is of a part "ab", and 85.1.3-5.jpg is of 85.1.3 alone.
+  - 85.1.3fr.xmp is of part "fr" of 85.1.3, though 85.1.3fr is a photograph of 85.1.
+- **Should a folder's name or a parent's spelling hold up a correction?** Neither does. An object can become 85.2 beside a folder of that name, with no warning, or become 85.02b beside 85.2a. A lookup of 85.1B doesn't find 85.1b either.
 
 ## Rules that must always hold
 1. No file is ever overwritten or lost.
@@ -18,6 +27,7 @@
 - There's no catalog apart from the files, so an object is known only from a file or a correction, and nothing says when it was acquired or left the museum. If a number that a job left vacant is used again outside a job, a lookup for a date in between says that it can't tell.
 - A folder that's named after a number keeps its name, with a warning, and a file stays in its folder.
 - Only the number at the start of a name changes. Hidden folders and lost+found aren't searched, and any other folder that can't be read stops the command.
+- A final .7z, .3ds, .3dm, .3fr, .3g2, .3gp or .3mf is an extension, and not a step of the number.
 - A name may list parts, as in 85.1a-c.jpg or 85.1a,b.jpg. It moves if those parts keep their letters under one parent. Otherwise the job is refused until someone renames the file. A correction can't name such a list.
 - A job is refused if a new name would be taken, would be over 255 bytes, or would read as another number.
 - A lettered part has no parts, so an object with parts becomes one only if each of its parts is corrected too.
@@ -26,14 +36,14 @@
 - A symbolic link is renamed like a file, and what it points to isn't changed. A link to a file that will be renamed gets a warning.
 - A file in a cycle waits in its own folder as .renumber-INODE. A job is refused if that name is taken for any of its files, and `--skip-missing` points out a file that's left there.
 - A job keeps the date that it began with, however late it's finished. Today is the machine's local date, and a future date is refused.
-- While a job is unfinished, lookups and other jobs are refused. A file that arrives meanwhile keeps its name, with a warning if the corrections would have changed it.
+- While a job is unfinished, lookups and other jobs are refused. A file that arrives meanwhile keeps its name, and finishing the job warns if the corrections would have changed it.
 - A new job is refused if `--repeat` names a job that hasn't been finished yet.
 - A finished job can't be reversed, so a mistake is mended by a new job. A reversed job leaves no rows in the table.
 - A lookup of a set names the parts that have left it. If nothing is left of the set, it prints each part's present number. A part that nothing records is taken to have followed its parent, with a note.
 - A set with no files of its own is known from its parts until a job numbers it. So it isn't the answer for a date on which they were all elsewhere.
 - If an object has given its number to a part, and none of its parts can be traced back to the date, a lookup names that job and no object.
 - The table is written again from the history at each job. If someone has changed or added to its rows, other than by a row for a later job, jobs are refused until it's moved aside.
-- A line of the table is a row for a job if it has a whole number in the job column and an object number in any column, however a spreadsheet has saved it. Jobs are told apart by their numbers alone. A table that can't be read stops the command.
+- A line of the table is a row for a job if it has a whole number in the job column and an object number in another, however a spreadsheet has saved it as text. Jobs are told apart by their numbers alone. A table that can't be read stops the command.
 - A folder counts as a collection if it has a .renumber.json, even one whose only job was reversed.
 - In the folders above the one that's given, the program only looks for a history, and changes nothing. It passes over one that it may not look in, or may not reach from the root.
 - Runs on one folder wait for each other. Runs on a folder and its subfolder don't, so if neither has a history yet, two jobs that begin at the same moment may both be saved. Both folders are then refused.
