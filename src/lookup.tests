@@ -102,3 +102,11 @@ test "a job that takes a part from a set shows that its number was in use again"
   expect ask(history, files, "85.1", 19) == :reissued(1, known("85.1", "85.1b>85.9"))
   expect ask(history, files, "85.1", each(20, 21)) == only("85.1")
 }
+
+test "an object that has ended isn't hidden by one that took its number later" {
+  var history = History {}
+  add_job(edit history, 10, "", "85.1b>85.1")
+  add_job(edit history, 20, "", "85.1b>85.1")
+  expect ask(history, "", "85.1b", 10) == :ended(2, january(20), number("85.1"))
+  expect ask(history, "", "85.1b", 11) == :reissued(1, known("85.1"))
+}
