@@ -71,13 +71,16 @@ pub fn find(jobs: [Job], present: Present, number: Number, date: Date, today: Da
 
   // The object that had it at the end of the day is the answer, if it's still known. If it was
   // given a vacant number outside any job, nothing says on which day, so the answer may say that
-  // instead.
+  // instead, or be about one that lost the number that day.
   claim every count in 0..=jobs.size {
     if is_close_of(jobs, count, date) and known_now(jobs, count, present, number) is some(now) {
       if is_held_after(jobs[..count], number) {
         result is :held(last, _) and last.is_known_as(now)
       } else {
-        result is :held(_, _) or (result is :reissued(_, holder) and holder.is_known_as(now))
+        result is :held(_, _)
+          or (result is :reissued(_, holder) and holder.is_known_as(now))
+          or (result is :ended(_, _, _)
+            and any job in jobs { job.date == date and job.takes_away(number) })
       }
     }
   }
@@ -127,27 +130,18 @@ pub fn find(jobs: [Job], present: Present, number: Number, date: Date, today: Da
   }
 
   if holders.pop() is some(last) { return :held(last, holders) }
-  if vacated_by is some(job) and is_evident and at_close is some(holder) {
-    return :reissued(job, holder)
-  }
-
-  why_no_holder(jobs, done, number, date, vacated_by)
-}
-
-fn why_no_holder(jobs: [Job], done: Size, number: Number, date: Date, vacated_by: Int?) -> Answer {
-  claim result is :ended(_, _, _) | :vacant(_) | :unknown
-
-  for at, job in jobs {
-    was_held = if at < done {
-      job.date == date and job.takes_away(number)
-    } else {
-      at == done and vacated_by is none
+  for at, job in jobs[..done] {
+    if job.date == date and job.takes_away(number) and end_of(jobs, at, number) is some(ended) {
+      return ended
     }
-
-    if was_held and end_of(jobs, at, number) is some(ended) { return ended }
   }
 
-  if vacated_by is some(job) { :vacant(job) } else { :unknown }
+  since_job = vacated_by else return end_of(jobs, done, number) else :unknown
+  if is_evident and at_close is some(holder) {
+    :reissued(since_job, holder)
+  } else {
+    :vacant(since_job)
+  }
 }
 
 // Finds the job that dissolved what had this number after the first `done` jobs.
