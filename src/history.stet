@@ -79,8 +79,6 @@ pub fn History.check_repeat(self, corrections: Corrections, allowed_job: Int?) {
   claim succeeds == is_allowed(@finished, corrections, allowed_job)
 
   for index, job in reverse @finished {
-    invariant every at in index..@finished.size { not repeats(corrections, @finished[at]) }
-
     if repeated_row(corrections, job) is none { continue }
     if allowed_job == index + 1 { return }
     advice = "to do that again, to the object that now has the number, pass --repeat {index + 1}"

@@ -149,6 +149,7 @@ proof fn a_chain_stays_on_track(
     }
   }
 
+  // Temporary names stay clear, waiting files stay put, and the others are at their goals.
   prove every rename in wanted {
     is_clear(listing, after, steps + chain, rename.temporary_path())
   }
