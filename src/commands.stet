@@ -6,7 +6,7 @@ import ./collection { Collection, table_name }
 import ./corrections { Corrections }
 import ./history { History, Job, OpenJob, latest_job_in_table }
 import ./jobs { Waivers }
-import ./lookup { Holder }
+import ./lookup { Ending, Holder }
 import ./numbers { Number }
 import ./plan { Plan }
 import ./refusal { Refusal, refuse_if_any }
@@ -142,9 +142,9 @@ pub fn look_up(folder: Path, number: Number, date: Date, today: Date) {
       "job {job} left {number} vacant, and nothing records whether it was in use again by {date}",
       "the object that took it is now {present_numbers(holder).join(" and ")}",
     ]
-    :ended(job, day, then) => [
-      "job {job} of {day} gave that object's number, by then {then}, to one of its parts",
-      "look up {then} on that date for the parts that it had",
+    :ended(Ending { job, date: day, former, last }) => [
+      "{former} was {last} when job {job} of {day} gave that number to one of its parts",
+      "look up {last} on that date for the parts that it had",
     ]
   }
 

@@ -11,6 +11,8 @@ pub type Holder =
   | split(departed: List<Change>)  // a set that has nothing left of it
   | unrecorded(now: Number)  // nothing shows that it existed, but it would have followed its parent
 
+pub data Ending { job: Int, date: Date, former: Number, last: Number }
+
 pub type Answer =
   // A number can change hands during a day, so `earlier` has those that held it before the last.
   | held(last: Holder, earlier: List<Holder>)
@@ -18,8 +20,8 @@ pub type Answer =
   | vacant(since_job: Int)
   // Someone has used the number again since that job, and nothing records on which day.
   | reissued(since_job: Int, holder: Holder)
-  // It has given its number to one of its parts, and none of them can be traced back to the date.
-  | ended(in_job: Int, on: Date, last_number: Number)
+  // It, or a part of it, has given its last number to a part that can't be traced back to the date.
+  | ended(Ending)
 
 // Whether this is what `later` jobs made of whatever had the number just before them.
 spec fn is_outcome(holder: Holder, later: [Job], number: Number) -> Bool {
@@ -79,8 +81,9 @@ pub fn find(jobs: [Job], present: Present, number: Number, date: Date, today: Da
       } else {
         result is :held(_, _)
           or (result is :reissued(_, holder) and holder.is_known_as(now))
-          or (result is :ended(_, _, _)
-            and any job in jobs { job.date == date and job.takes_away(number) })
+          or (result is :ended(lost)
+            and lost.former.is_within(number)
+            and any job in jobs { job.date == date and job.takes_away(lost.former) })
       }
     }
   }
@@ -131,12 +134,17 @@ pub fn find(jobs: [Job], present: Present, number: Number, date: Date, today: Da
 
   if holders.pop() is some(last) { return :held(last, holders) }
   for at, job in jobs[..done] {
-    if job.date == date and job.takes_away(number) and end_of(jobs, at, number) is some(ended) {
-      return ended
+    if job.date != date { continue }
+    for ending in endings(jobs, at, number) {
+      if job.takes_away(ending.former) { return :ended(ending) }
     }
   }
 
-  since_job = vacated_by else return end_of(jobs, done, number) else :unknown
+  since_job = vacated_by else {
+    ending = endings(jobs, done, number).first() else return :unknown
+    return :ended(ending)
+  }
+
   if is_evident and at_close is some(holder) {
     :reissued(since_job, holder)
   } else {
@@ -144,18 +152,21 @@ pub fn find(jobs: [Job], present: Present, number: Number, date: Date, today: Da
   }
 }
 
-// Finds the job that dissolved what had this number after the first `done` jobs.
-fn end_of(jobs: [Job], done: Size, number: Number) -> Answer? {
-  claim result is none | some(:ended(_, _, _))
+// What was under this number after the first `done` jobs and has been dissolved since.
+fn endings(jobs: [Job], done: Size, number: Number) -> List<Ending> {
+  claim every ending in result { ending.former.is_within(number) }
 
-  var then = number
+  var found = List<Ending>()
   for at in done..jobs.size {
-    job = jobs[at]
-    if job.renumbering.dissolved.has(then) { return :ended(at + 1, job.date, then) }
-    then = try job.corrections.successor(then)
+    for last in jobs[at].renumbering.dissolved {
+      former = timeline.backward(jobs[done..at], last) else continue
+      if former.is_within(number) {
+        found.push(Ending { job: at + 1, date: jobs[at].date, former, last })
+      }
+    }
   }
 
-  none
+  found
 }
 
 // What has become of the object that lost the number in the job at this position. A set that's

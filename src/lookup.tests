@@ -107,12 +107,13 @@ test "an object that has ended isn't hidden by one that took its number later" {
   var history = History {}
   add_job(edit history, 10, "", "85.1b>85.1")
   add_job(edit history, 20, "", "85.1b>85.1")
-  expect ask(history, "", "85.1b", 10) == :ended(2, january(20), number("85.1"))
+  expect ask(history, "", "85.1b", 10)
+    == :ended(Ending { job: 2, date: january(20), former: number("85.1b"), last: number("85.1") })
   expect ask(history, "", "85.1b", 11) == :reissued(1, known("85.1"))
 }
 
 test "a set isn't denied because its only part has ended" {
   var history = History {}
   for day in [10, 20, 30] { add_job(edit history, day, "", "85.1.1a>85.1.1") }
-  expect ask(history, "", "85.1", each(10, 11)) is :ended(2, _, _)
+  expect ask(history, "", "85.1", each(10, 11)) is :ended(Ending { job: 2, .. })
 }

@@ -514,7 +514,7 @@ test "a lookup says what became of an object that gave way to a later part" with
     add_files("85.9a.jpg 85.9b.jpg")
     apply_on(7, "85.9a>85.9 85.9b>85.10")
     expect run_command("lookup m 85.1b {date_of(each(4, 5))}") == failed(1, [
-      "job 2 of 2020-01-07 gave that object's number, by then 85.9, to one of its parts",
+      "85.1b was 85.9 when job 2 of 2020-01-07 gave that number to one of its parts",
       "look up 85.9 on that date for the parts that it had",
     ])
   })
