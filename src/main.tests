@@ -659,6 +659,42 @@ test "a copy without its hidden files is refused" with scenarios {
   })
 }
 
+const restore_advice: List<Text> = [
+  "former-numbers.csv has a row for job 2, which .renumber.json doesn't have",
+  "restore .renumber.json from the original folder or from the latest backup",
+]
+
+// Backs the history up during job 1, finishes that and job 2, and then restores the backup.
+fn restore_backup_after(second_job: Str) {
+  interrupt_tangle_mid_swap()
+  backup = read_file("m/.renumber.json")
+  expect run_command("finish m").exit_code == 0
+  write_sheet(second_job, "other.csv")
+  expect run_command("apply m other.csv --date 2020-01-07 --repeat 1").exit_code == 0
+  put_back("m/.renumber.json", backup)
+}
+
+test "a history that was backed up during a job doesn't undo later work" with scenarios {
+  with_museum(tangle_files, tangle, () => {
+    restore_backup_after(each("85.5>85.6", swap_sheet))
+    before = all_files()
+    waivers = "--skip-missing --accept-edited"
+    for command in ["reverse m", "finish m", "reverse m {waivers}", "finish m {waivers}"] {
+      expect run_command(command) == failed(1, restore_advice)
+    }
+
+    for options in ["", " --repeat 1 --without-files"] {
+      expect run_command("{apply_tangle}{options}") == failed(1, restore_advice)
+    }
+
+    expect expect_refusal("apply m other.csv").contains(restore_advice[1])
+    status = run_command("status m")
+    expect status.exit_code == 0 and status.stderr == failed(0, restore_advice).stderr
+    expect status.stdout.starts_with("job 1 of 2020-01-05 is unfinished, with")
+    expect all_files() == before
+  })
+}
+
 test "an unfinished job is recovered beside a later job's row, which is kept" with scenarios {
   with_museum(tangle_files, tangle, () => {
     interrupt_tangle_mid_swap()
