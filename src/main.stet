@@ -7,7 +7,7 @@ import zone
 import ./collection { Collection, history_name, table_name }
 import ./commands { JobOptions }
 import ./corrections { Corrections }
-import ./history { Job, OpenJob, is_allowed }
+import ./history { Job, OpenJob, is_allowed, latest_job_in_table }
 import ./jobs { Interrupted, Waivers }
 import ./numbers { Number }
 import ./plan
@@ -69,6 +69,14 @@ spec fn was_saved(finished: [Job], open: OpenJob) -> Bool {
     and identical(saved.open, open)
 }
 
+// Whether the table has been read, and showed no job that the history lacks.
+spec fn has_every_job() -> Bool {
+  last Collection.load_history returned loaded
+    and any Collection.load_table(_) returned contents {
+      (latest_job_in_table(contents) else 0) <= loaded.job_count()
+    }
+}
+
 fn run(command: Command) {
   // Apart from recovering an unfinished job, no command goes on until its folder has been checked.
   claim if succeeds {
@@ -78,6 +86,11 @@ fn run(command: Command) {
 
   claim before jobs.begin(_, _, _) { commands.checked_listing returned _ }
   claim before commands.report_holders(_, _, _) { commands.checked_listing returned _ }
+
+  // Not even a recovery changes anything by a history that's older than the table.
+  claim before Collection.rename(_, _) { has_every_job() }
+  claim before Collection.save_history(_, _) { has_every_job() }
+  claim before Collection.save_table(_, _) { has_every_job() }
 
   // There's one collection, which is the folder that was named, and it's checked against its
   // history.

@@ -794,6 +794,48 @@ test "a table is refused if, and only if, it's from later than the history" with
   })
 }
 
+// Kills the job as soon as it has been saved, and returns the history.
+fn history_during(command: Str) -> Text {
+  for operation in 1..200 {
+    _ = sim.pause_at_file_operation(operation, 1m, () => run_command(command), _ => kill())
+    if run_command("status m").stdout.contains("is unfinished, with") { break }
+  }
+
+  read_file("m/.renumber.json") else panic("the job was never saved")
+}
+
+test "a job is recovered if, and only if, the table has no later one" with scenarios {
+  set_time_limit(120s)
+  open_job = each(1..=2)
+  table_jobs = each(0..=3)
+  with_museum("85.1a 85.1b 85.2a 85.2b 85.3a 85.3b", "", () => {
+    var backups = List<Text>(), tables: List<Text> = ["date,job,former,new,reason\n"]
+    for job in 1..=3 {
+      write_sheet("85.{job}a>85.{job}b 85.{job}b>85.{job}a", "{job}.csv")
+      backups.push(history_during("apply m {job}.csv"))
+      expect run_command("finish m").exit_code == 0
+      tables.push(read_file("m/former-numbers.csv") else panic("no table was written"))
+    }
+
+    write_file("m/.renumber.json", backups[open_job - 1])
+    is_later = table_jobs > open_job
+    change = if is_later { each(TableEdit.all) } else { TableEdit.untouched }
+    write_file("m/former-numbers.csv", edited(tables[table_jobs], change))
+    status = run_command("status m")
+    expect status.exit_code == 0 and status.stdout.contains("is unfinished, with")
+    expect status.stderr.contains("restore .renumber.json") == is_later
+
+    commands: List<Text> = ["finish m", "reverse m", "apply m {open_job}.csv"]
+    if is_later {
+      for command in commands {
+        expect expect_refusal(command).contains("restore .renumber.json")
+      }
+    } else {
+      expect run_command(each(commands)).exit_code == 0
+    }
+  })
+}
+
 fn add_museum(numbers: [Text]) -> Museum {
   modeled = Museum.of(Set.of(numbers).keys())
   add_files("notes.txt {modeled.things.filter_map(thing => thing.file).join(" ")}")
