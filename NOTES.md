@@ -1,7 +1,6 @@
 # Notes
 
 ## Open questions
-- **Should an unfinished job be recovered when the table has a later job's rows?** That history may be a backup that was made during the job. A job can always be recovered, so `finish` and `reverse` still rename the files. `finish` then stops with 3. But `reverse` succeeds, and once the right history is restored, lookups name the wrong files. The alternative is to refuse both until the history is restored.
 - **Should a table in a subfolder count, when no history is beside it?** Only the table at the top is read. So if a collection that has lost its history is named by the folder above it, a lookup names the wrong object and a swap swaps back. Counting it would also refuse a copy that someone had only filed there.
 - **Should `--repeat 2` also allow job 1's rows?** It does, and the refusal that advises it names both jobs. The alternative is to name each job on the command line.
 - **Is a swap of two objects' parts a repeat of the swap of those objects?** Only equal rows count, so after 85.1 and 85.2 are swapped, a sheet that swaps 85.1a and 85.2a sends those parts back. The alternative is to ask for `--repeat` there too.
@@ -16,10 +15,11 @@
 ## Rules that must always hold
 1. No file is ever overwritten or lost.
 2. A swap that's resumed, or asked for again, never swaps back, whichever folder of the collection is named.
-3. An interrupted job can be finished or reversed, and then every file has its new name, or every file has its old one.
+3. An interrupted job can be finished or reversed, unless the table has a later job. Afterward every file has its new name, or every file has its old one.
 4. Parts follow their parent, unless a correction says otherwise.
 5. Two objects never end up with one number.
 6. A former number and a date lead to exactly the object that held that number then. A lookup refuses, and names no object, if its folder lies inside a collection or has one inside it, or if the table has a job that the history lacks.
+7. No file is renamed while the table shows a job that the history lacks.
 
 ## Other rules
 - A number is dotted, with letters for parts, as in 1985.12.3a or X984.7, and starts a file's name. A name that starts with a dotted date, such as 2019.12.05, reads as one too.
@@ -43,7 +43,7 @@
 - A set with no files of its own is known from its parts until a job numbers it. So it isn't the answer for a date on which they were all elsewhere.
 - If an object has given its number to a part, and none of its parts can be traced back to the date, a lookup names that job and no object.
 - The table is written again from the history at each job. If someone has changed or added to its rows, other than by a row for a later job, jobs are refused until it's moved aside.
-- A line of the table is a row for a job if it has a whole number in the job column and an object number in another, however a spreadsheet has saved it as text. Jobs are told apart by their numbers alone. A table that can't be read stops the command.
+- A line of the table is a row for a job if it has a whole number in the job column and an object number in another, however a spreadsheet has saved it as text. Jobs are told apart by their numbers alone. A table that can't be read stops the command, except that `status` still shows an unfinished job.
 - A folder counts as a collection if it has a .renumber.json, even one whose only job was reversed.
 - In the folders above the one that's given, the program only looks for a history, and changes nothing. It passes over one that it may not look in, or may not reach from the root.
 - Runs on one folder wait for each other. Runs on a folder and its subfolder don't, so if neither has a history yet, two jobs that begin at the same moment may both be saved. Both folders are then refused.

@@ -70,6 +70,7 @@ pub fn finish(folder: Path, waivers: Waivers) {
 }
 
 fn finish_open(collection: Collection, history: History, open: OpenJob, waivers: Waivers) {
+  refuse_if_any(lost_jobs_of(collection, history))
   jobs.finish(collection, history.finished, open, waivers)
   report_finished(history.next_job_number(), open.job)
 }
@@ -79,6 +80,7 @@ pub fn reverse_job(folder: Path, waivers: Waivers) {
   history = collection.load_history()
   open = unfinished_job(collection, history)
     else fail Refusal { reasons: ["no job is unfinished, so none was reversed"] }
+  refuse_if_any(lost_jobs_of(collection, history))
   jobs.reverse_job(collection, history.finished, open, waivers)
   report.print("job {history.next_job_number()} of {open.job.date} is reversed")
 }
@@ -97,6 +99,10 @@ pub fn show_status(folder: Path) {
   progress = "{renamed} of {open.moves.size.with_noun("file", "files")} renamed"
   report.print("job {history.next_job_number()} of {open.job.date} is unfinished, with {progress}")
   for trouble in jobs.troubles(found, Waivers {}) { report.print(trouble) }
+
+  // The job is shown even if the table can't be read.
+  warnings: List<Text> = lost_jobs_of(collection, history) catch e { [e.unquoted()] }
+  for warning in warnings { report.warn(warning) }
 }
 
 // Standard output has only the present number. Anything that qualifies it goes to standard error.
@@ -227,7 +233,7 @@ fn checked_listing(collection: Collection, history: History) -> Listing {
 
   listing = collection.list()
   var reasons = collection.overlaps(listing)
-  reasons.append(jobs.lost_jobs(collection.load_table(), history.job_count()))
+  reasons.append(lost_jobs_of(collection, history))
   if history.open is not none {
     reasons.push("job {history.next_job_number()} is unfinished: run finish or reverse first")
   }
@@ -236,7 +242,11 @@ fn checked_listing(collection: Collection, history: History) -> Listing {
   listing
 }
 
-// The folder is checked only if there's none, so that nothing stands in the way of a recovery.
+fn lost_jobs_of(collection: Collection, history: History) -> List<Text> {
+  jobs.lost_jobs(collection.load_table(), history.job_count())
+}
+
+// The folder is checked only if there's none, so that no other collection holds up a recovery.
 fn unfinished_job(collection: Collection, history: History) -> OpenJob? {
   if history.open is none { _ = checked_listing(collection, history) }
   history.open

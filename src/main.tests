@@ -695,28 +695,46 @@ test "a history that was backed up during a job doesn't undo later work" with sc
   })
 }
 
-test "an unfinished job is recovered beside a later job's row, which is kept" with scenarios {
+test "a history whose successor is lost can be filed away with the table" with scenarios {
+  with_museum(tangle_files, tangle, () => {
+    restore_backup_after("85.5>85.6")
+    before = renamed()
+    for name in [".renumber.json", "former-numbers.csv"] { remove_file("m/{name}") }
+    expect run_command("finish m") == printed(["no job is unfinished"]) and renamed() == before
+    apply_on(9, "85.6>85.7")
+    expect read_file("m/85.7.jpg") == "85.4.jpg"
+  })
+}
+
+test "beside a table that can't be read, a job is shown but not recovered" with scenarios {
+  with_museum(tangle_files, tangle, () => {
+    interrupt_tangle_mid_swap()
+    main_host().edit_disk(disk => { disk.denied = ["m/former-numbers.csv"] })
+    before = all_files()
+    status = run_command("status m")
+    expect status.exit_code == 0 and status.stdout.contains("is unfinished, with")
+    expect status.stderr.contains("former-numbers.csv")
+    expect run_command(each("finish m", "reverse m", apply_tangle)).exit_code == 2
+    expect all_files() == before
+  })
+}
+
+test "a later job's row holds up an unfinished job, until it's deleted" with scenarios {
   with_museum(tangle_files, tangle, () => {
     interrupt_tangle_mid_swap()
     rows = "date,job,former,new,reason\n2020-01-06,2,85.5,85.6,corrected\n"
     write_file("m/former-numbers.csv", rows)
-    expect run_command("status m")
-      == printed(["job 1 of 2020-01-05 is unfinished, with 3 of 6 files renamed"])
+    expect run_command("status m") == CommandResult {
+      ..failed(0, restore_advice),
+      stdout: "job 1 of 2020-01-05 is unfinished, with 3 of 6 files renamed\n",
+    }
+
     expect expect_refusal("lookup m 85.1 2020-01-04").contains("restore .renumber.json")
+    command = each("finish", "reverse")
+    expect expect_refusal("{command} m") == failed(1, restore_advice).stderr
 
-    // As with any table that doesn't match, the job stays open and the table isn't written over.
-    expect run_command("finish m") == failed(3, [
-      "former-numbers.csv has a row for job 2, which .renumber.json doesn't have",
-      "restore .renumber.json from the original folder or from the latest backup",
-      "the job is unfinished: run finish or reverse",
-    ])
-    expect read_file("m/former-numbers.csv") == rows
-
-    command = each("finish m", "reverse m")
-    if command == "finish m" { remove_file("m/former-numbers.csv") }
-    expect run_command(command).exit_code == 0
-    if command == "finish m" { return expect_tangle_finished() }
-    expect renamed() == "" and read_file("m/former-numbers.csv") == rows
+    write_file("m/former-numbers.csv", "date,job,former,new,reason\n")
+    expect_recovery(command)
   })
 }
 
