@@ -65,6 +65,41 @@ test "a plan is refused if a file can't have its new name" with scenarios {
   })
 }
 
+// For names with spaces in them.
+fn with_photographs(names: [Text], corrections: Str, scene: fn()) {
+  with_museum("", corrections, () => {
+    for name in names { write_file("m/{name}", name) }
+    scene()
+  })
+}
+
+test "a photograph of two parts holds up the promotion of one" with scenarios {
+  with_photographs(["85.1a, b.jpg", "85.1a.jpg"], "85.1a>85.9", () => {
+    expect expect_refusal("{each("plan", "apply")} m c.csv").contains("85.1a, b.jpg")
+  })
+}
+
+test "a job records the parts that everyday names list, and no others" with scenarios {
+  names: List<Text> = ["85.1a–c.jpg", "85.1d et e.jpg", "85.1f & g.jpg", "85.1h-mécanisme.jpg"]
+  with_photographs(names, "85.1>85.2", () => {
+    parts = "abcdefgh".char_list().map(part => "number 85.1{part} -> 85.2{part}")
+    files = names.map(name => "file {name} -> {name.replace("85.1", "85.2")}")
+    expect run_command("plan m c.csv") == printed(["number 85.1 -> 85.2"] + parts + files)
+  })
+}
+
+test "a word after a part doesn't hold up its promotion" with scenarios {
+  names: List<Text> = ["85.1a et l'anse.jpg", "85.1a, base.jpg", "85.1a-détail.jpg"]
+  with_photographs(names, "85.1a>85.9", () => {
+    expect run_command("plan m c.csv") == printed([
+      "number 85.1a -> 85.9",
+      "file 85.1a et l'anse.jpg -> 85.9 et l'anse.jpg",
+      "file 85.1a, base.jpg -> 85.9, base.jpg",
+      "file 85.1a-détail.jpg -> 85.9-détail.jpg",
+    ])
+  })
+}
+
 test "a job is refused if one of its temporary names is taken" with scenarios {
   with_museum("85.1.jpg 85.2.jpg", swap_sheet, () => {
     inode = main_host().run_function(() => io.stat("m/85.1.jpg")?.inode) else panic("it was added")
