@@ -72,6 +72,13 @@ pub fn FileName.corrected(self, corrections: Corrections) -> Text {
     parse(result) is some(read) and read.number == corrections.destination(@number)
   }
 
+  // It lists the same letters, and each of them is where one of its own parts has gone.
+  claim if succeeds {
+    parse(result) is some(read) and read.parts == @parts and every part in @parts {
+      any former in @subjects() { corrections.destination(former) == read.number.child(part) }
+    }
+  }
+
   number = if @parts.is_empty() {
     corrections.destination(@number)
   } else {

@@ -22,6 +22,55 @@ test "a name may list parts" {
     == "85.1b"
 }
 
+const dashes: List<Text> = ["-", "–"]
+
+const commas: List<Text> = [
+  ",", ", ", " ,", " , ", "&", "& ", " &", " & ", "+", "+ ", " +", " + ", " and ", " et ",
+]
+
+const words: List<Text> = [
+  "zinc",
+  "zIP",
+  "zèbre",
+  "ze\u{300}bre",
+  "z\u{30c}ena",
+  "zœ",
+  "z2",
+  "z'yeux",
+  "z’yeux",
+]
+
+test "a list of parts is read whole, up to a word, and goes only with all of them" {
+  var name = "85.1a", parts: List<Text> = ["85.1a"]
+  for (skipped, letter) in [("b", "c"), ("d", "e")].first_items(each(0..=2)) {
+    separator = each(dashes + commas)
+    name.add("{separator}{letter}")
+    if dashes.has(separator) { parts.push("85.1{skipped}") }
+    parts.push("85.1{letter}")
+  }
+
+  endings: List<Text> = ["", ".jpg", "_z.jpg", " z.jpg", "…z", "\u{a0}z", " - z", ",  z", ", Z"]
+  worded = (dashes + commas).flat_map(separator => words.map(word => "{separator}{word}.jpg"))
+  for ending in endings + worded { expect subjects_of("{name}{ending}") == parts.join(" ") }
+
+  expect corrected(name, "85.1>85.2") == name.replace("85.1", "85.2")
+  if parts.size == 1 { return }
+  for part in parts {
+    expect corrected(name, "{part}>85.9") fails Obstacle.separated
+    expect corrected(name, "85.1>85.2 {part}>{part}") fails Obstacle.separated
+  }
+}
+
+expect subjects_of("85.1A–B et D, ÉTUI.JPG") == "85.1A 85.1B 85.1D"
+
+test "the limits of reading a list" {
+  expect subjects_of("85.1ab.jpg") == "85.1ab"
+  expect subjects_of("85.1.3-5.jpg") == "85.1.3"
+  expect subjects_of("85.1a, x-ray.jpg") == "85.1a 85.1x"
+  expect subjects_of("85.1a, b, and c.jpg") == "85.1a 85.1b"
+  expect subjects_of(each("85.1b, a.jpg", "85.1b, C.jpg", "85.1b AND c.jpg")) == "85.1b"
+}
+
 expect subjects_of(each("notes.txt", "2019 report.pdf", "2019.7z", ".85.1.jpg", "")) == "none"
 
 test "only the number changes" {
