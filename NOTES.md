@@ -8,7 +8,6 @@
 - **Does a set end when all its parts are promoted?** If a file named 85.1 arrives afterward, it's taken to be of the old set, and is the answer for earlier dates. The alternative is to treat the number as vacant and used again.
 - **May an object without files give its number to one that was joined to it?** It counts as a set, so it may, and the table then leads both to one number. The alternative is to refuse until the first is given another number.
 - **Does the museum have names like these?** Each is read as shown, and moves accordingly. The alternative is to refuse a job that would rename one.
-  - "85.1a, b.jpg", "85.1a & b.jpg" and "85.1a–c.jpg" (with an en dash) are of part a alone, 85.1ab.jpg is of a part "ab", and 85.1.3-5.jpg is of 85.1.3 alone.
   - 85.1.3fr.xmp is of part "fr" of 85.1.3, though 85.1.3fr is a photograph of 85.1.
 - **Should a folder's name or a parent's spelling hold up a correction?** Neither does. An object can become 85.2 beside a folder of that name, with no warning, or become 85.02b beside 85.2a. A lookup of 85.1B doesn't find 85.1b either.
 
@@ -20,6 +19,7 @@
 5. Two objects never end up with one number.
 6. A former number and a date lead to exactly the object that held that number then. A lookup refuses, and names no object, if its folder lies inside a collection or has one inside it, or if the table has a job that the history lacks.
 7. No file is renamed while the table shows a job that the history lacks.
+8. A name that lists parts never goes with only some of them.
 
 ## Other rules
 - A number is dotted, with letters for parts, as in 1985.12.3a or X984.7, and starts a file's name. A name that starts with a dotted date, such as 2019.12.05, reads as one too.
@@ -28,7 +28,7 @@
 - A folder that's named after a number keeps its name, with a warning, and a file stays in its folder.
 - Only the number at the start of a name changes. Hidden folders and lost+found aren't searched, and any other folder that can't be read stops the command.
 - A final .7z, .3ds, .3dm, .3fr, .3g2, .3gp or .3mf is an extension, and not a step of the number.
-- A name may list parts, as in 85.1a-c.jpg or 85.1a,b.jpg. It moves if those parts keep their letters under one parent. Otherwise the job is refused until someone renames the file. A correction can't name such a list.
+- A name that lists parts moves if those parts keep their letters under one parent. Otherwise the job is refused until someone renames the file. A correction can't name such a list.
 - A job is refused if a new name would be taken, would be over 255 bytes, or would read as another number.
 - A lettered part has no parts, so an object with parts becomes one only if each of its parts is corrected too.
 - A number stays taken while it or one of its parts has a file, or was numbered by a job. But a set with no files of its own may give its number to one of its parts.

@@ -1,5 +1,6 @@
 // File names that start with an object number, and what they become.
 import system
+import unicode
 import ./corrections { Corrections }
 import ./numbers { Number }
 
@@ -17,6 +18,15 @@ const max_name_bytes = 255  // Linux's NAME_MAX
 
 // These would otherwise read as one more step of the number.
 const numeric_extensions: List<Text> = ["7z", "3ds", "3dm", "3fr", "3g2", "3gp", "3mf"]
+
+// What may stand between two letters in a list of parts. A dash includes the letters between them.
+const range_separators: List<Text> = ["-", "–"]
+
+const part_separators: List<Text> = [
+  ",", ", ", " ,", " , ", "&", "& ", " &", " & ", "+", "+ ", " +", " + ", " and ", " et ",
+]
+
+const separators: List<Text> = range_separators + part_separators
 
 pub fn parse(name: Str) -> FileName? {
   claim if result is some(read) { name.get(0) != '.' and name.has('/') == read.suffix.has('/') }
@@ -41,22 +51,37 @@ pub fn parse(name: Str) -> FileName? {
 // Reads a list such as a-c or a,b, given its first letter and the text after that.
 fn listed_parts(first: u8, text: Str) -> List<Text> {
   var letters: List<u8> = [first], previous = first, rest = text.bytes
-  while rest is [separator, letter, ..] and letter.is_letter() {
-    starts_word = rest.get(2) is some(next) and (next.is_letter() or next.is_digit())
+  while separators.first_where(separator => leads_to_part(separator, rest)) is some(separator) {
+    letter = rest[separator.size]
     is_same_case = (letter is 'a'..='z') == (first is 'a'..='z')
-    if starts_word or not is_same_case or letter <= previous { break }
+    if not is_same_case or letter <= previous { break }
 
-    match separator {
-      '-' => for each_letter in previous + 1..=letter { letters.push(each_letter) }
-      ',' | '&' | '+' => letters.push(letter)
-      else => break
+    if range_separators.has(separator) {
+      for each_letter in previous + 1..=letter { letters.push(each_letter) }
+    } else {
+      letters.push(letter)
     }
 
     previous = letter
-    rest = rest[2..]
+    rest = rest[separator.size + 1..]
   }
 
   letters.map(letter => "{Char(letter)}")
+}
+
+// Whether the text starts with this separator, and then a letter that doesn't begin a word.
+fn leads_to_part(separator: Str, text: [u8]) -> Bool {
+  rest = text.strip_prefix(separator) else return false
+  starts_word = rest.decode_char(1) is some((next, _)) and continues_word(next)
+  rest.first() is some(letter) and letter.is_letter() and not starts_word
+}
+
+// A Mac may spell é as an e and a combining accent, which is a mark.
+fn continues_word(next: Char) -> Bool {
+  unicode.is_letter(next)
+    or unicode.is_digit(next)
+    or unicode.category(next) is :nonspacing_mark | :spacing_mark | :enclosing_mark
+    or next is '\'' | '’'
 }
 
 // The objects or parts that the file is about.
