@@ -100,6 +100,16 @@ test "a word after a part doesn't hold up its promotion" with scenarios {
   })
 }
 
+test "a sidecar stays with its photograph" with scenarios {
+  with_museum("85.1.3fr 85.1.3fr.xmp 85.1.3.jpg 85.1.3.xmp", "85.1.3>85.8", () => {
+    expect run_command("plan m c.csv") == printed([
+      "number 85.1.3 -> 85.8",
+      "file 85.1.3.jpg -> 85.8.jpg",
+      "file 85.1.3.xmp -> 85.8.xmp",
+    ])
+  })
+}
+
 test "a job is refused if one of its temporary names is taken" with scenarios {
   with_museum("85.1.jpg 85.2.jpg", swap_sheet, () => {
     inode = main_host().run_function(() => io.stat("m/85.1.jpg")?.inode) else panic("it was added")
