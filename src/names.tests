@@ -101,3 +101,14 @@ test "any name that's read is put back as it was" (ending: Text) {
   name = "{each("85.1", "85.1a", "85.1a-", "85.1.")}{ending}"
   expect parse(name) is some(found) and "{found.number}{found.suffix}" == name
 }
+
+test "a sidecar belongs to whatever its photograph does" (middle: Text) {
+  start = each("", "2019", "85.1", "85.1.3", "85.1a", "85.1a-c")
+  extensions = ["", ".jpg"] + numeric_extensions.map(extension => ".{extension}")
+  for photograph in extensions.flat_map(last => ["{start}{last}", "{start}{middle}{last}"]) {
+    for ending in [".xmp", ".XMP", ".xMp", ".xmp.Xmp"] {
+      expect parse("{photograph}{ending}")
+        == parse(photograph).map(name => FileName { ..name, suffix: "{name.suffix}{ending}" })
+    }
+  }
+}
