@@ -7,8 +7,6 @@
 - **May the program lock the folders above the one that's given?** It only looks in them, so two first jobs on a folder and its subfolder can both begin (see the last rule below). A lock would make one wait, and be refused.
 - **Does a set end when all its parts are promoted?** If a file named 85.1 arrives afterward, it's taken to be of the old set, and is the answer for earlier dates. The alternative is to treat the number as vacant and used again.
 - **May an object without files give its number to one that was joined to it?** It counts as a set, so it may, and the table then leads both to one number. The alternative is to refuse until the first is given another number.
-- **Does the museum have names like these?** Each is read as shown, and moves accordingly. The alternative is to refuse a job that would rename one.
-  - 85.1.3fr.xmp is of part "fr" of 85.1.3, though 85.1.3fr is a photograph of 85.1.
 - **Should a folder's name or a parent's spelling hold up a correction?** Neither does. An object can become 85.2 beside a folder of that name, with no warning, or become 85.02b beside 85.2a. A lookup of 85.1B doesn't find 85.1b either.
 
 ## Rules that must always hold

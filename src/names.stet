@@ -31,9 +31,10 @@ const separators: List<Text> = range_separators + part_separators
 pub fn parse(name: Str) -> FileName? {
   claim if result is some(read) { name.get(0) != '.' and name.has('/') == read.suffix.has('/') }
 
-  (before_dot, extension) = name.cut_last('.')
+  original = without_sidecar_endings(name)
+  (before_dot, extension) = original.cut_last('.')
   is_numeric = extension is some(text) and numeric_extensions.has(text.lower_ascii())
-  stem = if is_numeric { before_dot } else { name }
+  stem = if is_numeric { before_dot } else { original }
   (number, rest) = try numbers.read_start(stem)
   end = stem.size - rest.size
 
@@ -46,6 +47,15 @@ pub fn parse(name: Str) -> FileName? {
   }
 
   FileName { number, parts: [], suffix: name[end..] }
+}
+
+// A sidecar holds notes on another file, and is named by adding .xmp to that one's name.
+fn without_sidecar_endings(name: Str) -> Str {
+  claim name.starts_with(result)
+
+  var rest = name
+  while rest.last_bytes(4).equals_no_case_ascii(".xmp") { rest = rest[..rest.size - 4] }
+  rest
 }
 
 // Reads a list such as a-c or a,b, given its first letter and the text after that.
