@@ -457,6 +457,39 @@ test "a copy that's left at a temporary name is pointed out" with scenarios {
   })
 }
 
+test "a hidden file is pointed out after its folder was renamed" with scenarios {
+  with_museum("img/85.1.jpg img/85.2.jpg", swap_sheet, () => {
+    for operation in 1..200 {
+      _ = sim.pause_at_file_operation(operation, 1m, () => run_command(apply_tangle), _ => kill())
+      if not files_at_temporary_names().is_empty() { break }
+      _ = run_command("reverse m")
+    }
+
+    main_host().run_function(() => io.rename("m/img", "m/photos"))
+    hidden = files_at_temporary_names()[0].trim_prefix("m/")
+    expect hidden.starts_with("photos/")
+    result = run_command("{each("finish", "reverse")} m --skip-missing")
+    expect result.exit_code == 0
+    expect result.stderr.contains("the hidden file {hidden} is probably that file")
+  })
+}
+
+// A restored copy has other inodes, and one of them may be the one that the hidden file had.
+test "a hidden file is pointed out when another has been accepted in its place" with scenarios {
+  with_museum(tangle_files, tangle, () => {
+    interrupt_tangle_mid_swap()
+    hidden = files_at_temporary_names()[0]
+    main_host().run_function(() => {
+      io.rename(system.any_path(hidden), "m/85.2.jpg")
+      io.open_to_write("m/85.2.jpg").add(" has been overwritten")
+    })
+
+    write_file(hidden, "85.1.jpg")
+    result = run_command("finish m --accept-edited")
+    expect result.exit_code == 0 and result.stderr.contains(hidden.trim_prefix("m/"))
+  })
+}
+
 test "nothing waives a stranger that's in the way" with scenarios {
   with_museum(tangle_files, tangle, () => {
     interrupt_tangle_mid_swap()
