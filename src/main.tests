@@ -490,6 +490,30 @@ test "a hidden file is pointed out when another has been accepted in its place" 
   })
 }
 
+const searched_folders: List<Text> = ["", "d/", "new/", "new/er/"]
+
+test "wherever a skipped file or its copies are hidden, just those are named" with scenarios {
+  with_museum(tangle_files, tangle, () => {
+    interrupt_tangle_mid_swap()
+    hidden = files_at_temporary_names()[0]
+    name = hidden.trim_prefix("m/")
+    moved_to = each(searched_folders[1..] + [".old/"])
+    for folder in searched_folders + [".old/"] { add_files("{folder}{name}0 {folder}x{name}") }
+    main_host().run_function(() => {
+      io.rename(system.any_path(hidden), system.any_path("m/{moved_to}{name}"))
+    })
+
+    copied_to = searched_folders.filter(folder => folder != moved_to and each(true, false))
+    for folder in copied_to { add_files("{folder}{name}") }
+
+    result = run_command("{each("finish", "reverse")} m --skip-missing")
+    expect result.exit_code == 0
+    named = result.stderr.words().filter(word => word.contains(".renumber-")).map(word => "{word}")
+    folders = searched_folders.filter(folder => folder == moved_to or copied_to.has(folder))
+    expect named.sorted() == folders.map(folder => "{folder}{name}").sorted()
+  })
+}
+
 test "nothing waives a stranger that's in the way" with scenarios {
   with_museum(tangle_files, tangle, () => {
     interrupt_tangle_mid_swap()
