@@ -18,6 +18,7 @@
 6. A former number and a date lead to exactly the object that held that number then. A lookup refuses, and names no object, if its folder lies inside a collection or has one inside it, or if the table has a job that the history lacks.
 7. No file is renamed while the table shows a job that the history lacks.
 8. A name that lists parts never goes with only some of them.
+9. A job never ends in silence with one of its files hidden in a folder that's searched.
 
 ## Other rules
 - A number is dotted, with letters for parts, as in 1985.12.3a or X984.7, and starts a file's name. A name that starts with a dotted date, such as 2019.12.05, reads as one too.
@@ -32,7 +33,7 @@
 - A number stays taken while it or one of its parts has a file, or was numbered by a job. But a set with no files of its own may give its number to one of its parts.
 - Numbers keep their spelling. A job is refused if a correction's number differs from a known one only by leading zeros or capitals, unless it corrects that spelling.
 - A symbolic link is renamed like a file, and what it points to isn't changed. A link to a file that will be renamed gets a warning.
-- A file in a cycle waits in its own folder as .renumber-INODE. A job is refused if that name is taken for any of its files, and `--skip-missing` points out a file that's left there.
+- A file in a cycle waits in its own folder as .renumber-INODE. A job is refused if that name is taken for any of its files.
 - A job keeps the date that it began with, however late it's finished. Today is the machine's local date, and a future date is refused.
 - While a job is unfinished, lookups and other jobs are refused. A file that arrives meanwhile keeps its name, and finishing the job warns if the corrections would have changed it.
 - A new job is refused if `--repeat` names a job that hasn't been finished yet.

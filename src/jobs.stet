@@ -7,7 +7,7 @@ import ./history { History, Job, OpenJob, latest_job_in_table, table_of_former_n
 import ./plan
 import ./recovery { are_at_goals, is_underway }
 import ./refusal { Refusal, refuse_if_any }
-import ./renames { Rename, in_order }
+import ./renames { Rename, in_order, split_path }
 import ./report
 import ./survey { Listing, Move, Survey, is_at, survey }
 
@@ -171,15 +171,44 @@ fn settle(collection: Collection, moves: [Move], waivers: Waivers) -> Listing {
   proof recovery.nothing_is_left_at_the_end(moves, listing, after.remaining)
   refuse_if_any(troubles(after, waivers))
   refuse_if_any(after.remaining.map(rename => "{rename.from} was moved by another program"))
-  for rename in after.missing { report_skipped(rename, listing) }
+  report_waived(moves, after, listing)
   listing
 }
 
-fn report_skipped(rename: Rename, listing: Listing) {
-  report.warn("skipped the file that should be {rename.to}")
-  if listing.has(rename.temporary_path()) {
-    report.warn("the hidden file {rename.temporary_path()} may be a copy of it")
+// A file that was skipped may still be at its temporary name, even in another folder. So may one
+// that seems edited, if another file has been given its inode.
+fn report_waived(moves: [Move], found: Survey, listing: Listing) {
+  hidden = hidden_files_by_name(listing)
+  for rename in found.missing {
+    report.warn("skipped the file that should be {rename.to}")
+    for path in hidden.get(temporary_name(rename)) else [] {
+      is_same = is_at(listing, path, rename.inode)
+      guess = if is_same { "is probably that file" } else { "may be a copy of it" }
+      report.warn("the hidden file {path} {guess}")
+    }
   }
+
+  edited = Set.of(found.edited)
+  for move in moves {
+    if not edited.has(move.rename.to) { continue }
+    for path in hidden.get(temporary_name(move.rename)) else [] {
+      report.warn("the hidden file {path} may be the one that should be {move.rename.to}")
+    }
+  }
+}
+
+fn temporary_name(rename: Rename) -> Text { split_path(rename.temporary_path()).1 }
+
+fn hidden_files_by_name(listing: Listing) -> Map<Text, List<Text>> {
+  var paths = Map<Text, List<Text>>()
+  for path, stat in listing {
+    name = split_path(path).1
+    if name.starts_with(".") and stat.kind is not :folder {
+      paths.get_or_insert(name, []).push(path)
+    }
+  }
+
+  paths
 }
 
 pub fn troubles(found: Survey, waivers: Waivers) -> List<Text> {
