@@ -584,6 +584,14 @@ fn apply_on(day: Int, corrections: Str) {
   expect run_command("apply m c.csv --date {date_of(day)}").exit_code == 0
 }
 
+test "a lookup doesn't invent an object from another spelling" with scenarios {
+  with_museum("85.1a.jpg 85.1b.jpg", "", () => {
+    apply_on(5, "85.1>85.2 85.1b>85.9")
+    expect run_command("lookup m 85.1B 2020-01-04")
+      == failed(1, ["nothing shows that 85.1B existed, but 85.1b differs from it only in spelling"])
+  })
+}
+
 test "a set that was made later isn't the answer for an earlier date" with scenarios {
   with_museum("85.1a.jpg 85.1b.jpg 85.2.jpg 85.3.jpg", "", () => {
     apply_on(5, "85.1a>85.8 85.1b>85.9")
