@@ -592,6 +592,39 @@ test "a lookup doesn't invent an object from another spelling" with scenarios {
   })
 }
 
+test "another spelling counts, wherever the files or the history have it" with scenarios {
+  (spelling, asked) = each(("85.1b", "85.1B"), ("85.1.03", "85.1.3"), ("85.01.3B", "85.1.003b"))
+  with_museum("85.1a.jpg 85.7.jpg", "", () => {
+    apply_on(5, "85.1>85.2")
+    lookup = "lookup m {asked} 2020-01-04"
+    expect run_command(lookup).stdout == "{asked.replace("85.1", "85.2")}\n"
+
+    is_lettered = spelling[spelling.size - 1].is_letter()
+    place: Text = if is_lettered or each(true, false) { spelling } else { "{spelling}a" }
+    if each(true, false) {
+      add_files("{place}.jpg")
+    } else {
+      apply_on(7, "85.7>{place}")
+      if each(true, false) { apply_on(9, "{place}>85.8") } else { remove_file("m/{place}.jpg") }
+    }
+
+    expect expect_refusal(lookup).contains("but {spelling} differs")
+  })
+}
+
+test "a spelling that a job corrected is traced" with scenarios {
+  with_museum("85.01a.jpg 85.3B.jpg", "", () => {
+    apply_on(5, "85.01>85.1 85.3B>85.3b")
+    apply_on(7, "85.1>85.2 85.3>85.4")
+    add_files("85.1c.jpg")
+    for (former, now) in [("85.01", "85.2"), ("85.01a", "85.2a"), ("85.3B", "85.4b")] {
+      expect run_command("lookup m {former} 2020-01-04") == printed([now])
+    }
+
+    expect run_command("lookup m 85.01c 2020-01-04").stdout == "85.2c\n"
+  })
+}
+
 test "a set that was made later isn't the answer for an earlier date" with scenarios {
   with_museum("85.1a.jpg 85.1b.jpg 85.2.jpg 85.3.jpg", "", () => {
     apply_on(5, "85.1a>85.8 85.1b>85.9")
@@ -1010,6 +1043,18 @@ fn check_lookups(modeled: Museum) {
   ever_held = modeled.things.flat_map(thing => thing.numbers.filter_map(held => held))
   for number in Set.of(ever_held.flat_map(held => model.sets_above(held) + [held])) {
     for day in days { check_lookup(modeled, number, day) }
+    check_other_spellings(number)
+  }
+}
+
+// The model's numbers have no capitals or leading zeros, so no object was ever spelled with them.
+fn check_other_spellings(number: Str) {
+  (start, some(last_step)) = number.cut_last('.') else panic("{number} has no dot")
+  spellings: List<Text> = [number.upper_ascii(), "{start}.0{last_step}"]
+  for spelling in spellings.filter(spelling => spelling != number) {
+    answer = run_command("lookup m {spelling} {date_of(1)}")
+    expect answer.exit_code == 1 and answer.stdout == ""
+    expect answer.stderr.contains("no object is known") or answer.stderr.contains("but {number} ")
   }
 }
 
