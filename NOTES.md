@@ -7,7 +7,7 @@
 - **May the program lock the folders above the one that's given?** It only looks in them, so two first jobs on a folder and its subfolder can both begin (see the last rule below). A lock would make one wait, and be refused.
 - **Does a set end when all its parts are promoted?** If a file named 85.1 arrives afterward, it's taken to be of the old set, and is the answer for earlier dates. The alternative is to treat the number as vacant and used again.
 - **May an object without files give its number to one that was joined to it?** It counts as a set, so it may, and the table then leads both to one number. The alternative is to refuse until the first is given another number.
-- **Should a folder's name or a parent's spelling hold up a correction?** Neither does. An object can become 85.2 beside a folder of that name, with no warning, or become 85.02b beside 85.2a. A lookup of 85.1B doesn't find 85.1b either.
+- **Should a folder's name or a parent's spelling hold up a correction?** Neither does. An object can become 85.2 beside a folder of that name, with no warning, or become 85.02b beside 85.2a.
 
 ## Rules that must always hold
 1. No file is ever overwritten or lost.
@@ -38,7 +38,7 @@
 - While a job is unfinished, lookups and other jobs are refused. A file that arrives meanwhile keeps its name, and finishing the job warns if the corrections would have changed it.
 - A new job is refused if `--repeat` names a job that hasn't been finished yet.
 - A finished job can't be reversed, so a mistake is mended by a new job. A reversed job leaves no rows in the table.
-- A lookup of a set names the parts that have left it. If nothing is left of the set, it prints each part's present number. A part that nothing records is taken to have followed its parent, with a note.
+- A lookup of a set names the parts that have left it. If nothing is left of the set, it prints each part's present number. A part that nothing records is taken to have followed its parent, with a note. But the lookup refuses, and names the other spelling, if the files or the history have a number that differs from it only by capitals or leading zeros. A spelling that a job corrected, in the number or in its parent, is still traced.
 - A set with no files of its own is known from its parts until a job numbers it. So it isn't the answer for a date on which they were all elsewhere.
 - If an object has given its number to a part, and none of its parts can be traced back to the date, a lookup names that job and no object.
 - The table is written again from the history at each job. If someone has changed or added to its rows, other than by a row for a later job, jobs are refused until it's moved aside.

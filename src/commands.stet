@@ -141,7 +141,15 @@ pub fn look_up(folder: Path, number: Number, date: Date, today: Date) {
   present = history.present(plan.subjects_of(plan.numbered_files(listing)))
 
   reasons: List<Text> = match lookup.find(history.finished, present, number, date, today) {
-    :held(last, earlier) => return report_holders(number, last, earlier)
+    :held(last, earlier) => {
+      if last is :unrecorded(_) {
+        refuse_if_any(lookup.other_spellings(history.finished, present, number, date).map(other => {
+          "nothing shows that {number} existed, but {other} differs from it only in spelling"
+        }))
+      }
+
+      return report_holders(number, last, earlier)
+    }
     :unknown => ["no object is known to have had {number} on {date}"]
     :vacant(job) => ["no object had {number} on {date}: job {job} had left it vacant"]
     :reissued(job, holder) => [

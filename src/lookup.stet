@@ -152,6 +152,33 @@ pub fn find(jobs: [Job], present: Present, number: Number, date: Date, today: Da
   }
 }
 
+// The numbers in the files or the history that differ from this one only by zeros or capitals. That
+// leaves out a spelling that jobs have given it since the date, which is a correction and no slip.
+pub fn other_spellings(jobs: [Job], present: Present, number: Number, date: Date) -> List<Number> {
+  proved require is_in_order(jobs)
+
+  var known = present.keys()
+  for job in jobs {
+    for change in job.renumbering.changes { known.append([change.former, change.new]) }
+  }
+
+  depth = number.steps.size
+  loose = number.loosely()
+  var spellings = Set<Number>()
+  for other in known {
+    if other.steps.size < depth { continue }
+    place = other.first_steps(depth)  // A set is known from its parts.
+    if place.loosely() == loose { spellings.add(place) }
+  }
+
+  later = jobs[timeline.done_by(jobs, date)..]
+  for count in 0..=later.size {
+    if timeline.forward(later[..count], number) is some(own) { _ = spellings.swap_remove(own) }
+  }
+
+  spellings.keys().sorted_by(spelling => spelling.sort_key())
+}
+
 // What was under this number after the first `done` jobs and has been dissolved since.
 fn endings(jobs: [Job], done: Size, number: Number) -> List<Ending> {
   claim every ending in result { ending.former.is_within(number) }
