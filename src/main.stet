@@ -73,7 +73,9 @@ spec fn was_saved(finished: [Job], open: OpenJob) -> Bool {
 spec fn has_every_job() -> Bool {
   last Collection.load_history returned loaded
     and any Collection.load_table(_) returned contents {
-      (latest_job_in_table(contents) else 0) <= loaded.job_count()
+      latest = latest_job_in_table(contents) else 0
+      latest <= loaded.finished.size
+        or (loaded.open is not none and latest == loaded.finished.size + 1)
     }
 }
 
