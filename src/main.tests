@@ -838,6 +838,42 @@ test "a history that was backed up during a job doesn't undo later work" with sc
   })
 }
 
+// Saves an unfinished job 1 in the words of the program's earlier versions.
+fn write_open_job(changes: Str, moves: Str) {
+  renumbering = `{"changes":[` + changes + `],"dissolved":[]}`
+  job = `{"date":"2020-01-05","corrections":[` + changes + `],"renumbering":` + renumbering + `}`
+  write_file(
+    "m/.renumber.json",
+    `{"finished":[],"open":{"job":` + job + `,"moves":[` + moves + `]}}`,
+  )
+}
+
+test "a saved job without files isn't reversed beside a later one" with scenarios {
+  with_museum("85.8.jpg", "", () => {
+    write_open_job(`{"former":"85.1","new":"85.2"}`, "")
+    rows = "2020-01-05,1,85.1,85.2,corrected\n2020-02-05,2,85.7,85.8,corrected\n"
+    write_file("m/former-numbers.csv", "date,job,former,new,reason\n{rows}")
+    expect expect_refusal("reverse m") == failed(1, restore_advice).stderr
+  })
+}
+
+test "a saved job's hidden file is named in a copy whose folder was renamed" with scenarios {
+  with_museum("photos/.renumber-4000000001 photos/85.2.jpg", "", () => {
+    moves = [
+      `{"rename":{"from":"img/85.1.jpg","to":"img/85.2.jpg","inode":4000000001},"size":6,`,
+      `"modified":"1578200000000000000"},`,
+      `{"rename":{"from":"img/85.2.jpg","to":"img/85.1.jpg","inode":4000000002},"size":3,`,
+      `"modified":"1578200000000000000"}`,
+    ]
+
+    write_open_job(`{"former":"85.1","new":"85.2"},{"former":"85.2","new":"85.1"}`, moves.join(""))
+    result = run_command("finish m --skip-missing")
+    expect result.exit_code == 0
+    expect result.stdout == "job 1 of 2020-01-05 is finished: see former-numbers.csv\n"
+    expect result.stderr.contains("the hidden file photos/.renumber-4000000001 may be a copy of it")
+  })
+}
+
 test "a history whose successor is lost can be filed away with the table" with scenarios {
   with_museum(tangle_files, tangle, () => {
     restore_backup_after("85.5>85.6")
