@@ -131,6 +131,9 @@ pub fn look_up(folder: Path, number: Number, date: Date, today: Date) {
       and identical(earlier, others)
   }
 
+  // An answer is only held back if nothing shows that its object existed.
+  claim if last lookup.find returned :held(found, _) and found is not :unrecorded(_) { succeeds }
+
   claim if succeeds { report_holders.calls.size == 1 }
   claim never uses report.print except [report_holders]
 
