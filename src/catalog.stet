@@ -4,7 +4,12 @@ import ./numbers { Number }
 import ./refusal { refuse_if_any }
 
 // An object is known from its files, or from an earlier job that renumbered it.
-pub data Catalog { with_files: Set<Number>, recorded: Set<Number> }
+pub data Catalog {
+  with_files: Set<Number>,
+  recorded: Set<Number>,
+  // Those of `with_files` whose files are all folders.
+  with_only_folders: Set<Number> = Set(),
+}
 
 pub data Renumbering {
   // Each known number that's corrected or follows its parent, in catalog order.
@@ -36,7 +41,10 @@ spec fn is_listed(former: Number, changes: [Change], corrections: Corrections) -
 
 pub fn Catalog.renumber(self, corrections: Corrections, allows_unknown: Bool) -> Renumbering {
   claim if succeeds {
-    every number in @with_files { corrections.successor(number) is not none }
+    every number in @with_files {
+      corrections.successor(number) is not none
+        or (@with_only_folders.has(number) and is_accounted_for(number, corrections))
+    }
   }
 
   claim if succeeds {
@@ -77,7 +85,17 @@ pub fn Catalog.renumber(self, corrections: Corrections, allows_unknown: Bool) ->
   }
 
   for number in @with_files {
-    if corrections.successor(number) is none { reasons.push(why_no_room(number, corrections)) }
+    if corrections.successor(number) is not none { continue }
+
+    // Folders stay with the number, so they need a part that really gets it.
+    heir = corrections.origin(corrections.destination(number))
+    if @with_only_folders.has(number)
+        and heir.is_strictly_within(number)
+        and with_parents.has(heir) {
+      dissolved.push(number)
+    } else {
+      reasons.push(why_no_room(number, corrections))
+    }
   }
 
   refuse_if_any(reasons)

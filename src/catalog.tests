@@ -39,6 +39,20 @@ test "a part may take the place of its set, unless the set has files of its own"
     == ["85.1 is still in use, but the corrections give 85.1 to 85.1a"]
 }
 
+fn catalog_with_folder(folder: Str, with_files: Str) -> Catalog {
+  Catalog { ..catalog_of("{folder} {with_files}"), with_only_folders: numbers_of(folder) }
+}
+
+test "a set with only folders may give its number to a part, and to nothing else" {
+  promotion = "85.1a>85.1 85.1b>85.2"
+  expect catalog_with_folder("85.1", "85.1a 85.1b").renumber(corrections_of(promotion), false)
+    == Renumbering { changes: changes(promotion), dissolved: [number("85.1")] }
+  expect reasons_against(catalog_with_folder("85.1", "85.2"), "85.2>85.1")
+    == ["85.1 is still in use, but the corrections give 85.1 to 85.2"]
+  expect reasons_against(catalog_with_folder("85.1.1", "85.1.1a"), "85.1.1a>85.1")
+    == ["85.1.1 is still in use, but the corrections give 85.1 to 85.1.1a"]
+}
+
 test "an unknown number is taken for a slip, unless that's waived" {
   expect reasons_against(catalog_of("85.10"), "85.1>85.2")
     == ["no file carries 85.1; if the number is right, pass --without-files"]
