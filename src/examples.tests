@@ -26,6 +26,8 @@ pub fn file_with(inode: Int) -> Stat {
   Stat { kind: :file, size: 1, modified: FileTime.from_seconds(0), device: 1, inode }
 }
 
+pub fn folder_with(inode: Int) -> Stat { Stat { ..file_with(inode), kind: :folder } }
+
 pub fn numbers_of(text: Str) -> Set<Number> { Set.of(text.words().map(word => number(word))) }
 
 pub fn january(day: Int) -> Date { Date.of(2020, 1, day) else panic("January has no day {day}") }

@@ -134,7 +134,7 @@ pub fn lost_jobs(contents: [u8], job_count: Int) -> List<Text> {
 // Takes each file to its goal from wherever it is, and returns what's in the collection then.
 fn settle(collection: Collection, moves: [Move], waivers: Waivers) -> Listing {
   claim if succeeds and not waivers.skip_missing {
-    every move in moves { is_at(result, move.rename.to, move.rename.inode) }
+    every move in moves { is_at(result, move.rename.to, move.rename.identity()) }
   }
 
   // The renames are the steps that recovery.stet is about, in their order.
@@ -182,7 +182,7 @@ fn report_waived(moves: [Move], found: Survey, listing: Listing) {
   for rename in found.missing {
     report.warn("skipped the file that should be {rename.to}")
     for path in hidden.get(temporary_name(rename)) else [] {
-      is_same = is_at(listing, path, rename.inode)
+      is_same = is_at(listing, path, rename.identity())
       guess = if is_same { "is probably that file" } else { "may be a copy of it" }
       report.warn("the hidden file {path} {guess}")
     }

@@ -27,10 +27,9 @@ pub spec fn is_name_of(move: Move, path: Str) -> Bool {
 // Whether the file is here, unchanged, and this is one of the three names that it may have.
 pub spec fn is_place_of(move: Move, listing: Listing, path: Str) -> Bool {
   is_name_of(move, path)
-    and is_at(listing, path, move.rename.inode)
+    and is_at(listing, path, move.rename.identity())
     and listing.get(path) is some(stat)
-    and stat.size == move.size
-    and stat.modified == move.modified
+    and (move.rename.is_folder() or (stat.size == move.size and stat.modified == move.modified))
 }
 
 // Each file has exactly one of its names, and nothing else has any of them.
@@ -151,7 +150,7 @@ pub proof fn a_run_reaches_the_end(moves: [Move], listing: Listing) {
 }
 
 pub spec fn are_at_goals(moves: [Move], listing: Listing) -> Bool {
-  every move in moves { is_at(listing, move.rename.to, move.rename.inode) }
+  every move in moves { is_at(listing, move.rename.to, move.rename.identity()) }
 }
 
 // A swap that's done has the same names as one that hasn't begun, but leaves nothing to do.

@@ -4,8 +4,22 @@ part proofs/renames
 import ./disk { can_be_made, inode_at }
 import ./survey { Listing }
 
-// Paths are relative to the collection. A file never leaves its folder.
-pub data Rename { from: Text, to: Text, inode: Int }
+// Paths are relative to the collection. Nothing ever leaves its folder, and a path calls the
+// folders on its way by the names that they had before the job.
+pub data Rename {
+  from: Text,
+  to: Text,
+  inode: Int,
+  // If it's a folder that's renamed, its path before the job, which its contents' paths start with.
+  folder: Text? = none,
+}
+
+// A disk may give a deleted file's inode to a folder, or a deleted folder's to a file.
+pub data Identity { inode: Int, is_folder: Bool }
+
+pub fn Rename.identity(self) -> Identity { Identity { inode: @inode, is_folder: @is_folder() } }
+
+pub fn Rename.is_folder(self) -> Bool { @folder is not none }
 
 // The folder with its final slash, or "" at the top of the collection, and the name in it.
 pub fn split_path(path: Str) -> (Str, Str) {

@@ -2,14 +2,14 @@
 // progress, since a count can disagree with the disk after a crash.
 import system { FileTime, Stat }
 import ./recovery { is_name_of, is_place_of, is_rest_of, is_underway }
-import ./renames { Rename, split_path }
+import ./renames { Identity, Rename, split_path }
 
 // Everything in the collection, by its path.
 pub type Listing = Map<Text, Stat>
 
-// One file of a job, as it was when the job began. A disk gives a deleted file's inode to a new
-// one, so the size and the time are kept to notice that. The device isn't kept, as its number can
-// change when the machine restarts.
+// One file or folder of a job, as it was when the job began. A disk gives a deleted file's inode to
+// a new one, so the size and the time are kept to notice that. The device isn't kept, as its number
+// can change when the machine restarts.
 pub data Move { rename: Rename, size: Int, modified: FileTime }
 
 pub fn Move.reversed(self) -> Move {
@@ -30,14 +30,16 @@ pub spec fn Survey.is_clear(self) -> Bool {
   @missing.is_empty() and @edited.is_empty() and @blocked.is_empty() and @doubled.is_empty()
 }
 
-pub fn is_at(listing: Listing, path: Str, inode: Int) -> Bool {
-  listing.get(path) is some(stat) and stat.inode == inode and stat.kind is not :folder
+pub fn is_at(listing: Listing, path: Str, identity: Identity) -> Bool {
+  listing.get(path) is some(stat)
+    and stat.inode == identity.inode
+    and (stat.kind is :folder) == identity.is_folder
 }
 
 // Hard links in one folder are the same file, so any of them will do for any of its goals.
-type LinkGroup = (Text, Int)
+type LinkGroup = (Text, Identity)
 
-fn link_group(rename: Rename) -> LinkGroup { (split_path(rename.to).0, rename.inode) }
+fn link_group(rename: Rename) -> LinkGroup { (split_path(rename.to).0, rename.identity()) }
 
 pub spec fn is_goal(moves: [Move], path: Str, inode: Int) -> Bool {
   any move in moves { move.rename.to == path and move.rename.inode == inode }
@@ -46,7 +48,7 @@ pub spec fn is_goal(moves: [Move], path: Str, inode: Int) -> Bool {
 pub fn survey(moves: [Move], listing: Listing) -> Survey {
   // A file is only sent to its own goal, and one that's already there is left alone.
   claim every rename in result.remaining {
-    is_at(listing, rename.from, rename.inode)
+    is_at(listing, rename.from, rename.identity())
       and is_goal(moves, rename.to, rename.inode)
       and not is_goal(moves, rename.from, rename.inode)
   }
@@ -54,7 +56,7 @@ pub fn survey(moves: [Move], listing: Listing) -> Survey {
   // No file is overlooked.
   claim if result.remaining.is_empty() {
     every move in moves {
-      is_at(listing, move.rename.to, move.rename.inode) or result.missing.has(move.rename)
+      is_at(listing, move.rename.to, move.rename.identity()) or result.missing.has(move.rename)
     }
   }
 
@@ -73,7 +75,7 @@ pub fn survey(moves: [Move], listing: Listing) -> Survey {
     }
 
     var path = move.rename.to
-    if not is_at(listing, path, move.rename.inode) {
+    if not is_at(listing, path, move.rename.identity()) {
       path = strays.get_or_insert(link_group(move.rename), []).pop() else {
         found.missing.push(move.rename)
         continue
@@ -82,6 +84,8 @@ pub fn survey(moves: [Move], listing: Listing) -> Survey {
       found.remaining.push(Rename { ..move.rename, from: path })
     }
 
+    // A folder's size and time change with what's in it, even by the job's own renames.
+    if move.rename.is_folder() { continue }
     stat = listing[path]
     if stat.size != move.size or stat.modified != move.modified { found.edited.push(path) }
   }
@@ -94,7 +98,7 @@ pub fn survey(moves: [Move], listing: Listing) -> Survey {
 spec fn are_strays(strays: Map<LinkGroup, List<Text>>, moves: [Move], listing: Listing) -> Bool {
   every group, paths in strays {
     every path in paths {
-      is_at(listing, path, group.1) and not is_goal(moves, path, group.1)
+      is_at(listing, path, group.1) and not is_goal(moves, path, group.1.inode)
     }
   }
 }
@@ -116,7 +120,7 @@ spec fn are_strays_of(strays: Map<LinkGroup, List<Text>>, moves: [Move], listing
 }
 
 spec fn is_stray_at(path: Str, rename: Rename, listing: Listing) -> Bool {
-  path != rename.to and is_at(listing, path, rename.inode)
+  path != rename.to and is_at(listing, path, rename.identity())
 }
 
 spec fn has_found(
@@ -126,7 +130,7 @@ spec fn has_found(
   listing: Listing,
 ) -> Bool {
   are_strays_of(strays, moves, listing) and every path in seen {
-    any move in moves { is_at(listing, path, move.rename.inode) }
+    any move in moves { is_at(listing, path, move.rename.identity()) }
   }
 }
 
@@ -150,7 +154,7 @@ fn find_strays(moves: [Move], listing: Listing) -> Map<LinkGroup, List<Text>> {
 
     prove if is_underway(moves, listing) {
       every name in names {
-        if is_at(listing, name, rename.inode) { is_place_of(move, listing, name) }
+        if is_at(listing, name, rename.identity()) { is_place_of(move, listing, name) }
       }
     }
 
@@ -163,7 +167,8 @@ fn find_strays(moves: [Move], listing: Listing) -> Map<LinkGroup, List<Text>> {
         and (is_place_of(move, listing, rename.to)
           or is_stray_at(names[0], rename, listing)
           or is_stray_at(names[1], rename, listing))
-        and not (is_at(listing, names[0], rename.inode) and is_at(listing, names[1], rename.inode))
+        and not (is_at(listing, names[0], rename.identity())
+          and is_at(listing, names[1], rename.identity()))
     }
 
     for tried, path in names {
@@ -177,7 +182,7 @@ fn find_strays(moves: [Move], listing: Listing) -> Map<LinkGroup, List<Text>> {
         }
       }
 
-      if is_at(listing, path, rename.inode)
+      if is_at(listing, path, rename.identity())
           and not goals.has((path, rename.inode))
           and not seen.has(path) {
         seen.add(path)

@@ -1,4 +1,4 @@
-import ./examples { file_with }
+import ./examples { file_with, folder_with }
 import ./renames { in_order }
 
 fn move_of(from: Str, to: Str, inode: Int) -> Move {
@@ -35,6 +35,27 @@ test "an inode that may have been reused is noticed" {
     Stat { ..file_with(1), modified: FileTime.from_seconds(0, 1) },
   )
   expect survey(swap_moves(), listing) == Survey { edited: ["b"] }
+}
+
+fn folder_move() -> Move {
+  file = move_of("a", "b", 1)
+  Move { ..file, rename: Rename { ..file.rename, folder: "a" } }
+}
+
+test "a folder is known by its inode, whatever its size and time" {
+  var listing = Listing()
+  path = each("a", "b", ".renumber-1")
+  listing[path] = Stat { ..folder_with(1), size: 2, modified: FileTime.from_seconds(9) }
+  rest = Rename { ..folder_move().rename, from: path }
+  expect survey([folder_move()], listing)
+    == Survey { remaining: if path == "b" { [] } else { [rest] } }
+}
+
+test "a file and a folder are never taken for each other" {
+  (move, stat) = each((folder_move(), file_with(1)), (move_of("a", "b", 1), folder_with(1)))
+  var listing = Listing()
+  listing[each("a", "b")] = stat
+  expect survey([move], listing) == Survey { missing: [move.rename] }
 }
 
 test "a name too many is noticed, but not a hard link outside the job" {
