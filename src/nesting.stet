@@ -2,6 +2,7 @@
 import io
 import system
 import ./collection { history_name, is_searched }
+import ./renames { slashes_in }
 
 // The real paths of the folders that have a history, and whose search would reach this one.
 pub fn collections_above(folder: Path) -> List<Text> {
@@ -18,15 +19,6 @@ pub fn collections_above(folder: Path) -> List<Text> {
 // Whether a collection searches each folder on the way to this one, which is given from its top.
 fn is_reached(folder: Str) -> Bool {
   is_searched(folder) and slashes_in(folder).all(slash => is_searched(folder[..slash]))
-}
-
-fn slashes_in(path: Str) -> List<Int> {
-  var offsets = List<Int>()
-  for at, byte in path.bytes {
-    if byte == '/' { offsets.push(at) }
-  }
-
-  offsets
 }
 
 // A folder that we aren't allowed to look in is passed over.

@@ -27,6 +27,15 @@ pub fn split_path(path: Str) -> (Str, Str) {
   (path[..name_start], path[name_start..])
 }
 
+pub fn slashes_in(path: Str) -> List<Int> {
+  var offsets = List<Int>()
+  for at, byte in path.bytes {
+    if byte == '/' { offsets.push(at) }
+  }
+
+  offsets
+}
+
 pub spec fn is_hidden(path: Str) -> Bool { split_path(path).1.get(0) == '.' }
 
 // The path of this name, in the folder that has `path`.
