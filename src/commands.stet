@@ -121,7 +121,7 @@ pub fn look_up(folder: Path, number: Number, date: Date, today: Date) {
   claim before lookup.find(_, known, _, _, _) {
     last Collection.load_history returned loaded
       and last checked_listing returned listing
-      and known == loaded.present(plan.subjects_of(plan.numbered_files(listing)))
+      and known == loaded.present(plan.subjects_of(plan.numbered_files(listing, false)))
   }
 
   claim before report_holders(asked, holder, others) {
@@ -141,7 +141,7 @@ pub fn look_up(folder: Path, number: Number, date: Date, today: Date) {
   history = collection.load_history()
   listing = checked_listing(collection, history)
   refuse_if_future(date, today)
-  present = history.present(plan.subjects_of(plan.numbered_files(listing)))
+  present = history.present(plan.subjects_of(plan.numbered_files(listing, false)))
 
   reasons: List<Text> = match lookup.find(history.finished, present, number, date, today) {
     :held(last, earlier) => {
@@ -213,7 +213,7 @@ fn prepare(
   history.check_date(date)
 
   Plan { renumbering, moves } =
-    plan.derive(corrections, listing, history.recorded_numbers(), options.without_files)
+    plan.derive(corrections, listing, history.recorded_numbers(), options.without_files, false)
   for warning in plan.warnings(corrections, listing, collection.link_targets(listing)) {
     report.warn(warning)
   }

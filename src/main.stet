@@ -102,17 +102,17 @@ fn run(command: Command) {
   claim before commands.checked_listing(_, checked) { was_loaded(checked.finished, checked.open) }
 
   // A job is planned from the listing that was checked, and the numbers that its history has taken.
-  claim before plan.derive(_, listing, _, _) {
+  claim before plan.derive(_, listing, _, _, _) {
     last commands.checked_listing returned checked and identical(checked, listing)
   }
 
-  claim before plan.derive(_, _, recorded, _) {
+  claim before plan.derive(_, _, recorded, _, _) {
     last Collection.load_history returned loaded and recorded == loaded.recorded_numbers()
   }
 
   // The job that's begun has the renames and the new numbers that its corrections were planned to.
   claim before jobs.begin(_, _, open) {
-    last plan.derive(given, _, _, _) returned planned
+    last plan.derive(given, _, _, _, _) returned planned
       and identical(given, open.job.corrections)
       and identical(planned.renumbering, open.job.renumbering)
       and identical(planned.moves, open.moves)

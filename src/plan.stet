@@ -27,26 +27,54 @@ spec fn goal_of(path: Str, name: FileName, corrections: Corrections) -> Text? {
   if name.corrected(corrections) returns new_name { sibling(path, new_name) } else { none }
 }
 
-// `recorded` has the objects that earlier jobs numbered.
+// `recorded` has the objects that earlier jobs numbered. If `with_folders`, folders count as files.
 pub fn derive(
   corrections: Corrections,
   listing: Listing,
   take recorded: Set<Number>,
   allows_unknown: Bool,
+  with_folders: Bool,
 ) -> Plan {
   claim if succeeds and is_ordinary(result.moves) { is_underway(result.moves, listing) }
   claim if succeeds {
-    are_moves_for(result.moves, numbered_files(listing), corrections)
+    are_moves_for(result.moves, numbered_files(listing, with_folders), corrections)
   }
 
   claim if succeeds {
-    are_changes_of(result.renumbering.changes, subjects_of(numbered_files(listing)), corrections)
+    are_changes_of(
+      result.renumbering.changes,
+      subjects_of(numbered_files(listing, with_folders)),
+      corrections,
+    )
   }
 
-  files = numbered_files(listing)
-  renumbering =
-    Catalog { with_files: subjects_of(files), recorded }.renumber(corrections, allows_unknown)
-  Plan { renumbering, moves: moves_of(files, corrections, listing) }
+  files = numbered_files(listing, with_folders)
+  var catalog = Catalog { with_files: subjects_of(files), recorded }
+  if with_folders {
+    catalog.with_only_folders =
+      catalog.with_files.difference(subjects_of(numbered_files(listing, false)))
+  }
+
+  renumbering = catalog.renumber(corrections, allows_unknown)
+  moves = moves_of(files, corrections, listing)
+  refuse_if_any(indistinct_folders(moves))
+  Plan { renumbering, moves }
+}
+
+// Folders have no hard links, but the tops of two disks or two btrfs subvolumes can have one inode.
+// A swap of those would look as if it were done before it had begun.
+fn indistinct_folders(moves: [Move]) -> List<Text> {
+  var reasons = List<Text>(), by_temporary_path = Map<Text, Text>()
+  for move in moves {
+    path = move.rename.folder else continue
+    if by_temporary_path.get(move.rename.temporary_path()) is some(other) {
+      reasons.push("{other} and {path} have the same inode, so they couldn't be told apart")
+    }
+
+    by_temporary_path[move.rename.temporary_path()] = path
+  }
+
+  reasons
 }
 
 // What will still have a former number in it after the job.
@@ -76,21 +104,24 @@ fn has_affected_name(path: Str, corrections: Corrections) -> Bool {
 }
 
 spec fn is_numbered(listing: Listing, path: Str, name: FileName) -> Bool {
-  listing.get(path) is some(stat) and stat.kind is not :folder and not name.suffix.has('/')
+  listing.has(path) and not name.suffix.has('/')
 }
 
-// The files whose names start with a number, by their paths.
-pub fn numbered_files(listing: Listing) -> Map<Text, FileName> {
+// The files whose names start with a number, by their paths. Folders count if `with_folders`.
+pub fn numbered_files(listing: Listing, with_folders: Bool) -> Map<Text, FileName> {
   claim every path, name in result { is_numbered(listing, path, name) }
+  claim with_folders or every path, _ in result { listing.get(path)?.kind is not some(:folder) }
   claim every path, stat in listing {
-    if stat.kind is not :folder and names.parse(split_path(path).1) is some(name) {
+    if (with_folders or stat.kind is not :folder)
+        and names.parse(split_path(path).1) is some(name) {
       result.get(path) == name
     }
   }
 
   var files = Map<Text, FileName>()
   for path, stat in listing {
-    if stat.kind is not :folder and names.parse(split_path(path).1) is some(name) {
+    if (with_folders or stat.kind is not :folder)
+        and names.parse(split_path(path).1) is some(name) {
       files[path] = name
     }
   }
@@ -107,7 +138,7 @@ pub fn subjects_of(files: Map<Text, FileName>) -> Set<Number> {
 // The files that the corrections would rename, but that aren't among a finished job's.
 pub fn left_behind(corrections: Corrections, moves: [Move], listing: Listing) -> List<Text> {
   goals = Set.of(moves.map(move => move.rename.to))
-  numbered_files(listing).filter_map((path, name) => {
+  numbered_files(listing, false).filter_map((path, name) => {
     if goals.has(path) or not is_affected(name, corrections) { return none }
     keeps_name = (name.corrected(corrections) == split_path(path).1) catch _ { false }
     if keeps_name { none } else { path }
@@ -161,7 +192,8 @@ fn moves_of(files: Map<Text, FileName>, corrections: Corrections, listing: Listi
 
     source_by_goal[goal] = path
     stat = listing[path]
-    rename = Rename { from: path, to: goal, inode: stat.inode }
+    folder: Text? = if stat.kind is :folder { path } else { none }
+    rename = Rename { from: path, to: goal, inode: stat.inode, folder }
     moves.push(Move { rename, size: stat.size, modified: stat.modified })
   }
 
