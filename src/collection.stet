@@ -3,10 +3,11 @@ import file_details
 import io
 import json
 import system
+import ./folders { FolderNames }
 import ./history { History }
 import ./nesting
 import ./refusal { Refusal }
-import ./renames { Rename, split_path }
+import ./renames { Rename, sibling, split_path }
 import ./survey { Listing }
 
 pub const history_name = ".renumber.json"
@@ -32,10 +33,12 @@ pub fn Collection.open_to_edit(path: Path) -> Collection {
   Collection { path, folder, lock }
 }
 
-// A folder that can't be read is a failure, since its files would be left with old numbers.
-pub fn Collection.list(self) -> Listing {
+// A folder that can't be read is a failure, since its files would be left with old numbers. A
+// hidden one is only entered if its name is among `waiting`.
+pub fn Collection.list(self, waiting: Set<Text> = Set()) -> Listing {
+  entries = @folder.walk(enter: path => is_searched(path) or waiting.has(split_path(path).1))
   var listing = Listing()
-  for entry in @folder.walk(enter: is_searched) { listing[entry.name] = entry.stat }
+  for entry in entries { listing[entry.name] = entry.stat }
   listing
 }
 
@@ -110,25 +113,32 @@ pub fn Collection.save_table(self, text: Str) { @folder.save(table_name, text) }
 
 // Each rename is durable before the next begins, so a power cut can't keep a rename and lose the
 // one that freed its name.
-pub fn Collection.rename(self, step: Rename) {
+pub fn Collection.rename(self, step: Rename, names: FolderNames) {
   // The file is identified again just before it's renamed.
   claim before io.Folder.rename_new(_, from, to, _, _) {
-    from == step.from
-      and to == step.to
+    to == names.path_of(step.to)
+      and from == sibling(to, split_path(step.from).1)
       and last io.Folder.stat(_, from) returned some(stat)
       and stat.inode == step.inode
   }
 
-  if @folder.stat(step.from)?.inode != step.inode { fail @folder.error(step.from, :changed) }
-  @folder.rename_new(step.from, step.to, durable: false)
-  @folder.sync(folder_of(step))
+  // Nothing leaves its folder.
+  claim before io.Folder.rename_new(_, from, to, _, into) {
+    split_path(from).0 == split_path(to).0 and into is none
+  }
+
+  to = names.path_of(step.to)
+  from = sibling(to, split_path(step.from).1)
+  if @folder.stat(from)?.inode != step.inode { fail @folder.error(from, :changed) }
+  @folder.rename_new(from, to, durable: false)
+  @folder.sync(folder_of(to))
 }
 
 // Leaves out a folder that's no longer in the listing, whose files count as missing.
-pub fn Collection.sync_folders_of(self, renames: [Rename], listing: Listing) {
-  for folder in Set.of(renames.map(rename => folder_of(rename))) {
+pub fn Collection.sync_folders_of(self, paths: [Text], listing: Listing) {
+  for folder in Set.of(paths.map(path => folder_of(path))) {
     if folder.is_empty() or listing.get(folder)?.kind is some(:folder) { @folder.sync(folder) }
   }
 }
 
-fn folder_of(rename: Rename) -> Text { split_path(rename.to).0.trim_suffix("/") }
+fn folder_of(path: Str) -> Text { split_path(path).0.trim_suffix("/") }

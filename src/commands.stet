@@ -4,6 +4,7 @@ import io
 import time { Date }
 import ./collection { Collection, table_name }
 import ./corrections { Corrections }
+import ./folders { locate, names_after, temporary_names }
 import ./history { History, Job, OpenJob, latest_job_in_table }
 import ./jobs { Waivers }
 import ./lookup { Ending, Holder }
@@ -17,6 +18,7 @@ pub data JobOptions {
   date: Date?,          // the day from which the new numbers hold, if that's before today
   without_files: Bool,  // allow a correction for an object that has no files
   repeat: Int?,         // allow corrections that this job already made
+  folders: Bool,        // also renumber the folders that are named after objects
 }
 
 pub JobOptions is cli.Cli { date as "--date YYYY-MM-DD", repeat as "--repeat JOB" }
@@ -32,7 +34,10 @@ pub fn show_plan(folder: Path, corrections: Corrections, options: JobOptions, to
     report.print("number {change.former} -> {change.new}")
   }
 
-  for move in open.moves { report.print("file {move.rename.from} -> {move.rename.to}") }
+  after = names_after(open.moves)
+  for move in open.moves.sorted_by(move => not move.rename.is_folder()) {
+    report.print("{move.rename.noun()} {move.rename.from} -> {after.path_of(move.rename.to)}")
+  }
 }
 
 pub fn apply(folder: Path, corrections: Corrections, options: JobOptions, today: Date) {
@@ -94,11 +99,14 @@ pub fn show_status(folder: Path) {
   for index, job in history.finished { report.print("job {index + 1} of {job.date} is finished") }
   open = unfinished else return report.print("no job is unfinished")
 
-  found = survey(open.moves, collection.list())
+  located = locate(open.moves, collection.list(temporary_names(open.moves)))
+  found = survey(open.moves, located.listing)
   renamed = open.moves.size - found.remaining.size - found.missing.size
   progress = "{renamed} of {open.moves.size.with_noun("file", "files")} renamed"
   report.print("job {history.next_job_number()} of {open.job.date} is unfinished, with {progress}")
-  for trouble in jobs.troubles(found, Waivers {}) { report.print(trouble) }
+  for trouble in jobs.troubles(open.moves, found, located.names, Waivers {}) {
+    report.print(trouble)
+  }
 
   // The job is shown even if the table can't be read.
   warnings: List<Text> = lost_jobs_of(collection, history) catch e { [e.unquoted()] }
@@ -212,20 +220,25 @@ fn prepare(
   refuse_if_future(date, today)
   history.check_date(date)
 
-  Plan { renumbering, moves } =
-    plan.derive(corrections, listing, history.recorded_numbers(), options.without_files, false)
-  for warning in plan.warnings(corrections, listing, collection.link_targets(listing)) {
+  Plan { renumbering, moves } = plan.derive(
+    corrections,
+    listing,
+    history.recorded_numbers(),
+    options.without_files,
+    options.folders,
+  )
+  for warning in plan.warnings(corrections, moves, listing, collection.link_targets(listing)) {
     report.warn(warning)
   }
 
-  OpenJob { job: Job { date, corrections, renumbering }, moves }
+  OpenJob { job: Job { date, corrections, renumbering, with_folders: options.folders }, moves }
 }
 
 // Lists the files, or refuses if this history's finished jobs may not be all that has renamed them.
 fn checked_listing(collection: Collection, history: History) -> Listing {
   // What's returned is this collection's listing, and is the one that was searched for histories.
   claim if succeeds {
-    last Collection.list(listed) returned listing
+    last Collection.list(listed, _) returned listing
       and identical(listed, collection)
       and identical(listing, result)
       and last Collection.overlaps(searched, given) returned found

@@ -18,6 +18,11 @@ pub fn FolderNames.follow(edit self, step: Rename) {
   if step.folder is some(first_path) { @by_first_path[first_path] = split_path(step.to).1 }
 }
 
+// The names before these moves, which may be those of a job that's being reversed.
+pub fn names_before(moves: [Move]) -> FolderNames {
+  names_after(moves.map(move => move.reversed()))
+}
+
 // What one of the job's paths is on disk. Its last name is left as it is.
 pub fn FolderNames.path_of(self, path: Str) -> Text {
   claim if @by_first_path.is_empty() { result == path }
@@ -31,6 +36,11 @@ pub fn FolderNames.path_of(self, path: Str) -> Text {
   }
 
   on_disk + path[start..]
+}
+
+// The hidden names under which the job's folders may be waiting.
+pub fn temporary_names(moves: [Move]) -> Set<Text> {
+  Set.of(moves.filter(move => move.rename.is_folder()).map(move => move.rename.temporary_name()))
 }
 
 // `listing` goes by the job's paths, and `names` leads from those to the ones on disk.

@@ -9,7 +9,12 @@ import ./refusal { Refusal }
 import ./survey { Move }
 
 // Jobs are numbered from 1, by their position. The new numbers hold from `date` on.
-pub data Job { date: Date, corrections: Corrections, renumbering: Renumbering }
+pub data Job {
+  date: Date,
+  corrections: Corrections,
+  renumbering: Renumbering,
+  with_folders: Bool = false,  // whether folders counted as files
+}
 
 // Whether an object that was known to have this number lost it in this job.
 pub fn Job.takes_away(self, number: Number) -> Bool {

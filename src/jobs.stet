@@ -3,11 +3,12 @@
 import cli
 import io
 import ./collection { Collection, history_name, table_name }
+import ./folders { FolderNames, locate, names_after, names_before, temporary_names }
 import ./history { History, Job, OpenJob, latest_job_in_table, table_of_former_numbers }
 import ./plan
 import ./recovery { are_at_goals, is_underway }
 import ./refusal { Refusal, refuse_if_any }
-import ./renames { Rename, in_order, split_path }
+import ./renames { in_order, split_path }
 import ./report
 import ./survey { Listing, Move, Survey, is_at, survey }
 
@@ -29,7 +30,7 @@ spec fn keeps_the_table(text: Str) -> Bool {
 
 pub fn begin(collection: Collection, take finished: List<Job>, open: OpenJob) {
   // Nothing is renamed until the job has been saved.
-  claim before Collection.rename(_, _) {
+  claim before Collection.rename(_, _, _) {
     last Collection.save_history(_, saved) returned _ and identical(saved.open, open)
   }
 
@@ -60,7 +61,7 @@ pub fn finish(collection: Collection, finished: List<Job>, open: OpenJob, waiver
   as_interruption(() => {
     jobs = finished + [open.job]
     listing = settle(collection, open.moves, waivers)
-    for path in plan.left_behind(open.job.corrections, open.moves, listing) {
+    for path in plan.left_behind(open.job.corrections, open.moves, listing, open.job.with_folders) {
       report.warn("{path} arrived during the job and wasn't renamed, so check its number")
     }
 
@@ -134,17 +135,26 @@ pub fn lost_jobs(contents: [u8], job_count: Int) -> List<Text> {
 // Takes each file to its goal from wherever it is, and returns what's in the collection then.
 fn settle(collection: Collection, moves: [Move], waivers: Waivers) -> Listing {
   claim if succeeds and not waivers.skip_missing {
-    every move in moves { is_at(result, move.rename.to, move.rename.identity()) }
+    every move in moves {
+      is_at(locate(moves, result).listing, move.rename.to, move.rename.identity())
+    }
   }
 
   // The renames are the steps that recovery.stet is about, in their order.
-  claim before Collection.rename(_, step) {
+  claim before Collection.rename(_, step, _) {
     last Collection.list returned listing
-      and in_order(survey(moves, listing).remaining).get(Collection.rename.calls.size) == step
+      and in_order(survey(moves, locate(moves, listing).listing).remaining)
+          .get(Collection.rename.calls.size)
+        == step
+  }
+
+  // Unless the job renames a folder, its paths are those on disk.
+  claim before Collection.rename(_, _, names) {
+    moves.any(move => move.rename.is_folder()) or names.by_first_path.is_empty()
   }
 
   // Whatever the folder holds, a file only goes to its goal or its temporary name.
-  claim before Collection.rename(_, step) {
+  claim before Collection.rename(_, step, _) {
     any move in moves {
       move.rename.inode == step.inode
         and (step.to == move.rename.to or step.to == move.rename.temporary_path())
@@ -154,23 +164,36 @@ fn settle(collection: Collection, moves: [Move], waivers: Waivers) -> Listing {
   // A job that's underway is only refused if its files aren't at their goals after those steps.
   claim if fails Refusal(_) {
     last Collection.list returned listing
-      and (not is_underway(moves, listing)
-        or (Collection.list.calls.size == 2 and not are_at_goals(moves, listing)))
+      and (not is_underway(moves, locate(moves, listing).listing)
+        or (Collection.list.calls.size == 2
+          and not are_at_goals(moves, locate(moves, listing).listing)))
   }
 
+  waiting = temporary_names(moves)
+  on_disk = collection.list(waiting)
+  at_start = locate(moves, on_disk)
+  var names = copy at_start.names
+
   // A run that was killed may have made a rename that isn't durable yet.
-  at_start = collection.list()
-  collection.sync_folders_of(moves.map(move => move.rename), at_start)
+  collection.sync_folders_of(moves.map(move => names.path_of(move.rename.to)), on_disk)
 
-  before = survey(moves, at_start)
-  refuse_if_any(troubles(before, waivers))
-  for step in in_order(before.remaining) { collection.rename(step) }
+  before = survey(moves, at_start.listing)
+  refuse_if_any(troubles(moves, before, names, waivers))
+  for step in in_order(before.remaining) {
+    collection.rename(step, names)
+    names.follow(step)
+  }
 
-  listing = collection.list()
-  after = survey(moves, listing)
-  proof recovery.nothing_is_left_at_the_end(moves, listing, after.remaining)
-  refuse_if_any(troubles(after, waivers))
-  refuse_if_any(after.remaining.map(rename => "{rename.from} was moved by another program"))
+  listing = collection.list(waiting)
+  at_end = locate(moves, listing)
+  after = survey(moves, at_end.listing)
+  proof recovery.nothing_is_left_at_the_end(moves, at_end.listing, after.remaining)
+  refuse_if_any(troubles(moves, after, at_end.names, waivers))
+  refuse_if_any(
+    after.remaining.map(
+      rename => "{at_end.names.path_of(rename.from)} was moved by another program"
+    )
+  )
   report_waived(moves, after, listing)
   listing
 }
@@ -181,7 +204,7 @@ fn report_waived(moves: [Move], found: Survey, listing: Listing) {
   hidden = hidden_files_by_name(listing)
   for rename in found.missing {
     report.warn("skipped the file that should be {rename.to}")
-    for path in hidden.get(temporary_name(rename)) else [] {
+    for path in hidden.get(rename.temporary_name()) else [] {
       is_same = is_at(listing, path, rename.identity())
       guess = if is_same { "is probably that file" } else { "may be a copy of it" }
       report.warn("the hidden file {path} {guess}")
@@ -191,13 +214,11 @@ fn report_waived(moves: [Move], found: Survey, listing: Listing) {
   edited = Set.of(found.edited)
   for move in moves {
     if not edited.has(move.rename.to) { continue }
-    for path in hidden.get(temporary_name(move.rename)) else [] {
+    for path in hidden.get(move.rename.temporary_name()) else [] {
       report.warn("the hidden file {path} may be the one that should be {move.rename.to}")
     }
   }
 }
-
-fn temporary_name(rename: Rename) -> Text { split_path(rename.temporary_path()).1 }
 
 fn hidden_files_by_name(listing: Listing) -> Map<Text, List<Text>> {
   var paths = Map<Text, List<Text>>()
@@ -211,24 +232,35 @@ fn hidden_files_by_name(listing: Listing) -> Map<Text, List<Text>> {
   paths
 }
 
-pub fn troubles(found: Survey, waivers: Waivers) -> List<Text> {
+// `names` are those that the job's folders have now.
+pub fn troubles(moves: [Move], found: Survey, names: FolderNames, waivers: Waivers) -> List<Text> {
   var reasons = List<Text>()
   if not waivers.skip_missing {
+    before = names_before(moves)
+    after = names_after(moves)
     for rename in found.missing {
-      file = "the file that goes from {rename.from} to {rename.to} (inode {rename.inode})"
+      journey = "from {before.path_of(rename.from)} to {after.path_of(rename.to)}"
+      file = "the {rename.noun()} that goes {journey} (inode {rename.inode})"
       reasons.push("{file} is missing: put it back, or pass --skip-missing")
     }
   }
 
   if not waivers.accept_edited {
     for path in found.edited {
-      reasons.push("{path} was edited or replaced: if it's the same file, pass --accept-edited")
+      reasons.push(
+        "{names.path_of(path)} was edited or replaced: if it's the same file, pass --accept-edited"
+      )
     }
   }
 
-  for path in found.blocked { reasons.push("{path} is in the way: move it aside") }
+  for path in found.blocked {
+    reasons.push("{names.path_of(path)} is in the way: move it aside")
+  }
+
   for path in found.doubled {
-    reasons.push("{path} is a spare hard link to one of the job's files: move it aside")
+    reasons.push(
+      "{names.path_of(path)} is a spare hard link to one of the job's files: move it aside"
+    )
   }
 
   reasons

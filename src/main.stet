@@ -90,7 +90,7 @@ fn run(command: Command) {
   claim before commands.report_holders(_, _, _) { commands.checked_listing returned _ }
 
   // Not even a recovery changes anything by a history that's older than the table.
-  claim before Collection.rename(_, _) { has_every_job() }
+  claim before Collection.rename(_, _, _) { has_every_job() }
   claim before Collection.save_history(_, _) { has_every_job() }
   claim before Collection.save_table(_, _) { has_every_job() }
 
@@ -112,8 +112,9 @@ fn run(command: Command) {
 
   // The job that's begun has the renames and the new numbers that its corrections were planned to.
   claim before jobs.begin(_, _, open) {
-    last plan.derive(given, _, _, _, _) returned planned
+    last plan.derive(given, _, _, _, with_folders) returned planned
       and identical(given, open.job.corrections)
+      and with_folders == open.job.with_folders
       and identical(planned.renumbering, open.job.renumbering)
       and identical(planned.moves, open.moves)
   }

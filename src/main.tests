@@ -1033,6 +1033,87 @@ test "a job is recovered if, and only if, the table has no later one" with scena
   })
 }
 
+// The collection of the ticket that asked for folders.
+const teapot_files: List<Text> = [
+  "85.1/85.1_front.jpg",
+  "85.1/deed.pdf",
+  "85.1/85.1b lid/IMG_1.jpg",
+  "85.2/photos/85.2.jpg",
+  "loans/85.2 Bowl/form.pdf",
+]
+
+const teapot_sheet = "85.1>85.2 85.2>85.1 85.1b>85.9"
+const apply_folders = "apply m c.csv --folders --date 2020-01-05"
+const first_job_finished = "job 1 of 2020-01-05 is finished: see former-numbers.csv\n"
+
+test "a plan lists folders before files, by their whole paths before and after" with scenarios {
+  with_photographs(teapot_files, teapot_sheet, () => {
+    expect run_command("plan m c.csv --folders") == printed([
+      "number 85.1 -> 85.2",
+      "number 85.1b -> 85.9",
+      "number 85.2 -> 85.1",
+      "folder 85.1 -> 85.2",
+      "folder 85.1/85.1b lid -> 85.2/85.9 lid",
+      "folder 85.2 -> 85.1",
+      "folder loans/85.2 Bowl -> loans/85.1 Bowl",
+      "file 85.1/85.1_front.jpg -> 85.2/85.2_front.jpg",
+      "file 85.2/photos/85.2.jpg -> 85.1/photos/85.1.jpg",
+    ])
+    expect renamed() == ""
+  })
+}
+
+test "a folder takes along all that's in it" with scenarios {
+  with_photographs(teapot_files + ["85.1/.old/85.1/85.1.jpg"], teapot_sheet, () => {
+    expect run_command(apply_folders).stdout == first_job_finished
+    expect renamed()
+      == [
+        "85.1/.old/85.1/85.1.jpg>85.2/.old/85.1/85.1.jpg",
+        "85.1/85.1_front.jpg>85.2/85.2_front.jpg",
+        "85.1/85.1b lid/IMG_1.jpg>85.2/85.9 lid/IMG_1.jpg",
+        "85.1/deed.pdf>85.2/deed.pdf",
+        "85.2/photos/85.2.jpg>85.1/photos/85.1.jpg",
+        "loans/85.2 Bowl/form.pdf>loans/85.1 Bowl/form.pdf",
+      ].join(" ")
+    expect read_file("m/former-numbers.csv")?.contains(",1,85.1b,85.9,corrected") == true
+  })
+}
+
+test "a folder keeps its number taken" with scenarios {
+  with_photographs(["85.1.jpg", "85.2 Bowl/IMG_2.jpg"], "85.1>85.2", () => {
+    expect expect_refusal(apply_folders).contains("85.2 is still in use")
+  })
+}
+
+test "a folder of two parts holds up the promotion of one" with scenarios {
+  with_photographs(["85.1a-b treatment/IMG_1.jpg", "85.1b.jpg"], "85.1b>85.9", () => {
+    expect expect_refusal("plan m c.csv --folders").contains("85.1a-b treatment")
+  })
+}
+
+test "an empty folder that arrives at any moment isn't replaced" with scenarios {
+  with_museum("85.1/deed.pdf", "85.1>85.2", () => {
+    operation = each(1..=120)
+    (result, arrived) = sim.pause_at_file_operation(
+      operation,
+      1m,
+      () => run_command(apply_folders),
+      _ => main_host().edit_disk(disk => {
+        is_free = not disk.is_folder("m/85.2")
+        if is_free { disk.folders["m/85.2"] = true }
+        is_free
+      }),
+    )
+
+    if operation == 120 { expect arrived is none }  // So no operation was left out.
+    if arrived == true {
+      expect result.exit_code != 0 and renamed() == ""
+    } else {
+      expect result.exit_code == 0 and renamed() == "85.1/deed.pdf>85.2/deed.pdf"
+    }
+  })
+}
+
 fn add_museum(numbers: [Text]) -> Museum {
   modeled = Museum.of(Set.of(numbers).keys())
   add_files("notes.txt {modeled.things.filter_map(thing => thing.file).join(" ")}")

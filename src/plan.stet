@@ -1,6 +1,7 @@
 // Derives all that a set of corrections does to a collection, before anything is renamed.
 import ./catalog { Catalog, Renumbering, are_changes_of }
 import ./corrections { Corrections }
+import ./folders { names_after }
 import ./names { FileName }
 import ./numbers { Number }
 import ./recovery { is_fresh, is_ordinary, is_underway }
@@ -80,12 +81,14 @@ fn indistinct_folders(moves: [Move]) -> List<Text> {
 // What will still have a former number in it after the job.
 pub fn warnings(
   corrections: Corrections,
+  moves: [Move],
   listing: Listing,
   link_targets: Map<Text, Text>,
 ) -> List<Text> {
+  renamed = Set.of(moves.map(move => move.rename.from))
   var lines = List<Text>()
   for path, stat in listing {
-    if stat.kind is :folder and has_affected_name(path, corrections) {
+    if stat.kind is :folder and has_affected_name(path, corrections) and not renamed.has(path) {
       lines.push("{path} is a folder, and keeps its name")
     }
   }
@@ -136,9 +139,15 @@ pub fn subjects_of(files: Map<Text, FileName>) -> Set<Number> {
 }
 
 // The files that the corrections would rename, but that aren't among a finished job's.
-pub fn left_behind(corrections: Corrections, moves: [Move], listing: Listing) -> List<Text> {
-  goals = Set.of(moves.map(move => move.rename.to))
-  numbered_files(listing, false).filter_map((path, name) => {
+pub fn left_behind(
+  corrections: Corrections,
+  moves: [Move],
+  listing: Listing,
+  with_folders: Bool,
+) -> List<Text> {
+  after = names_after(moves)
+  goals = Set.of(moves.map(move => after.path_of(move.rename.to)))
+  numbered_files(listing, with_folders).filter_map((path, name) => {
     if goals.has(path) or not is_affected(name, corrections) { return none }
     keeps_name = (name.corrected(corrections) == split_path(path).1) catch _ { false }
     if keeps_name { none } else { path }

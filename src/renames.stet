@@ -21,6 +21,10 @@ pub fn Rename.identity(self) -> Identity { Identity { inode: @inode, is_folder: 
 
 pub fn Rename.is_folder(self) -> Bool { @folder is not none }
 
+pub fn Rename.noun(self) -> Str {
+  if @is_folder() { "folder" } else { "file" }
+}
+
 // The folder with its final slash, or "" at the top of the collection, and the name in it.
 pub fn split_path(path: Str) -> (Str, Str) {
   name_start = if path.find_last('/') is some(slash) { slash + 1 } else { 0 }
@@ -52,6 +56,8 @@ pub fn Rename.temporary_path(self) -> Text {
   name = ".renumber-{@inode}"
   sibling(@to, name)
 }
+
+pub fn Rename.temporary_name(self) -> Text { split_path(@temporary_path()).1 }
 
 // Whether this step takes a file to its goal or to its temporary name, and so not backward.
 pub spec fn is_progress(step: Rename, wanted: [Rename]) -> Bool {
