@@ -1114,6 +1114,116 @@ test "an empty folder that arrives at any moment isn't replaced" with scenarios 
   })
 }
 
+// A swap of files, in a swap of folders, in another. The folders' paths all get taken by others.
+const nest_files = "85.1/85.1/85.1.jpg 85.1/85.1/85.2.jpg 85.1/85.2/deed 85.2/85.1/85.1.jpg"
+
+fn expect_nest(is_finished: Bool) {
+  finished: List<Text> = [
+    "85.1/85.1/85.1.jpg>85.2/85.2/85.2.jpg 85.1/85.1/85.2.jpg>85.2/85.2/85.1.jpg",
+    "85.1/85.2/deed>85.2/85.1/deed 85.2/85.1/85.1.jpg>85.1/85.2/85.2.jpg",
+  ]
+
+  expect renamed() == if is_finished { finished.join(" ") } else { "" }
+  expect all_files().count((path, _) => path.starts_with("m/85.")) == 4
+  jobs: List<Text> = if is_finished { ["job 1 of 2020-01-05 is finished"] } else { [] }
+  expect run_command("status m") == printed(jobs + ["no job is unfinished"])
+}
+
+fn expect_nest_recovery(command: Str) {
+  status = run_command("status m").stdout
+  is_open = status.contains("is unfinished, with")
+  if is_open {
+    result = run_command("{command} m")
+    expect status.lines().size == 1 and result.exit_code == 0 and result.stderr == ""
+  }
+
+  power_loss()
+  expect_nest(if is_open { command == "finish" } else { status.contains("is finished") })
+}
+
+// Kills the job later and later, until the folder that was 85.1 is waiting under its temporary
+// name, and returns that name.
+fn interrupt_folder_swap() -> Text {
+  for operation in 1..300 {
+    _ = sim.pause_at_file_operation(operation, 1m, () => run_command(apply_folders), _ => kill())
+    if files_at_temporary_names().first() is some(path) { return path.trim_prefix("m/").cut('/').0 }
+    _ = run_command("reverse m")
+  }
+
+  panic("nothing was ever hidden")
+}
+
+test "whatever interrupts a job with folders, it can be finished or reversed" with scenarios {
+  set_time_limit(120s)
+  command = each("finish", "reverse")
+  with_museum(nest_files, swap_sheet, () => {
+    if simulate(() => run_command(apply_folders)).exit_code == 0 {
+      power_loss()
+      expect_nest(true)
+    }
+
+    expect_nest_recovery(command)
+  })
+}
+
+test "a recovery of folders that's interrupted can be recovered in either direction"
+    with scenarios {
+  set_time_limit(120s)
+  first = each("finish", "reverse")
+  second = each("finish", "reverse")
+  with_museum(nest_files, swap_sheet, () => {
+    _ = interrupt_folder_swap()
+    _ = simulate(() => run_command("{first} m"))
+    expect_nest_recovery(second)
+  })
+}
+
+test "a job's files are found in a hidden folder, and each folder counts as one" with scenarios {
+  with_museum(nest_files, swap_sheet, () => {
+    hidden = interrupt_folder_swap()
+    add_files("{hidden}/notes.txt")
+    main_host().run_function(() => io.open_to_write("m/{hidden}/85.1/85.1.jpg").add("!"))
+
+    // Chains come before cycles, so the folder and the file in 85.2 have been renamed.
+    expect run_command("status m") == printed([
+      "job 1 of 2020-01-05 is unfinished, with 2 of 8 files renamed",
+      "{hidden}/85.1/85.1.jpg was edited or replaced: if it's the same file, pass --accept-edited",
+    ])
+    expect run_command("finish m --accept-edited") == CommandResult { stdout: first_job_finished }
+    expect read_file("m/85.2/notes.txt") is not none
+  })
+}
+
+test "a folder that arrives during a job keeps its name, with a warning" with scenarios {
+  with_museum(nest_files, swap_sheet, () => {
+    add_files("{interrupt_folder_swap()}/85.1a/deed")
+    expect run_command("finish m").stderr
+      == "renumber: 85.2/85.1a arrived during the job and wasn't renamed, so check its number\n"
+  })
+}
+
+test "a job is finished as it began, whatever options are given later" with scenarios {
+  with_museum(nest_files, swap_sheet, () => {
+    began_with_folders = each(true, false)
+    (first, second) = if began_with_folders {
+      (apply_folders, apply_tangle)
+    } else {
+      (apply_tangle, apply_folders)
+    }
+
+    _ = history_during(first)
+    expect run_command(second) == CommandResult { stdout: first_job_finished }
+    expect read_file(if began_with_folders { "m/85.2/85.1/deed" } else { "m/85.1/85.2/deed" })
+      == "85.1/85.2/deed"
+  })
+}
+
+test "two jobs with folders at once act as if one ran after the other" with scenarios {
+  with_museum("85.1/85.1.jpg 85.2/deed", swap_sheet, () => {
+    check_concurrent(apply_folders, each(apply_folders, apply_tangle, "status m", "reverse m"))
+  })
+}
+
 fn add_museum(numbers: [Text]) -> Museum {
   modeled = Museum.of(Set.of(numbers).keys())
   add_files("notes.txt {modeled.things.filter_map(thing => thing.file).join(" ")}")
