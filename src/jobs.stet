@@ -199,33 +199,46 @@ fn settle(collection: Collection, moves: [Move], waivers: Waivers) -> Listing {
 }
 
 // A file that was skipped may still be at its temporary name, even in another folder. So may one
-// that seems edited, if another file has been given its inode.
+// that seems edited, if another file has been given its inode. A folder shows no edits, so that may
+// have happened to any of them.
 fn report_waived(moves: [Move], found: Survey, listing: Listing) {
-  hidden = hidden_files_by_name(listing)
+  hidden = hidden_paths(listing)
+  after = names_after(moves)
   for rename in found.missing {
-    report.warn("skipped the file that should be {rename.to}")
-    for path in hidden.get(rename.temporary_name()) else [] {
+    noun = rename.noun()
+    report.warn("skipped the {noun} that should be {after.path_of(rename.to)}")
+    for path in hidden.get((rename.temporary_name(), rename.is_folder())) else [] {
       is_same = is_at(listing, path, rename.identity())
-      guess = if is_same { "is probably that file" } else { "may be a copy of it" }
-      report.warn("the hidden file {path} {guess}")
+      guess: Text = if is_same { "is probably that {noun}" } else { "may be a copy of it" }
+      report.warn("the hidden {noun} {path} {guess}")
     }
   }
 
   edited = Set.of(found.edited)
+  skipped = Set.of(found.missing.map(rename => rename.to))
   for move in moves {
-    if not edited.has(move.rename.to) { continue }
-    for path in hidden.get(move.rename.temporary_name()) else [] {
-      report.warn("the hidden file {path} may be the one that should be {move.rename.to}")
+    rename = move.rename
+    is_doubtful = if rename.is_folder() {
+      not skipped.has(rename.to)
+    } else {
+      edited.has(rename.to)
+    }
+
+    if not is_doubtful { continue }
+    goal = after.path_of(rename.to)
+    for path in hidden.get((rename.temporary_name(), rename.is_folder())) else [] {
+      report.warn("the hidden {rename.noun()} {path} may be the one that should be {goal}")
     }
   }
 }
 
-fn hidden_files_by_name(listing: Listing) -> Map<Text, List<Text>> {
-  var paths = Map<Text, List<Text>>()
+// By each hidden name, and whether it's a folder's.
+fn hidden_paths(listing: Listing) -> Map<(Text, Bool), List<Text>> {
+  var paths = Map<(Text, Bool), List<Text>>()
   for path, stat in listing {
     name = split_path(path).1
-    if name.starts_with(".") and stat.kind is not :folder {
-      paths.get_or_insert(name, []).push(path)
+    if name.starts_with(".") {
+      paths.get_or_insert((name, stat.kind is :folder), []).push(path)
     }
   }
 

@@ -1194,6 +1194,75 @@ test "a job's files are found in a hidden folder, and each folder counts as one"
   })
 }
 
+fn move_by_hand(from: Str, to: Str) {
+  main_host().run_function(() => io.rename(system.any_path(from), system.any_path(to)))
+}
+
+test "a missing folder stops the job, until it's skipped with its contents" with scenarios {
+  with_museum(nest_files, swap_sheet, () => {
+    hidden = interrupt_folder_swap()
+    add_files("d/notes.txt")
+    move_by_hand("m/{hidden}", "m/d/{hidden}")
+    before = renamed()
+    stopped = run_command("{each("finish", "reverse")} m --accept-edited")
+    expect stopped.exit_code == 3 and renamed() == before
+    expect stopped.stderr.contains("the folder that goes from 85.1/85.1 to 85.2/85.2 (inode")
+      != stopped.stderr.contains("the folder that goes from 85.2/85.2 to 85.1/85.1 (inode")
+
+    skipped = run_command("finish m --skip-missing")
+    expect skipped.exit_code == 0
+      and skipped.stderr.lines().first_items(3) == [
+        "renumber: skipped the folder that should be 85.2",
+        "renumber: the hidden folder d/{hidden} is probably that folder",
+        "renumber: skipped the folder that should be 85.2/85.2",
+      ]
+    expect read_file("m/85.1/85.2/85.2.jpg") == "85.2/85.1/85.1.jpg"
+    expect read_file("m/d/{hidden}/85.1/85.1.jpg") == "85.1/85.1/85.1.jpg"
+  })
+}
+
+test "whatever replaces one of a job's folders, the job can be ended without it" with scenarios {
+  with_museum(nest_files, swap_sheet, () => {
+    hidden = interrupt_folder_swap()
+    path = each(hidden, "{hidden}/85.1", "85.2", "85.2/85.2")
+    replace_with(each(Replacement.all), "m/{path}")
+    command = each("finish", "reverse")
+    expect run_command("{command} m").exit_code == 3
+
+    var result = run_command("{command} m --skip-missing")
+    if result.stderr.contains("renumber: {path} is in the way") {
+      move_by_hand("m/{path}", "aside")
+      result = run_command("{command} m --skip-missing")
+    }
+
+    expect result.exit_code == 0
+    is_left = main_host().edit_disk(disk => disk.is_folder("m/{hidden}"))
+    expect result.stderr.contains("the hidden folder {hidden} may be a copy of it") == is_left
+  })
+}
+
+test "a job's files aren't followed into another folder that has taken their folder's name"
+    with scenarios {
+  with_museum("85.1/85.1.jpg", "85.1>85.2", () => {
+    _ = history_during(apply_folders)
+    move_by_hand("m/85.1", "m/.moved")
+    add_files("85.1/notes.txt")
+    move_by_hand("m/.moved/85.1.jpg", "m/85.1/85.1.jpg")
+    expect run_command("finish m --skip-missing").exit_code == 0 and renamed() == ""
+  })
+}
+
+// In a restored copy, another folder may have the inode that the hidden one had.
+test "a hidden folder is pointed out when another has passed for it" with scenarios {
+  with_museum(nest_files, swap_sheet, () => {
+    hidden = interrupt_folder_swap()
+    move_by_hand("m/{hidden}", "m/85.1")
+    add_files("{hidden}/deed")
+    expect run_command("reverse m").stderr
+      == "renumber: the hidden folder {hidden} may be the one that should be 85.1\n"
+  })
+}
+
 test "a folder that arrives during a job keeps its name, with a warning" with scenarios {
   with_museum(nest_files, swap_sheet, () => {
     add_files("{interrupt_folder_swap()}/85.1a/deed")
