@@ -1263,6 +1263,15 @@ test "a hidden folder is pointed out when another has passed for it" with scenar
   })
 }
 
+test "a folder under its temporary name is still inside its collection" with scenarios {
+  with_museum(nest_files, swap_sheet, () => {
+    hidden = interrupt_folder_swap()
+    for command in every_command(each("m/{hidden}", "m/{hidden}/85.1")) {
+      expect expect_refusal(command).contains("is inside /here/m, a collection")
+    }
+  })
+}
+
 test "a folder that arrives during a job keeps its name, with a warning" with scenarios {
   with_museum(nest_files, swap_sheet, () => {
     add_files("{interrupt_folder_swap()}/85.1a/deed")

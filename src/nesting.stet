@@ -2,7 +2,7 @@
 import io
 import system
 import ./collection { history_name, is_searched }
-import ./renames { slashes_in }
+import ./renames { is_temporary, slashes_in }
 
 // The real paths of the folders that have a history, and whose search would reach this one.
 pub fn collections_above(folder: Path) -> List<Text> {
@@ -18,8 +18,11 @@ pub fn collections_above(folder: Path) -> List<Text> {
 
 // Whether a collection searches each folder on the way to this one, which is given from its top.
 fn is_reached(folder: Str) -> Bool {
-  is_searched(folder) and slashes_in(folder).all(slash => is_searched(folder[..slash]))
+  is_entered(folder) and slashes_in(folder).all(slash => is_entered(folder[..slash]))
 }
+
+// A folder that's waiting under its temporary name is hidden, but its job still looks in it.
+fn is_entered(folder: Str) -> Bool { is_searched(folder) or is_temporary(folder) }
 
 // A folder that we aren't allowed to look in is passed over.
 fn has_history(folder: Str) -> Bool {

@@ -49,11 +49,17 @@ pub fn sibling(path: Str, name: Str) -> Text {
   "{split_path(path).0}{name}"
 }
 
+const temporary_prefix = ".renumber-"
+
+pub fn is_temporary(path: Str) -> Bool {
+  split_path(path).1.strip_prefix(temporary_prefix) is some(inode) and inode.to_int() is not none
+}
+
 // Where a file waits while the rest of its cycle moves. A later run can work this name out again.
 pub fn Rename.temporary_path(self) -> Text {
   claim is_hidden(result)
 
-  name = ".renumber-{@inode}"
+  name = "{temporary_prefix}{@inode}"
   sibling(@to, name)
 }
 
