@@ -18,7 +18,7 @@ pub data JobOptions {
   date: Date?,          // the day from which the new numbers hold, if that's before today
   without_files: Bool,  // allow a correction for an object that has no files
   repeat: Int?,         // allow corrections that this job already made
-  folders: Bool,        // also renumber the folders that are named after objects
+  folders: Bool,        // also renumber folders, in this job and all later ones
 }
 
 pub JobOptions is cli.Cli { date as "--date YYYY-MM-DD", repeat as "--repeat JOB" }
@@ -44,6 +44,11 @@ pub fn apply(folder: Path, corrections: Corrections, options: JobOptions, today:
   // A job has the date that was asked for, which is never in the future.
   claim before jobs.begin(_, _, begun) {
     begun.job.date == (options.date else today) and begun.job.date <= today
+  }
+
+  // It has folders if they were asked for, now or by any job that was finished.
+  claim before jobs.begin(_, finished, begun) {
+    begun.job.with_folders == (options.folders or any job in finished { job.with_folders })
   }
 
   collection = Collection.open_to_edit(folder)
@@ -129,7 +134,8 @@ pub fn look_up(folder: Path, number: Number, date: Date, today: Date) {
   claim before lookup.find(_, known, _, _, _) {
     last Collection.load_history returned loaded
       and last checked_listing returned listing
-      and known == loaded.present(plan.subjects_of(plan.numbered_files(listing, false)))
+      and known
+        == loaded.present(plan.subjects_of(plan.numbered_files(listing, loaded.counts_folders())))
   }
 
   claim before report_holders(asked, holder, others) {
@@ -149,7 +155,8 @@ pub fn look_up(folder: Path, number: Number, date: Date, today: Date) {
   history = collection.load_history()
   listing = checked_listing(collection, history)
   refuse_if_future(date, today)
-  present = history.present(plan.subjects_of(plan.numbered_files(listing, false)))
+  files = plan.numbered_files(listing, history.counts_folders())
+  present = history.present(plan.subjects_of(files))
 
   reasons: List<Text> = match lookup.find(history.finished, present, number, date, today) {
     :held(last, earlier) => {
@@ -220,18 +227,19 @@ fn prepare(
   refuse_if_future(date, today)
   history.check_date(date)
 
+  with_folders = options.folders or history.counts_folders()
   Plan { renumbering, moves } = plan.derive(
     corrections,
     listing,
     history.recorded_numbers(),
     options.without_files,
-    options.folders,
+    with_folders,
   )
   for warning in plan.warnings(corrections, moves, listing, collection.link_targets(listing)) {
     report.warn(warning)
   }
 
-  OpenJob { job: Job { date, corrections, renumbering, with_folders: options.folders }, moves }
+  OpenJob { job: Job { date, corrections, renumbering, with_folders }, moves }
 }
 
 // Lists the files, or refuses if this history's finished jobs may not be all that has renamed them.

@@ -43,6 +43,9 @@ pub fn History.job_count(self) -> Int {
   @finished.size + (if @open is none { 0 } else { 1 })
 }
 
+// Once a job has renumbered folders, one without them would leave them with wrong numbers.
+pub fn History.counts_folders(self) -> Bool { @finished.any(job => job.with_folders) }
+
 // Jobs have to be in order of their dates, for a date to say which numbers held.
 pub fn History.check_date(self, date: Date) {
   if @finished.last() is some(last) and date < last.date {

@@ -1302,6 +1302,67 @@ test "two jobs with folders at once act as if one ran after the other" with scen
   })
 }
 
+test "after a job with folders, later plans and jobs have them too" with scenarios {
+  with_photographs(teapot_files, teapot_sheet, () => {
+    expect run_command(apply_folders).stdout == first_job_finished
+    write_sheet("85.2>85.7 85.9>85.10")
+    expect run_command("plan m c.csv").stdout.lines() == [
+      "number 85.2 -> 85.7",
+      "number 85.9 -> 85.10",
+      "folder 85.2 -> 85.7",
+      "folder 85.2/85.9 lid -> 85.7/85.10 lid",
+      "file 85.2/85.2_front.jpg -> 85.7/85.7_front.jpg",
+    ]
+    expect run_command("apply m c.csv").exit_code == 0
+    expect read_file("m/85.7/85.10 lid/IMG_1.jpg") == "85.1/85.1b lid/IMG_1.jpg"
+  })
+}
+
+test "after a job with folders, a lookup knows an object from its folder" with scenarios {
+  files: List<Text> = ["85.1 Cup/IMG_1.jpg", "85.2 Saucer/IMG_2.jpg", "85.3 Jug/IMG_3.jpg"]
+  with_photographs(files, "85.1>85.1a 85.2>85.1b", () => {
+    expect run_command("lookup m 85.3 2020-01-01").exit_code == 1
+    expect run_command(apply_folders) == CommandResult { stdout: first_job_finished }
+    expect run_command("lookup m 85.3 2020-01-01") == printed(["85.3"])
+  })
+}
+
+type FirstJob =
+  | without_folders
+  | reversed
+  | finished_with_the_option
+  | repeated_with_the_option
+  | with_folders
+
+test "folders count only once a job that began with them has finished" with scenarios {
+  with_museum("85.1.jpg 85.3/deed 85.3.jpg 85.5/deed", "85.1>85.2", () => {
+    first_job = each(FirstJob.all)
+    if first_job is :reversed { _ = history_during(apply_folders) }
+    if first_job is :finished_with_the_option { _ = history_during(apply_tangle) }
+    commands: List<Text> = match first_job {
+      :without_folders => [apply_tangle]
+      :reversed => ["reverse m"]
+      :finished_with_the_option | :with_folders => [apply_folders]
+      :repeated_with_the_option => [apply_tangle, apply_folders]
+    }
+
+    for command in commands { expect run_command(command).exit_code == 0 }
+    expect not run_command("status m").stdout.contains("job 2")
+    write_sheet("85.3>85.4")
+    expect run_command("plan m c.csv").stdout.contains("folder") == (first_job is :with_folders)
+    expect (run_command("lookup m 85.5 2020-01-01").exit_code == 0) == (first_job is :with_folders)
+  })
+}
+
+test "a job that was saved before there were folders is finished without them" with scenarios {
+  with_museum("85.1/deed 85.3/deed", "85.1>85.2", () => {
+    write_open_job(`{"former":"85.1","new":"85.2"}`, "")
+    expect run_command(each("finish m", apply_folders))
+      == CommandResult { stdout: first_job_finished }
+    expect renamed() == "" and run_command("lookup m 85.3 2020-01-01").exit_code == 1
+  })
+}
+
 fn add_museum(numbers: [Text]) -> Museum {
   modeled = Museum.of(Set.of(numbers).keys())
   add_files("notes.txt {modeled.things.filter_map(thing => thing.file).join(" ")}")
