@@ -235,7 +235,8 @@ fn prepare(
     options.without_files,
     with_folders,
   )
-  for warning in plan.warnings(corrections, moves, listing, collection.link_targets(listing)) {
+  link_targets = collection.link_targets(listing)
+  for warning in plan.warnings(corrections, moves, listing, link_targets, with_folders) {
     report.warn(warning)
   }
 

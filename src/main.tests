@@ -1044,11 +1044,18 @@ const teapot_files: List<Text> = [
 
 const teapot_sheet = "85.1>85.2 85.2>85.1 85.1b>85.9"
 const apply_folders = "apply m c.csv --folders --date 2020-01-05"
+
+fn stray_warning(path: Str) -> Text {
+  "renumber: {path} will be a stray, in another object's folder\n"
+}
+
 const first_job_finished = "job 1 of 2020-01-05 is finished: see former-numbers.csv\n"
 
 test "a plan lists folders before files, by their whole paths before and after" with scenarios {
   with_photographs(teapot_files, teapot_sheet, () => {
-    expect run_command("plan m c.csv --folders") == printed([
+    result = run_command("plan m c.csv --folders")
+    expect result.exit_code == 0 and result.stderr == stray_warning("85.2/85.9 lid")
+    expect result.stdout.lines() == [
       "number 85.1 -> 85.2",
       "number 85.1b -> 85.9",
       "number 85.2 -> 85.1",
@@ -1058,14 +1065,15 @@ test "a plan lists folders before files, by their whole paths before and after" 
       "folder loans/85.2 Bowl -> loans/85.1 Bowl",
       "file 85.1/85.1_front.jpg -> 85.2/85.2_front.jpg",
       "file 85.2/photos/85.2.jpg -> 85.1/photos/85.1.jpg",
-    ])
+    ]
     expect renamed() == ""
   })
 }
 
 test "a folder takes along all that's in it" with scenarios {
   with_photographs(teapot_files + ["85.1/.old/85.1/85.1.jpg"], teapot_sheet, () => {
-    expect run_command(apply_folders).stdout == first_job_finished
+    expect run_command(apply_folders)
+      == CommandResult { stdout: first_job_finished, stderr: stray_warning("85.2/85.9 lid") }
     expect renamed()
       == [
         "85.1/.old/85.1/85.1.jpg>85.2/.old/85.1/85.1.jpg",
@@ -1082,6 +1090,24 @@ test "a folder takes along all that's in it" with scenarios {
 test "a folder keeps its number taken" with scenarios {
   with_photographs(["85.1.jpg", "85.2 Bowl/IMG_2.jpg"], "85.1>85.2", () => {
     expect expect_refusal(apply_folders).contains("85.2 is still in use")
+  })
+}
+
+test "a set's folder stays with the number that a part takes" with scenarios {
+  with_museum("85.1/85.1a.jpg 85.1/85.1b.jpg", "85.1a>85.1 85.1b>85.9", () => {
+    expect run_command("plan m c.csv --folders") == CommandResult {
+      ..printed([
+        "number 85.1a -> 85.1",
+        "number 85.1b -> 85.9",
+        "file 85.1/85.1a.jpg -> 85.1/85.1.jpg",
+        "file 85.1/85.1b.jpg -> 85.1/85.9.jpg",
+      ]),
+      stderr: stray_warning("85.1/85.9.jpg"),
+    }
+
+    expect run_command(apply_folders).exit_code == 0
+    expect run_command("lookup m 85.1 2020-01-04").stdout == "85.1\n85.9\n"
+    expect run_command("lookup m 85.1 2020-01-06") == printed(["85.1"])
   })
 }
 
@@ -1313,7 +1339,11 @@ test "after a job with folders, later plans and jobs have them too" with scenari
       "folder 85.2/85.9 lid -> 85.7/85.10 lid",
       "file 85.2/85.2_front.jpg -> 85.7/85.7_front.jpg",
     ]
-    expect run_command("apply m c.csv").exit_code == 0
+    for command in ["plan m c.csv", "apply m c.csv"] {
+      result = run_command(command)
+      expect result.exit_code == 0 and result.stderr == stray_warning("85.7/85.10 lid")
+    }
+
     expect read_file("m/85.7/85.10 lid/IMG_1.jpg") == "85.1/85.1b lid/IMG_1.jpg"
   })
 }

@@ -7,6 +7,7 @@ import ./numbers { Number }
 import ./recovery { is_fresh, is_ordinary, is_underway }
 import ./refusal { refuse_if_any }
 import ./renames { Rename, is_hidden, sibling, split_path }
+import ./strays { strays_after }
 import ./survey { Listing, Move, blocked_goals }
 
 pub data Plan { renumbering: Renumbering, moves: List<Move> }
@@ -78,18 +79,25 @@ fn indistinct_folders(moves: [Move]) -> List<Text> {
   reasons
 }
 
-// What will still have a former number in it after the job.
+// What will still have a former number in it after the job, or will be in the wrong folder.
 pub fn warnings(
   corrections: Corrections,
   moves: [Move],
   listing: Listing,
   link_targets: Map<Text, Text>,
+  with_folders: Bool,
 ) -> List<Text> {
   renamed = Set.of(moves.map(move => move.rename.from))
   var lines = List<Text>()
   for path, stat in listing {
     if stat.kind is :folder and has_affected_name(path, corrections) and not renamed.has(path) {
       lines.push("{path} is a folder, and keeps its name")
+    }
+  }
+
+  if with_folders {
+    for path in strays_after(moves, numbered_files(listing, true), corrections) {
+      lines.push("{path} will be a stray, in another object's folder")
     }
   }
 
