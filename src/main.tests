@@ -1111,6 +1111,24 @@ test "a set's folder stays with the number that a part takes" with scenarios {
   })
 }
 
+test "a job with folders warns of a link through a folder that changes its name" with scenarios {
+  (target, is_changed) = each(
+    ("85.1/deed", true),
+    ("../85.1/", true),
+    ("/here/m/85.1/d/deed", true),
+    ("85.1/85.1a/deed", true),
+    ("85.10/deed", false),
+    ("85.3a-b/deed", false),
+  )
+  with_museum("85.1/deed 85.3a 85.3b", "85.1>85.2 85.3a>85.3b 85.3b>85.3a", () => {
+    main_host().run_function(() => file_details.make_symlink(system.any_path(target), "m/best"))
+    expect not run_command("plan m c.csv --without-files").stderr.contains("link")
+    warning = "renumber: best is a symbolic link, and will still point to {target}\n"
+    result = run_command("{each("plan", "apply")} m c.csv --folders")
+    expect result.exit_code == 0 and result.stderr == if is_changed { warning } else { "" }
+  })
+}
+
 test "a folder of two parts holds up the promotion of one" with scenarios {
   with_photographs(["85.1a-b treatment/IMG_1.jpg", "85.1b.jpg"], "85.1b>85.9", () => {
     expect expect_refusal("plan m c.csv --folders").contains("85.1a-b treatment")

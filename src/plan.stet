@@ -102,7 +102,8 @@ pub fn warnings(
   }
 
   for path, target in link_targets {
-    if has_affected_name(target, corrections) {
+    if has_affected_name(target, corrections)
+        or (with_folders and passes_through_change(target, corrections)) {
       lines.push("{path} is a symbolic link, and will still point to {target}")
     }
   }
@@ -112,6 +113,13 @@ pub fn warnings(
 
 fn has_affected_name(path: Str, corrections: Corrections) -> Bool {
   names.parse(split_path(path).1) is some(name) and is_affected(name, corrections)
+}
+
+// It goes by how the target is written, wherever that leads.
+fn passes_through_change(target: Str, corrections: Corrections) -> Bool {
+  split_path(target).0.split('/').any(folder => {
+    names.parse(folder) is some(name) and changes_name(folder, name, corrections)
+  })
 }
 
 spec fn is_numbered(listing: Listing, path: Str, name: FileName) -> Bool {
@@ -156,10 +164,17 @@ pub fn left_behind(
   after = names_after(moves)
   goals = Set.of(moves.map(move => after.path_of(move.rename.to)))
   numbered_files(listing, with_folders).filter_map((path, name) => {
-    if goals.has(path) or not is_affected(name, corrections) { return none }
-    keeps_name = (name.corrected(corrections) == split_path(path).1) catch _ { false }
-    if keeps_name { none } else { path }
+    if not goals.has(path) and changes_name(split_path(path).1, name, corrections) {
+      path
+    } else {
+      none
+    }
   })
+}
+
+// A name that can't be corrected counts, since it will be wrong.
+fn changes_name(text: Str, name: FileName, corrections: Corrections) -> Bool {
+  is_affected(name, corrections) and ((name.corrected(corrections) != text) catch _ { true })
 }
 
 fn is_affected(name: FileName, corrections: Corrections) -> Bool {
