@@ -1423,6 +1423,7 @@ fn check_job(edit modeled: Museum, job: model.Job) {
   if job.rows.is_empty() { return }
   write_sheet(job.rows.map(row => "{row.former}>{row.new}").join(" "))
   var command = "apply m c.csv --without-files --date {date_of(job.day)}"
+  if modeled.jobs.is_empty() and not modeled.folders.is_empty() { command.add(" --folders") }
   if modeled.job_to_repeat(job.rows) is some(earlier) {
     expect_no_change(command)
     command.add(" --repeat {earlier}")
@@ -1439,6 +1440,8 @@ fn check_job(edit modeled: Museum, job: model.Job) {
   for thing in modeled.things {
     if thing.file is some(file) { expect read_file("m/{thing.now() else "?"}.jpg") == file }
   }
+
+  for first, now in modeled.folders { expect read_file("m/{now} was {first}/deed") == first }
 
   written = read_file("m/former-numbers.csv") else panic("no table was written")
   expect written.lines().map(line => copy line).sorted() == modeled.table_lines().sorted()
@@ -1559,6 +1562,22 @@ test "files, the table and lookups agree with a simple model" (
 const rare_seeds: List<Int> = [269, 273]
 
 // Generated sheets are so often refused that they seldom make a history of three jobs.
+fn check_long_history(edit modeled: Museum, edit rng: random.Rng) {
+  for index in 0..200 {
+    if modeled.jobs.size == 10 { break }
+    var wishes = List<(Text, Text, Bool)>()
+    for _ in 0..=index % 2 {
+      wishes.push((modeled.random_number(edit rng), modeled.random_number(edit rng), index % 3 > 0))
+    }
+
+    day = (modeled.jobs.last()?.day else 2) + 2 * rng.below(2)
+    check_job(edit modeled, model.Job { day, rows: model.sheet_of(wishes) })
+  }
+
+  expect modeled.jobs.size == 10
+  check_lookups(modeled)
+}
+
 test "a long history agrees with the simple model" with scenarios {
   set_time_limit(120s)
   var rng = random.new(each(List.filled_by(30, seed => seed) + rare_seeds))
@@ -1566,20 +1585,23 @@ test "a long history agrees with the simple model" with scenarios {
     var objects = List<Text>()
     for _ in 0..5 { objects.push(Museum.of([]).random_number(edit rng)) }
     var modeled = add_museum(objects)
-    for index in 0..200 {
-      if modeled.jobs.size == 10 { break }
-      var wishes = List<(Text, Text, Bool)>()
-      for _ in 0..=index % 2 {
-        wishes.push(
-          (modeled.random_number(edit rng), modeled.random_number(edit rng), index % 3 > 0)
-        )
-      }
+    check_long_history(edit modeled, edit rng)
+  })
+}
 
-      day = (modeled.jobs.last()?.day else 2) + 2 * rng.below(2)
-      check_job(edit modeled, model.Job { day, rows: model.sheet_of(wishes) })
+test "a long history with folders agrees with the simple model" with scenarios {
+  set_time_limit(120s)
+  var rng = random.new(each(0..30))
+  with_museum("", "", () => {
+    var objects = List<Text>()
+    for _ in 0..3 { objects.push(Museum.of([]).random_number(edit rng)) }
+    var modeled = add_museum(objects)
+    for _ in 0..4 {
+      number = modeled.random_number(edit rng)
+      modeled.add_folder(number)
+      write_file("m/{number} was {number}/deed", number)
     }
 
-    expect modeled.jobs.size == 10
-    check_lookups(modeled)
+    check_long_history(edit modeled, edit rng)
   })
 }

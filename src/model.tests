@@ -47,7 +47,8 @@ pub fn Thing.now(self) -> Text? { @numbers[@numbers.size - 1] }
 
 pub data Job { day: Int, rows: List<Row> }
 
-pub data Museum { things: List<Thing>, jobs: List<Job> = [] }
+// `folders` has each folder's number now, by its first number. If there are any, jobs have folders.
+pub data Museum { things: List<Thing>, jobs: List<Job> = [], folders: Map<Text, Text> = Map() }
 
 pub fn Museum.of(numbers: [Text]) -> Museum {
   Museum {
@@ -56,6 +57,14 @@ pub fn Museum.of(numbers: [Text]) -> Museum {
       known_since: 0,
       numbers: [number],
     }),
+  }
+}
+
+// A folder makes its object known.
+pub fn Museum.add_folder(edit self, number: Text) {
+  @folders[number] = number
+  if not @numbers().has(number) {
+    @things.push(Thing { file: none, known_since: 0, numbers: [number] })
   }
 }
 
@@ -96,7 +105,22 @@ pub fn Museum.after(self, job: Job) -> Museum? {
     thing.numbers.push(new)
   }
 
-  Museum { things, jobs: @jobs + [job] }
+  // A set that gives its number to a part leaves its folders with that number.
+  var folders = Map<Text, Text>()
+  new_numbers = things.filter_map(thing => thing.now())
+  for first, number in @folders {
+    new = carried(number, job.rows)
+    if not new_numbers.has(new) { return none }
+    folders[first] = new
+  }
+
+  Museum { things, jobs: @jobs + [job], folders }
+}
+
+fn carried(number: Str, rows: [Row]) -> Text {
+  row = rows.filter(row => is_in(number, row.former)).max_by(row => row.former.size)
+    else return number
+  "{row.new}{number[row.former.size..]}"
 }
 
 type Fate = becomes(Text) | replaced_by_its_part | no_room
