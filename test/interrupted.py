@@ -1,10 +1,10 @@
 #!/usr/bin/env python3
 """Kills the built program after each rename on a real disk, and checks the files by inode."""
-import fcntl
 import os
 import shutil
-import signal
 import subprocess
+
+from killing import is_killed_after_rename
 
 PROGRAM = os.environ["PROGRAM"]
 APPLY = ["apply", "m", "c.csv", "--date", "2020-01-05"]
@@ -18,33 +18,6 @@ ALL_RENAMES = 1 + FILE_RENAMES + 2
 
 def run(*arguments):
     return subprocess.run([PROGRAM, *arguments], check=True, capture_output=True, text=True).stdout
-
-
-def stop_after_each_rename():
-    """Has the kernel stop this process whenever a rename in the collection returns (dnotify)."""
-    for folder in ("m", "m/files"):
-        watch = os.open(folder, os.O_RDONLY)
-        os.set_inheritable(watch, True)
-        fcntl.fcntl(watch, fcntl.F_SETSIG, signal.SIGSTOP)
-        fcntl.fcntl(watch, fcntl.F_NOTIFY, fcntl.DN_RENAME | fcntl.DN_MULTISHOT)
-
-
-def is_killed_after_rename(count, *arguments):
-    child = subprocess.Popen(
-        [PROGRAM, *arguments],
-        stdout=subprocess.DEVNULL,
-        preexec_fn=stop_after_each_rename,
-        close_fds=False,
-    )
-    for done in range(1, count + 1):
-        _, status = os.waitpid(child.pid, os.WUNTRACED)
-        if not os.WIFSTOPPED(status):
-            assert status == 0, status
-            return False
-        os.kill(child.pid, signal.SIGKILL if done == count else signal.SIGCONT)
-
-    assert child.wait() == -signal.SIGKILL
-    return True
 
 
 def inodes():

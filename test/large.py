@@ -47,3 +47,21 @@ with open("c.csv", "w") as sheet:
 run("apply", "hoard", "c.csv", "--date", "2020-01-05", "--without-files")
 one_part, whole_set = seconds_to_look_up("1985.1.7"), seconds_to_look_up("1985.1")
 assert whole_set < 1 + 10 * one_part, (one_part, whole_set)
+
+# One cycle through 3,000 folders, each with a numbered file in it.
+for item in range(ITEMS):
+    os.makedirs(f"shelves/1985.0.{item}/photos")
+    open(f"shelves/1985.0.{item}/photos/1985.0.{item}.jpg", "w").close()
+
+
+def inode_of(item):
+    return os.stat(f"shelves/1985.0.{item}/photos/1985.0.{item}.jpg").st_ino
+
+
+with open("c.csv", "w") as sheet:
+    sheet.write("former,new\n")
+    sheet.writelines(f"1985.0.{item},1985.0.{(item + 1) % ITEMS}\n" for item in range(ITEMS))
+
+before = [inode_of(item) for item in range(ITEMS)]
+run("apply", "shelves", "c.csv", "--folders", "--date", "2020-01-05")
+assert [inode_of((item + 1) % ITEMS) for item in range(ITEMS)] == before
