@@ -10,12 +10,21 @@ pub data FolderNames { by_first_path: Map<Text, Text> = Map() }
 // The names once these moves have been made.
 pub fn names_after(moves: [Move]) -> FolderNames {
   var names = FolderNames {}
-  for move in moves { names.follow(move.rename) }
+  for move in moves {
+    first_path = move.rename.folder else continue
+    names.by_first_path[first_path] = split_path(move.rename.to).1
+  }
+
   names
 }
 
+// Keeps up with a step that has been made, if it renamed one of these folders.
 pub fn FolderNames.follow(edit self, step: Rename) {
-  if step.folder is some(first_path) { @by_first_path[first_path] = split_path(step.to).1 }
+  claim if (old @by_first_path).is_empty() { @by_first_path.is_empty() }
+
+  if step.folder is some(first_path) and @by_first_path.has(first_path) {
+    @by_first_path[first_path] = split_path(step.to).1
+  }
 }
 
 // The names before these moves, which may be those of a job that's being reversed.
@@ -53,9 +62,11 @@ pub fn locate(moves: [Move], on_disk: Listing) -> Located {
     identical(result.listing, on_disk) and result.names.by_first_path.is_empty()
   }
 
-  first_paths = first_paths_by_place(moves)
-  if first_paths.is_empty() { return Located { listing: on_disk, names: FolderNames {} } }
+  if moves.all(move => not move.rename.is_folder()) {
+    return Located { listing: on_disk, names: FolderNames {} }
+  }
 
+  first_paths = first_paths_by_place(moves)
   reserved = Set.of(first_paths.values())
   var listing = Listing(), names = FolderNames {}, job_paths = Map<Text, Text>()
   job_paths[""] = ""

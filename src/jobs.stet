@@ -180,6 +180,8 @@ fn settle(collection: Collection, moves: [Move], waivers: Waivers) -> Listing {
   before = survey(moves, at_start.listing)
   refuse_if_any(troubles(moves, before, names, waivers))
   for step in in_order(before.remaining) {
+    invariant if at_start.names.by_first_path.is_empty() { names.by_first_path.is_empty() }
+
     collection.rename(step, names)
     names.follow(step)
   }
