@@ -1,7 +1,7 @@
 # Notes
 
 ## Open questions
-- **Is a name that lists parts a stray in the folder of just one of them?** It's taken not to be, so "85.1a-b.jpg" gets no warning in the folder "85.1a". The alternative is to warn unless the folder is that of every part listed.
+- **What should a lookup print for a year or a month in which the number changed hands?** The ticket speaks of "the object that had" it, but after a swap on 2024-06-10, two objects had 85.2 in 2024. Printing either could break rule 6, so the lookup refuses, and names both and the job. The alternative is to do as for the day of a job: print the last holder, and name the earlier ones on standard error. A catalogue from that March would then lead to the wrong object, with exit code 0.
 
 ## Rules that must always hold
 1. No file is ever overwritten or lost.
@@ -9,7 +9,7 @@
 3. An interrupted job can be finished or reversed, unless the table has a later job. Afterward every file and folder has its new name, or every one has its old name.
 4. Parts follow their parent, unless a correction says otherwise.
 5. Two objects never end up with one number.
-6. A former number and a date lead to exactly the object that held that number then. A lookup refuses, and names no object, if its folder lies inside a collection or has one inside it, or if the table has a job that the history lacks.
+6. A former number and a date lead to exactly the object that held that number then. So a year or a month never leads to just one of the objects that its days lead to. A lookup refuses, and names no object, if its folder lies inside a collection or has one inside it, or if the table has a job that the history lacks.
 7. No file is renamed while the table shows a job that the history lacks.
 8. A name that lists parts never goes with only some of them.
 9. A job never ends in silence with one of its files or folders hidden in a folder that's searched.
@@ -18,11 +18,15 @@
 ## Other rules
 - A number is dotted, with letters for parts, as in 1985.12.3a or X984.7, and starts a file's name. A name that starts with a dotted date, such as 2019.12.05, reads as one too.
 - For the day on which a number changed hands, a lookup gives the last object to hold it that day, and names any earlier ones on standard error.
+- A lookup by a year or a month goes by the answers for its days, up to today. If they lead to one object, that's the answer, even if the number was vacant on the other days. If they lead to several, it refuses, and names them in order, with the jobs that affected the number. An object that may have taken a vacant number by then counts, and so does one that has since given its number to a part. If they lead to none, the last day gives the reason.
+- In a year or a month, an object that only had the number earlier on a job's day is named in a note, and doesn't hold up the answer. So a job that's dated the 1st leaves its month with one answer. A part that nothing records gets a note too, and only counts if no day leads to a known object.
+- For a year or a month, a set's answer names each part that it had on any of those days and that has left. Two days' sets that have nothing left are taken for one if either had all of the other's parts.
 - There's no catalog apart from the files, so an object is known only from a file or a correction, and nothing says when it was acquired or left the museum. If a number that a job left vacant is used again outside a job, a lookup for a date in between says that it can't tell.
 - In a job without folders, a folder that's named after a number keeps its name, with a warning. Its name doesn't hold up a correction, so an object can become 85.2 beside a folder of that name, with no warning.
 - In a job with folders, each searched folder below the top counts as a file under all of these rules, and takes along all that's in it. It's taken to be of the object that has its number now.
 - A job has folders if it was begun with `--folders`, or after a job with folders had finished. From then on lookups count folders too. A reversed job doesn't count, and nor does an `apply --folders` that only finishes a job without them, or finds its corrections already made.
 - A job with folders warns of each stray, by its new path. That's a numbered file or folder whose nearest numbered folder will be neither its object's nor that of a set it's within, where the job changes the name of either. It also warns of each symbolic link whose written target passes through a name that the corrections change, wherever that leads.
+- A name that lists parts is no stray in the folder of one of those parts, so "85.1a-b.jpg" gets no warning in the folder "85.1a".
 - A folder is recognized by its inode alone. If it's missing, so is all that the job would rename in it, even if another folder has its name and those files. A job is refused if two folders that it would rename side by side have one inode, as two mounted disks can.
 - Only the number at the start of a name changes. Hidden folders and lost+found aren't searched, and any other folder that can't be read stops the command.
 - A final .7z, .3ds, .3dm, .3fr, .3g2, .3gp or .3mf is an extension, and not a step of the number.
