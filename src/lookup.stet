@@ -11,6 +11,13 @@ pub type Holder =
   | split(departed: List<Change>)  // a set that has nothing left of it
   | unrecorded(now: Number)  // nothing shows that it existed, but it would have followed its parent
 
+pub fn Holder.present_numbers(self) -> Set<Number> {
+  match self {
+    :known(now, _) | :unrecorded(now) => Set.of([now])
+    :split(departed) => Set.of(departed.map(part => part.new))
+  }
+}
+
 pub data Ending { job: Int, date: Date, former: Number, last: Number }
 
 pub type Answer =
