@@ -7,12 +7,14 @@ import ./corrections { Corrections }
 import ./folders { locate, names_after, temporary_names }
 import ./history { History, Job, OpenJob, latest_job_in_table }
 import ./jobs { Waivers }
-import ./lookup { Ending, Holder }
+import ./lookup { Answer, Ending, Holder }
 import ./numbers { Number }
+import ./periods { Period }
 import ./plan { Plan }
 import ./refusal { Refusal, refuse_if_any }
 import ./report
 import ./survey { Listing, survey }
+import ./turns { Turn }
 
 pub data JobOptions {
   date: Date?,          // the day from which the new numbers hold, if that's before today
@@ -119,34 +121,41 @@ pub fn show_status(folder: Path) {
 }
 
 // Standard output has only the present number. Anything that qualifies it goes to standard error.
-pub fn look_up(folder: Path, number: Number, date: Date, today: Date) {
+pub fn look_up(folder: Path, number: Number, period: Period, today: Date) {
   claim io.Folder.rename_new never called and io.Folder.save never called
 
   // The answer is for the number and the date that were asked about, from this folder's history.
-  claim before lookup.find(finished, _, asked, day, _) {
+  claim before turns.find(finished, _, asked, date, until) {
     asked == number
-      and day == date
+      and date == period
+      and until == today
       and last Collection.load_history returned loaded
       and identical(loaded.finished, finished)
   }
 
   // The objects that it knows are those of the checked listing and of that history.
-  claim before lookup.find(_, known, _, _, _) {
+  claim before turns.find(_, known, _, _, _) {
     last Collection.load_history returned loaded
       and last checked_listing returned listing
       and known
         == loaded.present(plan.subjects_of(plan.numbered_files(listing, loaded.counts_folders())))
   }
 
-  claim before report_holders(asked, holder, others) {
+  // Nothing is printed unless the period has just one answer.
+  claim before report_holders(asked, _, holder, others) {
     asked == number
-      and last lookup.find returned :held(found, earlier)
-      and identical(found, holder)
-      and identical(earlier, others)
+      and last turns.find returned found
+      and found.turns is [Turn { answer: :held(only, _), .. }]
+      and identical(only, holder)
+      and identical(found.others, others)
   }
 
-  // An answer is only held back if nothing shows that its object existed.
-  claim if last lookup.find returned :held(found, _) and found is not :unrecorded(_) { succeeds }
+  // That answer is only held back if nothing shows that its object existed.
+  claim if last turns.find returned found
+      and found.turns is [Turn { answer: :held(only, _), .. }]
+      and only is not :unrecorded(_) {
+    succeeds
+  }
 
   claim if succeeds { report_holders.calls.size == 1 }
   claim never uses report.print except [report_holders]
@@ -154,60 +163,86 @@ pub fn look_up(folder: Path, number: Number, date: Date, today: Date) {
   collection = Collection.open_to_read(folder)
   history = collection.load_history()
   listing = checked_listing(collection, history)
-  refuse_if_future(date, today)
+  refuse_if_future(period, today)
   files = plan.numbered_files(listing, history.counts_folders())
   present = history.present(plan.subjects_of(files))
 
-  reasons: List<Text> = match lookup.find(history.finished, present, number, date, today) {
-    :held(last, earlier) => {
-      if last is :unrecorded(_) {
-        refuse_if_any(lookup.other_spellings(history.finished, present, number, date).map(other => {
-          "nothing shows that {number} existed, but {other} differs from it only in spelling"
-        }))
-      }
+  found = turns.find(history.finished, present, number, period, today)
+  for turn in found.turns {
+    if turn.answer is not :held(:unrecorded(_), _) { continue }
+    refuse_if_any(lookup.other_spellings(history.finished, present, number, turn.day).map(other => {
+      "nothing shows that {number} existed, but {other} differs from it only in spelling"
+    }))
+  }
 
-      return report_holders(number, last, earlier)
+  if found.turns is [Turn { answer: :held(holder, _), .. }] {
+    return report_holders(number, period, holder, found.others)
+  }
+
+  var reasons = found.turns.flat_map(turn => describe(turn.answer, number, period))
+  reasons.append(found.others.map(other => note_on(other, number, period)))
+  if found.turns.size > 1 {
+    reasons.insert(0, "{number} may mean more than one object in {period}: give a more exact date")
+    for index, job in history.finished {
+      if period.has(job.date) and turns.affects(job, number) {
+        reasons.push("job {index + 1} of {job.date} affected {number}")
+      }
     }
-    :unknown => ["no object is known to have had {number} on {date}"]
-    :vacant(job) => ["no object had {number} on {date}: job {job} had left it vacant"]
-    :reissued(job, holder) => [
-      "job {job} left {number} vacant, and nothing records whether it was in use again by {date}",
-      "the object that took it is now {present_numbers(holder).join(" and ")}",
-    ]
-    :ended(Ending { job, date: day, former, last }) => [
-      "{former} was {last} when job {job} of {day} gave that number to one of its parts",
-      "look up {last} on that date for the parts that it had",
-    ]
   }
 
   fail Refusal { reasons }
 }
 
-fn report_holders(number: Number, last: Holder, earlier: [Holder]) {
-  claim if last is :known(_, _) | :unrecorded(_) { report.print.calls.size == 1 }
+// What a lookup that refuses says of each answer that it found.
+fn describe(answer: Answer, number: Number, period: Period) -> List<Text> {
+  when = period.with_preposition()
+  match answer {
+    :held(:unrecorded(now), _) => [note_on_unrecorded(now, number, period)]
+    :held(holder, _) => ["for a time, it belonged to what is now {numbers_now(holder)}"]
+    :unknown => ["no object is known to have had {number} {when}"]
+    :vacant(job) => ["no object had {number} {when}: job {job} had left it vacant"]
+    :reissued(job, holder) => [
+      "job {job} left {number} vacant, and nothing records whether it was in use again by {period}",
+      "the object that took it is now {numbers_now(holder)}",
+    ]
+    :ended(Ending { job, date, former, last }) => [
+      "{former} was {last} when job {job} of {date} gave that number to one of its parts",
+      "look up {last} on that date for the parts that it had",
+    ]
+  }
+}
+
+fn report_holders(number: Number, period: Period, holder: Holder, others: [Holder]) {
+  claim if holder is :known(_, _) | :unrecorded(_) { report.print.calls.size == 1 }
   claim before report.print(line) {
-    if last is :known(now, _) | :unrecorded(now) { line == now.text() }
+    if holder is :known(now, _) | :unrecorded(now) { line == now.text() }
   }
 
-  for now in present_numbers(last) { report.print(now) }
-  match last {
+  for now in holder.present_numbers() { report.print(now.text()) }
+  match holder {
     :known(_, departed) | :split(departed) => for part in departed {
       report.warn("its part {part.former} is now {part.new}")
     }
     :unrecorded(_) => report.warn("nothing shows that {number} existed, so this follows its parent")
   }
 
-  for holder in earlier {
-    now = present_numbers(holder).join(" and ")
-    report.warn("earlier that day, {number} belonged to what is now {now}")
+  for other in others { report.warn(note_on(other, number, period)) }
+}
+
+fn note_on(other: Holder, number: Number, period: Period) -> Text {
+  match (period, other) {
+    (:day(_), _) => "earlier that day, {number} belonged to what is now {numbers_now(other)}"
+    (_, :unrecorded(now)) => note_on_unrecorded(now, number, period)
+    else => "for part of a day in {period}, {number} belonged to what is now {numbers_now(other)}"
   }
 }
 
-fn present_numbers(holder: Holder) -> List<Text> {
-  match holder {
-    :known(now, _) | :unrecorded(now) => [now.text()]
-    :split(departed) => departed.map(part => part.new.text())
-  }
+fn note_on_unrecorded(now: Number, number: Number, period: Period) -> Text {
+  "if a part that nothing records had {number} in {period}, it followed its parent to {now}"
+}
+
+fn numbers_now(holder: Holder) -> Text {
+  holder.present_numbers().map(now => now.text()).join(" and ")
 }
 
 fn report_finished(job_number: Int, job: Job) {
@@ -224,7 +259,7 @@ fn prepare(
 ) -> OpenJob {
   history.check_repeat(corrections, options.repeat)
   date = options.date else today
-  refuse_if_future(date, today)
+  refuse_if_future(:day(date), today)
   history.check_date(date)
 
   with_folders = options.folders or history.counts_folders()
@@ -285,6 +320,6 @@ fn unfinished_job(collection: Collection, history: History) -> OpenJob? {
   history.open
 }
 
-fn refuse_if_future(date: Date, today: Date) {
-  if date > today { fail Refusal { reasons: ["{date} is in the future"] } }
+fn refuse_if_future(period: Period, today: Date) {
+  if period.first_day() > today { fail Refusal { reasons: ["{period} is in the future"] } }
 }

@@ -10,6 +10,7 @@ import ./corrections { Corrections }
 import ./history { Job, OpenJob, is_allowed, latest_job_in_table }
 import ./jobs { Interrupted, Waivers }
 import ./numbers { Number }
+import ./periods { Period }
 import ./plan
 import ./refusal { Refusal }
 import ./report
@@ -40,7 +41,8 @@ type Command =
   | status(folder: cli.File)  // list the jobs, and how far an interrupted one got
   | finish(folder: cli.File, Waivers)  // finish an interrupted job
   | reverse(folder: cli.File, Waivers)  // undo an interrupted job
-  | lookup(folder: cli.File, number: Number, date: Date)  // find what had a number on a date
+  // find what had a number on DATE, which is YYYY-MM-DD, YYYY-MM or YYYY
+  | lookup(folder: cli.File, number: Number, date: Period)
 
 Command is cli.Cli
 
@@ -87,7 +89,7 @@ fn run(command: Command) {
   }
 
   claim before jobs.begin(_, _, _) { commands.checked_listing returned _ }
-  claim before commands.report_holders(_, _, _) { commands.checked_listing returned _ }
+  claim before commands.report_holders(_, _, _, _) { commands.checked_listing returned _ }
 
   // Not even a recovery changes anything by a history that's older than the table.
   claim before Collection.rename(_, _, _) { has_every_job() }
