@@ -1573,11 +1573,15 @@ fn expect_no_change(command: Str) {
   expect "{result.stdout}{result.stderr}".contains("already") and all_files() == before
 }
 
+fn numbers_ever_used(modeled: Museum) -> Set<Text> {
+  ever_held = modeled.things.flat_map(thing => thing.numbers.filter_map(held => held))
+  Set.of(ever_held.flat_map(held => model.sets_above(held) + [held]))
+}
+
 // Looks up every number that anything ever had or was under, on and around each job's day.
 fn check_lookups(modeled: Museum) {
   days = Set.of([1] + modeled.jobs.flat_map(job => [job.day, job.day + 1]))
-  ever_held = modeled.things.flat_map(thing => thing.numbers.filter_map(held => held))
-  for number in Set.of(ever_held.flat_map(held => model.sets_above(held) + [held])) {
+  for number in numbers_ever_used(modeled) {
     for day in days { check_lookup(modeled, number, day) }
     check_other_spellings(number)
   }
@@ -1681,7 +1685,7 @@ test "files, the table and lookups agree with a simple model" (
 const rare_seeds: List<Int> = [269, 273]
 
 // Generated sheets are so often refused that they seldom make a history of three jobs.
-fn check_long_history(edit modeled: Museum, edit rng: random.Rng) {
+fn add_long_history(edit modeled: Museum, edit rng: random.Rng, days_apart: Int) {
   for index in 0..200 {
     if modeled.jobs.size == 10 { break }
     var wishes = List<(Text, Text, Bool)>()
@@ -1689,12 +1693,11 @@ fn check_long_history(edit modeled: Museum, edit rng: random.Rng) {
       wishes.push((modeled.random_number(edit rng), modeled.random_number(edit rng), index % 3 > 0))
     }
 
-    day = (modeled.jobs.last()?.day else 2) + 2 * rng.below(2)
+    day = (modeled.jobs.last()?.day else 2) + days_apart * rng.below(2)
     check_job(edit modeled, model.Job { day, rows: model.sheet_of(wishes) })
   }
 
   expect modeled.jobs.size == 10
-  check_lookups(modeled)
 }
 
 test "a long history agrees with the simple model" with scenarios {
@@ -1704,7 +1707,8 @@ test "a long history agrees with the simple model" with scenarios {
     var objects = List<Text>()
     for _ in 0..5 { objects.push(Museum.of([]).random_number(edit rng)) }
     var modeled = add_museum(objects)
-    check_long_history(edit modeled, edit rng)
+    add_long_history(edit modeled, edit rng, 2)
+    check_lookups(modeled)
   })
 }
 
@@ -1721,6 +1725,57 @@ test "a long history with folders agrees with the simple model" with scenarios {
       write_file("m/{number} was {number}/deed", number)
     }
 
-    check_long_history(edit modeled, edit rng)
+    add_long_history(edit modeled, edit rng, 2)
+    check_lookups(modeled)
+  })
+}
+
+fn check_period(modeled: Museum, number: Str, period: Str, days: [Int]) {
+  answer = run_command("lookup m {number} {period}")
+  printed_numbers = answer.stdout.lines()
+  expect answer.exit_code == if printed_numbers.is_empty() { 1 } else { 0 }
+
+  // No holder goes unnamed, and none is printed if another had the number at the end of a day.
+  named = answer.stderr.lines()
+      .filter_map(line => line.cut_text(" is now ").1)
+      .flat_map(now => now.split_text(" and "))
+    + printed_numbers
+  expect days.all(day => modeled.holders(number, day).all(holder => named.has(holder)))
+  holders = modeled.holders_at_close(number, days)
+  if answer.exit_code == 0 { expect holders.all(holder => answer.stdout == "{holder}\n") }
+
+  // If only one thing was ever under the number, and it has a file, that's the answer.
+  were_there =
+    modeled.things.filter(thing => days.any(day => modeled.may_have_been_in(thing, number, day)))
+  if were_there is [only] and only.file is not none and holders is [holder] {
+    expect answer.stdout == "{holder}\n"
+    expect answer.stderr.lines().all(line => line.contains("if a part that nothing records"))
+  }
+
+  // Whatever is printed has something in it that was under the number then.
+  for name in printed_numbers {
+    contents = modeled.things.filter(thing => thing.now() is some(now) and is_in(now, name))
+    expect contents.is_empty() or contents.any(thing => were_there.has(thing))
+  }
+
+  if answer.exit_code == 0 and holders is [holder] {
+    for day in days.filter(day => modeled.holders_at_close(number, [day]) == holders) {
+      check_departed_parts(modeled, number, day, holder, answer.stderr)
+    }
+  }
+}
+
+test "lookups by a year or a month agree with the simple model" with scenarios {
+  set_time_limit(120s)
+  var rng = random.new(each(0..30))
+  with_museum("", "", () => {
+    var objects = List<Text>()
+    for _ in 0..5 { objects.push(Museum.of([]).random_number(edit rng)) }
+    var modeled = add_museum(objects)
+    add_long_history(edit modeled, edit rng, 15)  // Some jobs fall on February 1.
+    for period in ["2020", "2020-01", "2020-02", "2020-03", "2020-04"] {
+      days = model.days_in(period)
+      for number in numbers_ever_used(modeled) { check_period(modeled, number, period, days) }
+    }
   })
 }

@@ -1,6 +1,7 @@
 // A slow and obvious museum, written from SPEC.md and NOTES.md. It keeps each object's number after
 // each job, treats numbers as plain text, and calls none of the program's code.
 import random
+import time
 
 pub type Item = Int where 1 <= it <= 4
 
@@ -159,7 +160,15 @@ pub fn Museum.job_to_repeat(self, rows: [Row]) -> Int? {
   1 + (try @jobs.find_last_where(job => changes.any(row => job.rows.has(row))))
 }
 
-pub fn date_of(day: Int) -> Text { "2020-01-{day.zero_pad(2)}" }
+// Day 1 is January 1, 2020.
+pub fn date_of(day: Int) -> Text {
+  "{time.Date { year: 2020, month: 1, day: 1 }.plus_days(day - 1) else panic("no day {day}")}"
+}
+
+// A day is in a year or a month if its date starts that way.
+pub fn days_in(period: Str) -> List<Int> {
+  List.filled_by(366, at => at + 1).filter(day => date_of(day).starts_with(period))
+}
 
 // The lines of former-numbers.csv, in no particular order.
 pub fn Museum.table_lines(self) -> List<Text> {
@@ -215,6 +224,13 @@ pub fn Museum.holders(self, number: Str, day: Int) -> List<Text> {
   }
 
   turns.sorted().map(turn => turn.1)
+}
+
+// The present numbers of the things that had this one at the end of any of these days.
+pub fn Museum.holders_at_close(self, number: Str, days: [Int]) -> List<Text> {
+  @things
+    .filter(thing => days.any(day => @numbers_on(day, thing).last() == some(some(number))))
+    .filter_map(thing => thing.now())
 }
 
 // Half of these are in use or are sets, so that corrections often meet.

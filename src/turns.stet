@@ -101,8 +101,8 @@ fn merged(a: Answer, b: Answer) -> Answer? {
 fn as_one(a: Holder, b: Holder) -> Holder? {
   match (a, b) {
     (:known(now, x), :known(other, y)) if now == other => :known(now, both(x, y))
-    (:known(now, x), :split(y)) | (:split(y), :known(now, x)) if y.all(part => part.new == now) =>
-      :known(now, both(x, y))
+    (:known(_, _), :split(_)) if covers(a, b) => a
+    (:split(_), :known(_, _)) if covers(b, a) => b
     (:split(x), :split(y)) if covers(a, b) or covers(b, a) => :split(both(x, y))
     else => if a == b { a } else { none }
   }

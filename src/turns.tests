@@ -1,6 +1,8 @@
+import random
 import ./examples { add_job, changes, january, number, numbers_of }
 import ./history { History }
 import ./lookup { Ending }
+import ./model { Museum }
 
 // Asks about January 2020, long afterward, when the files carry the numbers `with_files`.
 fn ask(history: History, with_files: Str, former: Str) -> (List<Answer>, List<Holder>) {
@@ -72,7 +74,7 @@ test "a set's answer has the parts that left it during the month" {
 test "a set and the part that takes its number are one answer only if it had no other part" {
   var alone = History {}, with_lid = History {}
   add_job(edit alone, 10, "85.1a", "85.1a>85.1")
-  expect holders(ask(alone, "85.1", "85.1")) == [known("85.1", "85.1a>85.1")]
+  expect holders(ask(alone, "85.1", "85.1")) == [known("85.1")]
   add_job(edit with_lid, 10, "85.1a 85.1b", "85.1a>85.1 85.1b>85.9")
   expect holders(ask(with_lid, "85.1 85.9", "85.1"))
     == [:split(changes("85.1a>85.1 85.1b>85.9")), known("85.1")]
@@ -116,4 +118,62 @@ test "the month runs only up to today" {
   var history = History {}
   add_job(edit history, 20, "85.1 85.2", "85.1>85.2 85.2>85.1")
   expect holders(ask_on(january(each(1, 19)), history, "85.1 85.2", "85.1")) == [known("85.2")]
+}
+
+// Ten jobs in January, some on one day and some on days in a row, and the numbers of the files.
+fn random_history(edit rng: random.Rng) -> (History, Text) {
+  var objects = Set<Text>()
+  for _ in 0..5 { objects.add(Museum.of([]).random_number(edit rng)) }
+  var modeled = Museum.of(objects.keys()), history = History {}
+  while modeled.jobs.size < 10 {
+    wish = (modeled.random_number(edit rng), modeled.random_number(edit rng), rng.below(2) == 0)
+    day = (modeled.jobs.last()?.day else 1) + rng.below(4)
+    rows = model.sheet_of([wish])
+    after = modeled.after(model.Job { day, rows }) else continue
+    sheet = rows.map(row => "{row.former}>{row.new}").join(" ")
+    add_job(edit history, day, files_of(modeled), sheet)
+    modeled = after
+  }
+
+  // One more arrives outside any job.
+  (history, "{files_of(modeled)} {modeled.random_number(edit rng)}")
+}
+
+fn files_of(modeled: Museum) -> Text {
+  modeled.things.filter(thing => thing.file is not none).filter_map(thing => thing.now()).join(" ")
+}
+
+fn check_against_each_day(history: History, present: Present, asked: Number, today: Date) {
+  daily = january(1).through(today).map(day => {
+    Turn { day, answer: lookup.find(history.finished, present, asked, day, today) }
+  })
+
+  expected = merge_runs(best_founded(daily))
+  found = find(history.finished, present, asked, :month(today.year_month()), today)
+  expect found.turns.map(turn => turn.answer) == expected.map(turn => turn.answer)
+  expect found.others == passed_over(daily, expected)
+
+  // A day has its own answer, untouched.
+  for turn in daily {
+    on_day = find(history.finished, present, asked, :day(turn.day), today)
+    expect on_day.turns == [turn]
+    expect on_day.others == if turn.answer is :held(_, earlier) { earlier } else { [] }
+  }
+}
+
+test "the days that are tried give the answer that all of the month's days would" {
+  set_time_limit(120s)
+  var rng = random.new(each(0..100))
+  (history, files) = random_history(edit rng)
+  present = history.present(numbers_of(files))
+  for item in 1..=4 {
+    for piece in model.Piece.all {
+      for part in model.Part.all {
+        asked = number(model.Label { item, piece, part }.text())
+        for today in [15, 31] {
+          check_against_each_day(history, present, asked, january(today))
+        }
+      }
+    }
+  }
 }
