@@ -45,14 +45,14 @@ spec fn are_parts(departed: [Change], later: [Job], whole: Number) -> Bool {
   }
 }
 
-spec fn held_it(holder: Holder, jobs: [Job], number: Number, date: Date) -> Bool {
+pub spec fn held_it(holder: Holder, jobs: [Job], number: Number, date: Date) -> Bool {
   any done in 0..=jobs.size {
     is_during(jobs, done, date) and is_outcome(holder, jobs[done..], number)
   }
 }
 
 // The present number of the known object that had this one after the first `done` jobs.
-spec fn known_now(jobs: [Job], done: Int, present: Present, number: Number) -> Number? {
+pub spec fn known_now(jobs: [Job], done: Int, present: Present, number: Number) -> Number? {
   require 0 <= done <= jobs.size
 
   now = after_all(jobs[done..], number) else return none
@@ -60,12 +60,12 @@ spec fn known_now(jobs: [Job], done: Int, present: Present, number: Number) -> N
   if number.can_be_written() and since <= done { now } else { none }
 }
 
-spec fn Holder.is_known_as(self, number: Number) -> Bool {
+pub spec fn Holder.is_known_as(self, number: Number) -> Bool {
   self is :known(now, _) and now == number
 }
 
 // Whether an object that was there before these jobs has this number after them.
-spec fn is_held_after(jobs: [Job], number: Number) -> Bool {
+pub spec fn is_held_after(jobs: [Job], number: Number) -> Bool {
   any first: Number { first.can_be_written() and after_all(jobs, first) == number }
 }
 
@@ -77,6 +77,8 @@ pub fn find(jobs: [Job], present: Present, number: Number, date: Date, today: Da
     held_it(last, jobs, number, date)
       and every holder in earlier { held_it(holder, jobs, number, date) }
   }
+
+  claim if result is :reissued(_, holder) { held_it(holder, jobs, number, date) }
 
   // The object that had it at the end of the day is the answer, if it's still known. If it was
   // given a vacant number outside any job, nothing says on which day, so the answer may say that

@@ -81,3 +81,16 @@ pub proof fn paths_never_meet(jobs: [Job], a: Number, b: Number) {
 
   if jobs.size > 0 { paths_never_meet(jobs[..jobs.size - 1], a, b) }
 }
+
+pub spec fn leaves_alone(job: Job, number: Number) -> Bool {
+  job.corrections.successor(number) == number
+}
+
+// A job that leaves a number alone makes no difference to where it leads.
+pub proof fn an_idle_job_is_skipped(jobs: [Job], number: Number) {
+  require jobs.size > 0, leaves_alone(jobs[0], number)
+
+  claim after_all(jobs, number) == after_all(jobs[1..], number)
+
+  if jobs.size > 1 { an_idle_job_is_skipped(jobs[..jobs.size - 1], number) }
+}
