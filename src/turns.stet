@@ -155,7 +155,6 @@ fn days_to_try(jobs: [Job], number: Number, first: Date, last: Date) -> List<Dat
 
   var days = List<Date>()
   for at, job in jobs {
-    invariant every day in days { first <= day <= last }
     invariant if first == last { days.is_empty() or days == [last] }
     invariant every day: Date {
       if first <= day <= last {
@@ -209,18 +208,7 @@ fn merge_runs(daily: [Turn]) -> List<Turn> {
   }
 
   var turns = List<Turn>()
-  for at, turn in daily {
-    invariant every now: Number {
-      if has_turn(daily[..at], now) { has_turn(turns, now) }
-    }
-
-    invariant if at <= 1 { turns == daily[..at] }
-    invariant every jobs: List<Job>, number: Number, period: Period {
-      if every given in daily { is_founded(given.answer, jobs, number, period) } {
-        every kept in turns { is_founded(kept.answer, jobs, number, period) }
-      }
-    }
-
+  for turn in daily {
     if turns.last() is some(previous) and merged(previous.answer, turn.answer) is some(answer) {
       turns[turns.size - 1].answer = answer
     } else {

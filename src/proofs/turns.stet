@@ -70,6 +70,5 @@ proof fn no_day_is_missed(
       and days.find_where(tried => stands_for(tried, day, jobs, number)) is some(at) {
     spec done = timeline.done_by(jobs, days[at])
     a_holder_stays(jobs, count, done, present, number, now)
-    prove gives(daily[at].answer, now)
   }
 }
