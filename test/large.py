@@ -29,12 +29,14 @@ assert [os.stat(f"m/0/1985.0.{item + 1}b.jpg").st_ino for item in range(ITEMS)] 
 assert len(open("m/former-numbers.csv").readlines()) == 1 + 3 * ITEMS
 assert run("lookup", "m", "1985.0.2999a", "2020-01-04") == "1985.0.3000a\n"
 assert run("lookup", "m", "1985.0", "2020-01-04") == "1985.0\n"
+assert run("lookup", "m", "1985.0.2999a", "2019") == "1985.0.3000a\n"
+assert run("lookup", "m", "1985.0", "2020") == "1985.0\n"
 assert run("status", "m").endswith("no job is unfinished\n")
 
 
-def seconds_to_look_up(number):
+def seconds_to_look_up(number, date="2020-01-04"):
     before = os.times().children_user
-    run("lookup", "hoard", number, "2020-01-04")
+    run("lookup", "hoard", number, date)
     return os.times().children_user - before
 
 
@@ -47,6 +49,10 @@ with open("c.csv", "w") as sheet:
 run("apply", "hoard", "c.csv", "--date", "2020-01-05", "--without-files")
 one_part, whole_set = seconds_to_look_up("1985.1.7"), seconds_to_look_up("1985.1")
 assert whole_set < 1 + 10 * one_part, (one_part, whole_set)
+
+# A year costs a few days' lookups, and not 366.
+whole_year = seconds_to_look_up("1985.1", "2020")
+assert whole_year < 1 + 20 * whole_set, (whole_set, whole_year)
 
 # One cycle through 3,000 folders, each with a numbered file in it.
 for item in range(ITEMS):
