@@ -9,7 +9,7 @@
 3. An interrupted job can be finished or reversed, unless the table has a later job. Afterward every file and folder has its new name, or every one has its old name.
 4. Parts follow their parent, unless a correction says otherwise.
 5. Two objects never end up with one number.
-6. A former number and a date lead to exactly the object that held that number then. So a year or a month never leads to just one of the objects that its days lead to. A lookup refuses, and names no object, if its folder lies inside a collection or has one inside it, or if the table has a job that the history lacks.
+6. A former number and a date lead to exactly the object that held that number then. So a year or a month never leads to just one of the known objects that its days lead to. A lookup refuses, and names no object, if its folder lies inside a collection or has one inside it, or if the table has a job that the history lacks.
 7. No file is renamed while the table shows a job that the history lacks.
 8. A name that lists parts never goes with only some of them.
 9. A job never ends in silence with one of its files or folders hidden in a folder that's searched.
