@@ -5,7 +5,7 @@
 
 ## Rules that must always hold
 1. No file is ever overwritten or lost.
-2. A swap that's resumed, or asked for again, never swaps back, whichever folder of the collection is named.
+2. A swap that's resumed, or asked for again, never swaps back, whichever folder of the collection is named. That holds even after its files or folders were restored from a backup, within the limit in README.md.
 3. An interrupted job can be finished or reversed, unless the table has a later job. Afterward every file and folder has its new name, or every one has its old name.
 4. Parts follow their parent, unless a correction says otherwise.
 5. Two objects never end up with one number.
@@ -27,7 +27,7 @@
 - A job has folders if it was begun with `--folders`, or after a job with folders had finished. From then on lookups count folders too. A reversed job doesn't count, and nor does an `apply --folders` that only finishes a job without them, or finds its corrections already made.
 - A job with folders warns of each stray, by its new path. That's a numbered file or folder whose nearest numbered folder will be neither its object's nor that of a set it's within, where the job changes the name of either. It also warns of each symbolic link whose written target passes through a name that the corrections change, wherever that leads.
 - A name that lists parts is no stray in the folder of one of those parts, so "85.1a-b.jpg" gets no warning in the folder "85.1a".
-- A folder is recognized by its inode alone. If it's missing, so is all that the job would rename in it, even if another folder has its name and those files. A job is refused if two folders that it would rename side by side have one inode, as two mounted disks can.
+- A folder is recognized by its inode and its creation time, whatever is in it. If it's missing, so is all that the job would rename in it, even if another folder has its name and those files. A job is refused if two folders that it would rename side by side have one inode, as two mounted disks can.
 - Only the number at the start of a name changes. Hidden folders and lost+found aren't searched, and any other folder that can't be read stops the command.
 - A final .7z, .3ds, .3dm, .3fr, .3g2, .3gp or .3mf is an extension, and not a step of the number.
 - A name that lists parts moves if those parts keep their letters under one parent. Otherwise the job is refused until someone renames the file. A correction can't name such a list.
@@ -39,6 +39,7 @@
 - Numbers keep their spelling. A job is refused if a correction's number differs from a known one only by leading zeros or capitals, unless it corrects that spelling. A parent's spelling doesn't hold up a correction, so an object can become 85.02b beside 85.2a.
 - A symbolic link is renamed like a file, and what it points to isn't changed. A link to a file that will be renamed gets a warning.
 - A file or a folder in a cycle waits in its own folder as .renumber-INODE. A job is refused if that name is taken for any of them. A folder with such a name is still inside its collection, so a command can't be run on it.
+- A file that was deleted and written again during a job is missing, and not edited, even if it has the same inode. So is one whose creation time was recorded and can no longer be read.
 - A job keeps the date that it began with, however late it's finished. Today is the machine's local date, and a future date is refused.
 - While a job is unfinished, lookups and other jobs are refused. A file that arrives meanwhile keeps its name, and finishing the job warns if the corrections would have changed it.
 - `--repeat` also allows the rows of jobs before the one that it names. A new job is refused if it names one that hasn't been finished yet.

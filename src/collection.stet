@@ -2,13 +2,14 @@
 import file_details
 import io
 import json
-import system
+import system { FileKind, FileTime, OpenFile, Stat }
+import unix { FileInfo }
 import ./folders { FolderNames }
 import ./history { History }
 import ./nesting
 import ./refusal { Refusal }
 import ./renames { Rename, sibling, split_path }
-import ./survey { Listing }
+import ./survey { Birth, Entry, Listing, Move }
 
 pub const history_name = ".renumber.json"
 pub const table_name = "former-numbers.csv"
@@ -34,12 +35,54 @@ pub fn Collection.open_to_edit(path: Path) -> Collection {
 }
 
 // A folder that can't be read is a failure, since its files would be left with old numbers. A
-// hidden one is only entered if its name is among `waiting`.
-pub fn Collection.list(self, waiting: Set<Text> = Set()) -> Listing {
+// hidden one is only entered if its name is among `waiting`. Whatever has an inode of `births` is
+// marked as a copy, unless it has one of their times too. Any of them will do, since a Windows
+// share gives a renamed file the creation time of the one that last had its name.
+pub fn Collection.list(self, waiting: Set<Text> = Set(), births: [Birth] = []) -> Listing {
+  inodes = Set.of(births.map(birth => birth.inode))
+  times = Set.of(births.map(birth => birth.created))
   entries = @folder.walk(enter: path => is_searched(path) or waiting.has(split_path(path).1))
   var listing = Listing()
-  for entry in entries { listing[entry.name] = entry.stat }
+  for entry in entries {
+    Stat { kind, size, modified, inode, .. } = entry.stat
+    is_copy = inodes.has(inode)
+      and not (@creation_time(entry.name, kind) is some(created) and times.has(created))
+    listing[entry.name] = Entry { kind, size, modified, inode, is_copy }
+  }
+
   listing
+}
+
+// For a job that hasn't begun, and the listing that it was planned from.
+pub fn Collection.births_of(self, moves: [Move], listing: Listing) -> List<Birth> {
+  var births = List<Birth>()
+  for move in moves {
+    path = move.rename.from
+    created = @creation_time(path, listing[path].kind) else continue
+    births.push(Birth { inode: move.rename.inode, created })
+  }
+
+  births
+}
+
+// The system only gives it for what can be opened, and not every disk keeps it.
+fn Collection.creation_time(self, path: Str, kind: FileKind) -> FileTime? {
+  match kind {
+    :folder => @creation_time_of(@folder.subfolder(path).handle, path)
+    :file => {
+      file = @folder.open(path) catch io.Error { reason: :denied, .. } { return none }
+      @creation_time_of(file.handle, path)
+    }
+    else => none
+  }
+}
+
+fn Collection.creation_time_of(self, handle: OpenFile, path: Str) -> FileTime? {
+  match FileInfo.id_of(handle) {
+    :ok(identity) => identity.created.map(nanos => FileTime.from_nanos(nanos))
+    :unsupported => none
+    :failed(reason) => fail @folder.error(path, reason)
+  }
 }
 
 // Hidden folders hold such things as snapshots and thumbnails, which other programs own.

@@ -69,7 +69,8 @@ pub fn apply(folder: Path, corrections: Corrections, options: JobOptions, today:
     }
   }
 
-  open = prepare(collection, history, listing, corrections, options, today)
+  var open = prepare(collection, history, listing, corrections, options, today)
+  open.births = collection.births_of(open.moves, listing)
   jobs.begin(collection, history.finished, open)
   report_finished(history.next_job_number(), open.job)
 }
@@ -106,7 +107,7 @@ pub fn show_status(folder: Path) {
   for index, job in history.finished { report.print("job {index + 1} of {job.date} is finished") }
   open = unfinished else return report.print("no job is unfinished")
 
-  located = locate(open.moves, collection.list(temporary_names(open.moves)))
+  located = locate(open.moves, collection.list(temporary_names(open.moves), open.births))
   found = survey(open.moves, located.listing)
   renamed = open.moves.size - found.remaining.size - found.missing.size
   progress = "{renamed} of {open.moves.size.with_noun("file", "files")} renamed"
@@ -282,7 +283,7 @@ fn prepare(
 fn checked_listing(collection: Collection, history: History) -> Listing {
   // What's returned is this collection's listing, and is the one that was searched for histories.
   claim if succeeds {
-    last Collection.list(listed, _) returned listing
+    last Collection.list(listed, _, _) returned listing
       and identical(listed, collection)
       and identical(listing, result)
       and last Collection.overlaps(searched, given) returned found

@@ -1,10 +1,11 @@
 // Short ways for tests to write their values.
-import system { FileTime, Stat }
+import system { FileTime }
 import time { Date }
 import ./catalog { Catalog }
 import ./corrections { Change, Corrections }
 import ./history { History, Job }
 import ./numbers { Number }
+import ./survey { Entry }
 
 pub fn number(text: Str) -> Number { Number.read(text) else panic("{text} isn't a number") }
 
@@ -22,11 +23,11 @@ pub fn corrections_of(text: Str) -> Corrections {
   all
 }
 
-pub fn file_with(inode: Int) -> Stat {
-  Stat { kind: :file, size: 1, modified: FileTime.from_seconds(0), device: 1, inode }
+pub fn file_with(inode: Int) -> Entry {
+  Entry { kind: :file, size: 1, modified: FileTime.from_seconds(0), inode }
 }
 
-pub fn folder_with(inode: Int) -> Stat { Stat { ..file_with(inode), kind: :folder } }
+pub fn folder_with(inode: Int) -> Entry { Entry { ..file_with(inode), kind: :folder } }
 
 pub fn numbers_of(text: Str) -> Set<Number> { Set.of(text.words().map(word => number(word))) }
 

@@ -77,7 +77,7 @@ pub fn locate(moves: [Move], on_disk: Listing) -> Located {
     listing[path] = stat
     if stat.kind is not :folder { continue }
 
-    if first_paths.get((path, stat.inode)) is some(first_path) {
+    if not stat.is_copy and first_paths.get((path, stat.inode)) is some(first_path) {
       names.by_first_path[first_path] = name
       job_paths["{path_on_disk}/"] = "{first_path}/"
     } else if not reserved.has(path) {

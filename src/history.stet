@@ -6,7 +6,7 @@ import ./catalog { Renumbering }
 import ./corrections { Change, Corrections }
 import ./numbers { Number }
 import ./refusal { Refusal }
-import ./survey { Move }
+import ./survey { Birth, Move }
 
 // Jobs are numbered from 1, by their position. The new numbers hold from `date` on.
 pub data Job {
@@ -28,7 +28,8 @@ pub fn Job.keeps_in(self, set: Number, former: Number) -> Bool {
   former.is_within(set) and new.is_within(set) and (former == set) == (new == set)
 }
 
-pub data OpenJob { job: Job, moves: List<Move> }
+// `births` leaves out the files whose creation times couldn't be read.
+pub data OpenJob { job: Job, moves: List<Move>, births: List<Birth> = [] }
 
 // All that's saved. Beginning, finishing and reversing a job each replace it in one step.
 pub data History { finished: List<Job> = [], open: OpenJob? = none }

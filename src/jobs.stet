@@ -10,7 +10,7 @@ import ./recovery { are_at_goals, is_underway }
 import ./refusal { Refusal, refuse_if_any }
 import ./renames { in_order, split_path }
 import ./report
-import ./survey { Listing, Move, Survey, is_at, survey }
+import ./survey { Birth, Listing, Move, Survey, is_at, survey }
 
 // The job stopped, and may have renamed only some of its files.
 pub data Interrupted { reasons: List<Text> }
@@ -50,7 +50,9 @@ pub fn finish(collection: Collection, finished: List<Job>, open: OpenJob, waiver
   }
 
   claim before Collection.save_table(_, text) { keeps_the_table(text) }
-  claim before settle(_, moves, waived) { identical(moves, open.moves) and waived == waivers }
+  claim before settle(_, moves, births, waived) {
+    identical(moves, open.moves) and identical(births, open.births) and waived == waivers
+  }
 
   // The job joins the earlier ones, so a later run knows that its corrections were made.
   claim if succeeds { Collection.save_history returned _ }
@@ -60,7 +62,7 @@ pub fn finish(collection: Collection, finished: List<Job>, open: OpenJob, waiver
 
   as_interruption(() => {
     jobs = finished + [open.job]
-    listing = settle(collection, open.moves, waivers)
+    listing = settle(collection, open.moves, open.births, waivers)
     for path in plan.left_behind(open.job.corrections, open.moves, listing, open.job.with_folders) {
       report.warn("{path} arrived during the job and wasn't renamed, so check its number")
     }
@@ -72,8 +74,10 @@ pub fn finish(collection: Collection, finished: List<Job>, open: OpenJob, waiver
 
 pub fn reverse_job(collection: Collection, finished: List<Job>, open: OpenJob, waivers: Waivers) {
   claim before Collection.save_history(_, _) { settle returned _ }
-  claim before settle(_, moves, waived) {
-    identical(moves, open.moves.map(move => move.reversed())) and waived == waivers
+  claim before settle(_, moves, births, waived) {
+    identical(moves, open.moves.map(move => move.reversed()))
+      and identical(births, open.births)
+      and waived == waivers
   }
 
   // The history is left as it was before the job.
@@ -83,7 +87,7 @@ pub fn reverse_job(collection: Collection, finished: List<Job>, open: OpenJob, w
   }
 
   as_interruption(() => {
-    _ = settle(collection, open.moves.map(move => move.reversed()), waivers)
+    _ = settle(collection, open.moves.map(move => move.reversed()), open.births, waivers)
 
     // The table is written just before a job is saved as finished, so it may have this job's rows.
     if collection.load_table() == table_of_former_numbers(finished + [open.job]).bytes {
@@ -133,7 +137,7 @@ pub fn lost_jobs(contents: [u8], job_count: Int) -> List<Text> {
 }
 
 // Takes each file to its goal from wherever it is, and returns what's in the collection then.
-fn settle(collection: Collection, moves: [Move], waivers: Waivers) -> Listing {
+fn settle(collection: Collection, moves: [Move], births: [Birth], waivers: Waivers) -> Listing {
   claim if succeeds and not waivers.skip_missing {
     every move in moves {
       is_at(locate(moves, result).listing, move.rename.to, move.rename.identity())
@@ -146,6 +150,11 @@ fn settle(collection: Collection, moves: [Move], waivers: Waivers) -> Listing {
       and in_order(survey(moves, locate(moves, listing).listing).remaining)
           .get(Collection.rename.calls.size)
         == step
+  }
+
+  // That listing was searched for copies of all the files whose creation times are known.
+  claim before Collection.rename(_, _, _) {
+    last Collection.list(_, _, checked) returned _ and identical(checked, births)
   }
 
   // Unless the job renames a folder, its paths are those on disk.
@@ -170,7 +179,7 @@ fn settle(collection: Collection, moves: [Move], waivers: Waivers) -> Listing {
   }
 
   waiting = temporary_names(moves)
-  on_disk = collection.list(waiting)
+  on_disk = collection.list(waiting, births)
   at_start = locate(moves, on_disk)
   var names = copy at_start.names
 
@@ -186,7 +195,10 @@ fn settle(collection: Collection, moves: [Move], waivers: Waivers) -> Listing {
     names.follow(step)
   }
 
-  listing = collection.list(waiting)
+  // On an overlay, a file's first rename gives it a new creation time. So those that were found
+  // aren't doubted again.
+  skipped = Set.of(before.missing.map(rename => rename.inode))
+  listing = collection.list(waiting, births.filter(birth => skipped.has(birth.inode)))
   at_end = locate(moves, listing)
   after = survey(moves, at_end.listing)
   proof recovery.nothing_is_left_at_the_end(moves, at_end.listing, after.remaining)
@@ -201,8 +213,8 @@ fn settle(collection: Collection, moves: [Move], waivers: Waivers) -> Listing {
 }
 
 // A file that was skipped may still be at its temporary name, even in another folder. So may one
-// that seems edited, if another file has been given its inode. A folder shows no edits, so that may
-// have happened to any of them.
+// that seems edited, if another file has been given its inode and no creation time shows that. A
+// folder shows no edits, so that may have happened to any of them.
 fn report_waived(moves: [Move], found: Survey, listing: Listing) {
   hidden = hidden_paths(listing)
   after = names_after(moves)

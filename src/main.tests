@@ -128,6 +128,13 @@ test "what can't be read is a failure" with scenarios {
   })
 }
 
+test "a file that can't be opened is still renamed" with scenarios {
+  with_museum("85.1.jpg", "85.1>85.2", () => {
+    main_host().run_function(() => file_details.chmod("m/85.1.jpg", 0))
+    expect run_command("apply m c.csv").exit_code == 0 and renamed() == "85.1.jpg>85.2.jpg"
+  })
+}
+
 test "a job swaps, chains, joins and promotes, and writes the table" with scenarios {
   files = "85.1.jpg 85.2.jpg 85.3a.jpg 85.4a.jpg 85.6.jpg 85.7.jpg d/85.8a.pdf d/85.8b.pdf"
   corrections = "85.1>85.2 85.2>85.1 85.3>85.4 85.4>85.5 85.6>85.6a 85.7>85.6b 85.8b>85.9"

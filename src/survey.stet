@@ -1,11 +1,23 @@
 // Finds a job's files by their inodes, to see what's left to do. The job keeps no count of its
 // progress, since a count can disagree with the disk after a crash.
-import system { FileTime, Stat }
+import system { FileKind, FileTime }
 import ./recovery { is_name_of, is_place_of, is_rest_of, is_underway }
 import ./renames { Identity, Rename, split_path }
 
+pub data Entry {
+  kind: FileKind,
+  size: Int,
+  modified: FileTime,
+  inode: Int,
+  is_copy: Bool = false,  // It has the inode of one of a job's files, but isn't that file.
+}
+
 // Everything in the collection, by its path.
-pub type Listing = Map<Text, Stat>
+pub type Listing = Map<Text, Entry>
+
+// When one of a job's files or folders was created. A copy that's restored in its place may have
+// its inode, its size and the time of its last edit, but not this.
+pub data Birth { inode: Int, created: FileTime }
 
 // One file or folder of a job, as it was when the job began. A disk gives a deleted file's inode to
 // a new one, so the size and the time are kept to notice that. The device isn't kept, as its number
@@ -33,6 +45,7 @@ pub spec fn Survey.is_clear(self) -> Bool {
 pub fn is_at(listing: Listing, path: Str, identity: Identity) -> Bool {
   listing.get(path) is some(stat)
     and stat.inode == identity.inode
+    and not stat.is_copy
     and (stat.kind is :folder) == identity.is_folder
 }
 

@@ -31,8 +31,8 @@ test "a stranger isn't taken for the file whose name it has" {
 test "an inode that may have been reused is noticed" {
   var listing = listing_of([("a", 2), ("b", 1)])
   listing["b"] = each(
-    Stat { ..file_with(1), size: 2 },
-    Stat { ..file_with(1), modified: FileTime.from_seconds(0, 1) },
+    Entry { ..file_with(1), size: 2 },
+    Entry { ..file_with(1), modified: FileTime.from_seconds(0, 1) },
   )
   expect survey(swap_moves(), listing) == Survey { edited: ["b"] }
 }
@@ -45,7 +45,7 @@ fn folder_move() -> Move {
 test "a folder is known by its inode, whatever its size and time" {
   var listing = Listing()
   path = each("a", "b", ".renumber-1")
-  listing[path] = Stat { ..folder_with(1), size: 2, modified: FileTime.from_seconds(9) }
+  listing[path] = Entry { ..folder_with(1), size: 2, modified: FileTime.from_seconds(9) }
   rest = Rename { ..folder_move().rename, from: path }
   expect survey([folder_move()], listing)
     == Survey { remaining: if path == "b" { [] } else { [rest] } }
