@@ -101,6 +101,30 @@ test "a word after a part doesn't hold up its promotion" with scenarios {
   })
 }
 
+test "an accented word after a number doesn't go with the part that it starts like" with scenarios {
+  files = "85.1d.jpg 85.1détail.jpg 85.1e.jpg 85.1e\u{301}tiquette.jpg"
+  with_museum(files, "85.1d>85.8 85.1e>85.9", () => {
+    expect run_command("plan m c.csv") == printed([
+      "number 85.1d -> 85.8",
+      "number 85.1e -> 85.9",
+      "file 85.1d.jpg -> 85.8.jpg",
+      "file 85.1e.jpg -> 85.9.jpg",
+    ])
+  })
+}
+
+test "an accented word after a number adds no part to the job" with scenarios {
+  with_museum("85.1a-détail.jpg 85.1côté.jpg 85.1détail.jpg", "85.1>85.2", () => {
+    expect run_command("plan m c.csv") == printed([
+      "number 85.1 -> 85.2",
+      "number 85.1a -> 85.2a",
+      "file 85.1a-détail.jpg -> 85.2a-détail.jpg",
+      "file 85.1côté.jpg -> 85.2côté.jpg",
+      "file 85.1détail.jpg -> 85.2détail.jpg",
+    ])
+  })
+}
+
 test "a sidecar stays with its photograph" with scenarios {
   with_museum("85.1.3fr 85.1.3fr.xmp 85.1.3.jpg 85.1.3.xmp", "85.1.3>85.8", () => {
     expect run_command("plan m c.csv") == printed([
