@@ -61,6 +61,25 @@ test "a list of parts is read whole, up to a word, and goes only with all of the
   }
 }
 
+// Letters of several scripts and sizes, and marks of each kind.
+const beyond_ascii = "éÉœßčж中ᐃ𐐀\u{301}\u{327}\u{903}\u{20dd}"
+
+test "a word with a letter beyond A to Z is never cut, or taken for a part" (ending: Text) {
+  whole = each("85.1", "L1.5.2")
+  start = each("", "d", "D", "bd", "arri")
+  for letter in beyond_ascii.chars {
+    word = "{start}{letter}{ending}"
+    expect subjects_of("{whole}{word}") == whole
+    expect parse("{whole}{word}")?.suffix == word
+  }
+}
+
+test "letters that run into anything else are a part" {
+  part = each("d", "D", "detail")
+  ending = each("", ".jpg", " é", "-détail", "_é", "2é", "'é", "’é", "…", "\u{a0}é", "°", "٣")
+  expect subjects_of("85.1{part}{ending}") == "85.1{part}"
+}
+
 expect subjects_of("85.1A–B et D, ÉTUI.JPG") == "85.1A 85.1B 85.1D"
 
 test "the limits of reading a list" {
@@ -91,6 +110,7 @@ test "a list of parts moves only if they stay together" {
 test "a new name has to fit, and to read as the new number" {
   expect corrected("85.1a2.jpg", "85.1a>85.9") fails Obstacle.misread
   expect corrected("85.1-b.jpg", "85.1>85.9a") fails Obstacle.misread
+  expect corrected(each("85.1détail.jpg", "85.1étui.jpg"), "85.1>85.9a") fails Obstacle.misread
 
   longest = "85.1_{"é".repeat(125)}"
   expect corrected(longest, "85.1>85.2").size == 255
