@@ -32,7 +32,7 @@
 - A final .7z, .3ds, .3dm, .3fr, .3g2, .3gp or .3mf is an extension, and not a step of the number.
 - A name that lists parts moves if those parts keep their letters under one parent. Otherwise the job is refused until someone renames the file. A correction can't name such a list.
 - A list has only the separators in README.md. So "85.1A AND B.JPG", "85.1a - c.jpg" and "85.1b, a.jpg" are of their first part alone, and go with it.
-- A job is refused if a new name would be taken, would be over 255 bytes, or would read as another number.
+- A job is refused if a new name would be taken, would be over 255 bytes, or would read as another number. So 85.1 can't become 85.9a while it has a file such as 85.1détail.jpg, since 85.9adétail.jpg is of 85.9.
 - A lettered part has no parts, so an object with parts becomes one only if each of its parts is corrected too.
 - A number stays taken while it or one of its parts has a file, or was numbered by a job. But a set with no files of its own may give its number to one of its parts. Its folders then stay with the number, and they hold up the job unless a known part gets that very number. An object without files counts as a set, so it may give its number to one that was joined to it.
 - A set outlasts the promotion of all its parts. A file that arrives with its number afterward is of the old set, and is the answer for earlier dates.

@@ -38,11 +38,19 @@ pub fn parse(name: Str) -> FileName? {
   (number, rest) = try numbers.read_start(stem)
   end = stem.size - rest.size
 
-  if number.part() is some(part) and part.size == 1 {
-    parts = listed_parts(part[0], rest)
-    if parts.size > 1 {
-      parent = number.first_steps(number.steps.size - 1)
-      return FileName { number: parent, parts, suffix: name[end - 1..] }
+  if number.part() is some(part) {
+    parent = number.first_steps(number.steps.size - 1)
+
+    // The d of 85.1détail begins a word.
+    if rest.bytes.decode_char(0) is some((next, _)) and is_letter_or_accent(next) {
+      return FileName { number: parent, parts: [], suffix: name[end - part.size..] }
+    }
+
+    if part.size == 1 {
+      parts = listed_parts(part[0], rest)
+      if parts.size > 1 {
+        return FileName { number: parent, parts, suffix: name[end - 1..] }
+      }
     }
   }
 
@@ -86,12 +94,14 @@ fn leads_to_part(separator: Str, text: [u8]) -> Bool {
   rest.first() is some(letter) and letter.is_letter() and not starts_word
 }
 
-// A Mac may spell é as an e and a combining accent, which is a mark.
 fn continues_word(next: Char) -> Bool {
-  unicode.is_letter(next)
-    or unicode.is_digit(next)
-    or unicode.category(next) is :nonspacing_mark | :spacing_mark | :enclosing_mark
-    or next is '\'' | '’'
+  is_letter_or_accent(next) or unicode.is_digit(next) or next is '\'' | '’'
+}
+
+// A Mac may spell é as an e and a combining accent, which is a mark.
+fn is_letter_or_accent(char: Char) -> Bool {
+  unicode.is_letter(char)
+    or unicode.category(char) is :nonspacing_mark | :spacing_mark | :enclosing_mark
 }
 
 // The objects or parts that the file is about.
