@@ -1561,6 +1561,36 @@ test "a job that was saved before there were folders is finished without them" w
   })
 }
 
+// Each change is a later number, and what it becomes.
+fn mention_warning(path: Str, changes: [(Text, Text)]) -> Text {
+  fates = changes.map(((former, new)) => "{former}, which becomes {new}")
+  "renumber: {path} will still mention {fates.join(", and ")}\n"
+}
+
+test "a plan warns of a second number that a swap leaves as it is" with scenarios {
+  with_photographs(["85.1 and 85.2.jpg", "85.2.jpg"], swap_sheet, () => {
+    expect run_command("plan m c.csv") == CommandResult {
+      ..printed([
+        "number 85.1 -> 85.2",
+        "number 85.2 -> 85.1",
+        "file 85.1 and 85.2.jpg -> 85.2 and 85.2.jpg",
+        "file 85.2.jpg -> 85.1.jpg",
+      ]),
+      stderr: "renumber: 85.2 and 85.2.jpg will still mention 85.2, which becomes 85.1\n",
+    }
+  })
+}
+
+test "a job warns of a later number, by the path that it has afterward" with scenarios {
+  files: List<Text> = ["85.1 Teapot/85.1b.jpg", "85.1 Teapot/Condition report 85.1b.pdf"]
+  with_photographs(files, "85.1>85.7", () => {
+    expect run_command(apply_folders) == CommandResult {
+      stdout: first_job_finished,
+      stderr: mention_warning("85.7 Teapot/Condition report 85.1b.pdf", [("85.1b", "85.7b")]),
+    }
+  })
+}
+
 fn add_museum(numbers: [Text]) -> Museum {
   modeled = Museum.of(Set.of(numbers).keys())
   add_files("notes.txt {modeled.things.filter_map(thing => thing.file).join(" ")}")
