@@ -1562,8 +1562,12 @@ test "a job that was saved before there were folders is finished without them" w
 }
 
 // Each change is a later number, and what it becomes.
-fn mention_warning(path: Str, changes: [(Text, Text)]) -> Text {
-  fates = changes.map(((former, new)) => "{former}, which becomes {new}")
+fn mention_warning(path: Str, changes: [(Text, Text?)]) -> Text {
+  fates = changes.map(((former, new)) => match new {
+    some(number) => "{former}, which becomes {number}"
+    none => "{former}, for which the corrections leave no number"
+  })
+
   "renumber: {path} will still mention {fates.join(", and ")}\n"
 }
 
@@ -1588,6 +1592,70 @@ test "a job warns of a later number, by the path that it has afterward" with sce
       stdout: first_job_finished,
       stderr: mention_warning("85.7 Teapot/Condition report 85.1b.pdf", [("85.1b", "85.7b")]),
     }
+  })
+}
+
+// Pieces of a name, each with the numbers in it that "85.1>85.2 85.1b>85.9 L1.5>85.3" changes.
+table Phrase   | text: Str     | changed: Str {
+  word         | "report"      | ""
+  whole        | "85.1"        | "85.1>85.2"
+  follower     | "85.1.4a"     | "85.1.4a>85.2.4a"
+  promoted     | "85.1b"       | "85.1b>85.9"
+  listed       | "85.1a-b"     | "85.1a>85.2a 85.1b>85.9"
+  worded       | "85.1bdétail" | "85.1>85.2"
+  loan         | "L1.5"        | "L1.5>85.3"
+  untouched    | "85.7"        | ""
+  longer       | "85.10"       | ""
+  after_digit  | "185.1"       | ""
+  after_letter | "x85.1"       | ""
+  after_accent | "é85.1"       | ""
+  after_dot    | "no.85.1"     | ""
+}
+
+const gaps: List<Text> = [" ", "_", "-", "(", "#", "–", "\u{a0}", "°"]
+
+type Gap = Int where 0 <= it < 8
+
+test "just the later numbers that change are warned of, wherever they're searched" (
+  phrases: List<(Gap, Phrase)>,
+  has_number: Bool,
+  is_folder: Bool,
+  with_folders: Bool,
+) with scenarios {
+  var rest = "", changes = Set<(Text, Text?)>()
+  for (gap, phrase) in phrases.first_items(8) {
+    rest.add("{gaps[gap]}{phrase.text}")
+    for change in phrase.changed.words() {
+      (former, new) = change.cut('>')
+      changes.add((former, new.map(number => "{number}")))
+    }
+  }
+
+  name = "{if has_number { "85.1.4" } else { "n" }}{rest}.7z"
+  path = if is_folder { "{name}/deed" } else { name }
+  files: List<Text> = ["85.1/{path}", "85.1/.{path}", ".old/{path}", "lost+found/{path}"]
+  with_photographs(files + ["85.1b.jpg", "L1.5.jpg"], "85.1>85.2 85.1b>85.9 L1.5>85.3", () => {
+    folder = if with_folders { "85.2" } else { "85.1" }
+    is_renamed = has_number and (with_folders or not is_folder)
+    new_path = "{folder}/{if is_renamed { "85.2.4{rest}.7z" } else { name }}"
+    expected: Text = if changes.is_empty() { "" } else { mention_warning(new_path, changes.keys()) }
+    for command in ["plan", "apply"] {
+      result = run_command("{command} m c.csv{if with_folders { " --folders" } else { "" }}")
+      warnings = result.stderr.lines().filter(line => not line.ends_with("keeps its name"))
+      expect result.exit_code == 0 and warnings == expected.lines()
+    }
+  })
+}
+
+test "whatever interrupts a job, it doesn't end in silence over a later number" with scenarios {
+  command = each("finish m", apply_tangle)
+  with_museum("85.1_85.2.jpg 85.2.jpg", swap_sheet, () => {
+    var stderr = simulate(() => run_command(apply_tangle)).stderr
+    is_open = run_command("status m").stdout.contains("is unfinished, with")
+    if is_open { add_files("late_85.1.pdf") }
+    stderr.add(run_command(if is_open { command } else { apply_tangle }).stderr)
+    expect stderr.contains(mention_warning("85.2_85.2.jpg", [("85.2", "85.1")]))
+    expect stderr.contains(mention_warning("late_85.1.pdf", [("85.1", "85.2")])) == is_open
   })
 }
 
@@ -1616,7 +1684,13 @@ fn check_job(edit modeled: Museum, job: model.Job) {
 
   modeled = after
   finished = "job {modeled.jobs.size} of {date_of(job.day)} is finished: see former-numbers.csv"
-  expect run_command(command) == printed([finished])
+  mentions = modeled.folders.filter_map((first, now) => {
+    new = model.mentioned_as(first, job.rows)
+    if new == first { none } else { mention_warning("{now} was {first}", [(first, new)]) }
+  })
+
+  expect run_command(command)
+    == CommandResult { ..printed([finished]), stderr: mentions.sorted().join("") }
   for thing in modeled.things {
     if thing.file is some(file) { expect read_file("m/{thing.now() else "?"}.jpg") == file }
   }

@@ -124,6 +124,12 @@ fn carried(number: Str, rows: [Row]) -> Text {
   "{row.new}{number[row.former.size..]}"
 }
 
+// What these rows make of a number that a name only mentions: none if they leave it no room.
+pub fn mentioned_as(number: Str, rows: [Row]) -> Text? {
+  if carried(number, rows) == number { return number }
+  if fate(number, rows) is :becomes(new) { new } else { none }
+}
+
 type Fate = becomes(Text) | replaced_by_its_part | no_room
 
 fn fate(number: Str, rows: [Row]) -> Fate {
