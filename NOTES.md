@@ -14,6 +14,8 @@
 8. A name that lists parts never goes with only some of them.
 9. A job never ends in silence with one of its files or folders hidden in a folder that's searched.
 10. Every file and folder ends a job in the very folder in which it began, whatever that's now called. No folder is merged or replaced.
+11. A job never passes in silence over a later number that its corrections change.
+12. A job that's already in the history keeps its rows and its renames.
 
 ## Other rules
 - A number is dotted, with letters for parts, as in 1985.12.3a or X984.7, and starts a file's name. A name that starts with a dotted date, such as 2019.12.05, reads as one too.
@@ -28,7 +30,8 @@
 - A job with folders warns of each stray, by its new path. That's a numbered file or folder whose nearest numbered folder will be neither its object's nor that of a set it's within, where the job changes the name of either. It also warns of each symbolic link whose written target passes through a name that the corrections change, wherever that leads.
 - A name that lists parts is no stray in the folder of one of those parts, so "85.1a-b.jpg" gets no warning in the folder "85.1a".
 - A folder is recognized by its inode and its creation time, whatever is in it. If it's missing, so is all that the job would rename in it, even if another folder has its name and those files. A job is refused if two folders that it would rename side by side have one inode, as two mounted disks can.
-- Only the number at the start of a name changes. Hidden folders and lost+found aren't searched, and any other folder that can't be read stops the command.
+- A name gets one warning for all of its later numbers, with each changed part of a list, even if no object is known to have them. If the corrections leave no room for one, the warning says so. A later number counts only in the corrections' own spelling, and may begin straight after a combining accent. A job gives these warnings after its last rename, in whichever run finishes it, and stays unfinished if they can't be written.
+- Hidden folders and lost+found aren't searched, and any other folder that can't be read stops the command.
 - A final .7z, .3ds, .3dm, .3fr, .3g2, .3gp or .3mf is an extension, and not a step of the number.
 - A name that lists parts moves if those parts keep their letters under one parent. Otherwise the job is refused until someone renames the file. A correction can't name such a list.
 - A list has only the separators in README.md. So "85.1A AND B.JPG", "85.1a - c.jpg" and "85.1b, a.jpg" are of their first part alone, and go with it.

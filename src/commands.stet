@@ -8,6 +8,7 @@ import ./folders { locate, names_after, temporary_names }
 import ./history { History, Job, OpenJob, latest_job_in_table }
 import ./jobs { Waivers }
 import ./lookup { Answer, Ending, Holder }
+import ./mentions
 import ./numbers { Number }
 import ./periods { Period }
 import ./plan { Plan }
@@ -32,6 +33,7 @@ pub fn show_plan(folder: Path, corrections: Corrections, options: JobOptions, to
   history = collection.load_history()
   listing = checked_listing(collection, history)
   open = prepare(collection, history, listing, corrections, options, today)
+  for warning in mentions.warnings(corrections, listing, open.moves) { report.warn(warning) }
   for change in open.job.renumbering.changes {
     report.print("number {change.former} -> {change.new}")
   }

@@ -5,6 +5,7 @@ import io
 import ./collection { Collection, history_name, table_name }
 import ./folders { FolderNames, locate, names_after, names_before, temporary_names }
 import ./history { History, Job, OpenJob, latest_job_in_table, table_of_former_numbers }
+import ./mentions
 import ./plan
 import ./recovery { are_at_goals, is_underway }
 import ./refusal { Refusal, refuse_if_any }
@@ -65,6 +66,11 @@ pub fn finish(collection: Collection, finished: List<Job>, open: OpenJob, waiver
     listing = settle(collection, open.moves, open.births, waivers)
     for path in plan.left_behind(open.job.corrections, open.moves, listing, open.job.with_folders) {
       report.warn("{path} arrived during the job and wasn't renamed, so check its number")
+    }
+
+    // This waits until the end, so that a run that resumes the job warns too, even of new arrivals.
+    for warning in mentions.warnings(open.job.corrections, listing, []) {
+      report.warn_or_fail(warning)
     }
 
     collection.save_table(checked_table(collection, jobs))

@@ -36,6 +36,13 @@ expect_text m/1985.12.4a.jpg 1985.12.3a.jpg
 expect_text m/1985.12.3.jpg 1985.12.4.jpg
 expect_text m/former-numbers.csv ',1,1985.12.3a,1985.12.4a,followed its parent'
 
+# A job stays unfinished until its warning of a later number has been written.
+mkdir reports
+touch 'reports/Report 1985.12.3.pdf'
+expect_exit 3 sh -c '"$PROGRAM" apply reports swap.csv --without-files 2> /dev/full'
+expect_exit 0 "$PROGRAM" finish reports
+expect_text err 'Report 1985.12.3.pdf will still mention 1985.12.3, which becomes 1985.12.4'
+
 # A subfolder is refused by where it really is, even below a name that isn't UTF-8.
 outer=$(printf 'mus\351e')
 mv m "$outer"
