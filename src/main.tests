@@ -135,6 +135,15 @@ test "a sidecar stays with its photograph" with scenarios {
   })
 }
 
+test "leading zeros are noticed after a letter prefix" with scenarios {
+  (files, corrections) =
+    each((["L01.5.jpg", "85.1.jpg"], "85.1>L1.5"), (["L01.5.jpg", "L1.5 back.jpg"], "L1.5>85.9"))
+  with_photographs(files.map(name => "{name}"), corrections, () => {
+    expect expect_refusal("{each("plan", "apply")} m c.csv")
+      == "renumber: L01.5 and L1.5 differ only in spelling\n"
+  })
+}
+
 test "a job is refused if one of its temporary names is taken" with scenarios {
   with_museum("85.1.jpg 85.2.jpg", swap_sheet, () => {
     inode = main_host().run_function(() => io.stat("m/85.1.jpg")?.inode) else panic("it was added")
