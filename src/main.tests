@@ -653,6 +653,26 @@ test "another spelling counts, wherever the files or the history have it" with s
   })
 }
 
+test "jobs and lookups compare spellings alike, with a letter prefix or without" with scenarios {
+  prefix = each("", "L", "tr")
+  (one, other) = each(("01.5", "1.5"), ("1.5", "001.5"), ("0.5", "00.05"))
+  (known, typed) = ("{prefix}{one}", "{prefix}{other}")
+  with_museum("{known}a.jpg 85.1.jpg 85.2.jpg", "", () => {
+    for corrections in ["85.1>{typed}", "{typed}>85.9", "85.1>{known}.1 85.2>{typed}.1"] {
+      write_sheet(corrections)
+      expect expect_refusal("apply m c.csv --without-files").contains("differ only in spelling")
+    }
+
+    apply_on(5, "{known}>{typed}")
+    apply_on(7, "{typed}>85.9")
+    expect run_command("lookup m {known}a 2020-01-04") == printed(["85.9a"])
+
+    // Nothing shows a part b under the one spelling, but there's a file under the other.
+    add_files("{known}b.jpg")
+    expect expect_refusal("lookup m {typed}b 2020-01-06").contains("but {known}b differs")
+  })
+}
+
 test "a spelling that a job corrected is traced" with scenarios {
   with_museum("85.01a.jpg 85.3B.jpg", "", () => {
     apply_on(5, "85.01>85.1 85.3B>85.3b")
