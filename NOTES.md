@@ -39,7 +39,7 @@
 - A lettered part has no parts, so an object with parts becomes one only if each of its parts is corrected too.
 - A number stays taken while it or one of its parts has a file, or was numbered by a job. But a set with no files of its own may give its number to one of its parts. Its folders then stay with the number, and they hold up the job unless a known part gets that very number. An object without files counts as a set, so it may give its number to one that was joined to it.
 - A set outlasts the promotion of all its parts. A file that arrives with its number afterward is of the old set, and is the answer for earlier dates.
-- Numbers keep their spelling. A job is refused if a correction's number differs from a known one only by leading zeros or capitals, unless it corrects that spelling. A parent's spelling doesn't hold up a correction, so an object can become 85.02b beside 85.2a.
+- Numbers keep their spelling. A job is refused if a correction's number differs from a known one only by leading zeros or capitals, unless it corrects that spelling. Zeros after a letter prefix count, as in L01.5, here and in lookups. A parent's spelling doesn't hold up a correction, so an object can become 85.02b beside 85.2a.
 - A symbolic link is renamed like a file, and what it points to isn't changed. A link to a file that will be renamed gets a warning.
 - A file or a folder in a cycle waits in its own folder as .renumber-INODE. A job is refused if that name is taken for any of them. A folder with such a name is still inside its collection, so a command can't be run on it.
 - A file that was deleted and written again during a job is missing, and not edited, even if it has the same inode. So is one whose creation time was recorded and can no longer be read.

@@ -91,7 +91,13 @@ pub fn Number.is_strictly_within(self, whole: Number) -> Bool {
 
 // Drops leading zeros and capitals, so that two spellings of one number compare as equal.
 pub fn Number.loosely(self) -> Number {
-  Number { steps: @steps.map(step => step[step.skip(0, "0")..].lower_ascii()) }
+  Number { steps: @steps.map(step => without_leading_zeros(step).lower_ascii()) }
+}
+
+// They may come after a prefix, as in L01.
+fn without_leading_zeros(step: Str) -> Text {
+  digits_start = step.skip(0, letters)
+  "{step[..digits_start]}{step[step.skip(digits_start, "0")..]}"
 }
 
 // Sorts as a catalog does, with 1985.9 before 1985.10.
