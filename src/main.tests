@@ -711,6 +711,28 @@ test "a set is still found on the day that its parts were promoted" with scenari
   })
 }
 
+test "a renumbered set is still found after its last part has left" with scenarios {
+  (first, last) = each(("b", "a"), (".2", ".1"))
+  with_museum("85.1{first}.jpg 85.1{last}.jpg 85.3.jpg", "", () => {
+    joined = each("", " 85.3>85.2c")
+    jobs = ["85.1{first}>85.9", "85.1>85.2", "85.2{last}>85.8{joined}"]
+    for index, corrections in jobs {
+      write_sheet(corrections)
+      expect run_command("apply m c.csv --date {2020 + index}-06-10").exit_code == 0
+    }
+
+    first_note = "renumber: its part 85.1{first} is now 85.9\n"
+    last_note = "renumber: its part 85.1{last} is now 85.8\n"
+    for date in ["2020-06-09", "2020"] {
+      expect run_command("lookup m 85.1 {date}")
+        == CommandResult { stdout: "85.2\n", stderr: "{first_note}{last_note}" }
+    }
+
+    expect run_command("lookup m 85.1 2020-06-11")
+      == CommandResult { stdout: "85.2\n", stderr: last_note }
+  })
+}
+
 test "a lookup says what became of an object that gave way to a later part" with scenarios {
   with_museum("85.1b.jpg", "", () => {
     apply_on(5, "85.1b>85.9")
