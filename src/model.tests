@@ -203,6 +203,23 @@ pub fn Museum.numbers_on(self, day: Int, thing: Thing) -> List<Text?> {
   thing.numbers[@jobs.count(job => job.day < day)..@jobs.count(job => job.day <= day) + 1]
 }
 
+// The thing's number at the end of this day. A set that a later job numbered already had its number
+// if one of the parts that it had then was in it, and no job gave that number away in between.
+pub fn Museum.number_at_close(self, thing: Thing, day: Int) -> Text? {
+  done = @jobs.count(job => job.day <= day)
+  first = try thing.numbers.find_where(held => held is not none)
+  if first <= done { return thing.numbers[done] }
+  number = try thing.numbers[first]
+  is_kept = @jobs[done..first].all(job => fate(number, job.rows) == :becomes(number))
+  had_part = thing.first_parts.any(at => {
+    @things[at].now() is not none
+      and @number_at_close(@things[at], day) is some(part)
+      and is_in(part, number)
+  })
+
+  if is_kept and had_part { number } else { none }
+}
+
 // Whether the thing had this number that day, or was a part of what did.
 pub fn Museum.was_in(self, thing: Thing, whole: Str, day: Int) -> Bool {
   @numbers_on(day, thing).any(held => held is some(number) and is_in(number, whole))

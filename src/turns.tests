@@ -2,7 +2,7 @@ import random
 import ./examples { add_job, changes, january, number, numbers_of }
 import ./history { History }
 import ./lookup { Ending }
-import ./model { Museum }
+import ./model { Museum, is_in }
 
 // Asks about January 2020, long afterward, when the files carry the numbers `with_files`.
 fn ask(history: History, with_files: Str, former: Str) -> (List<Answer>, List<Holder>) {
@@ -174,6 +174,63 @@ test "the days that are tried give the answer that all of the month's days would
           check_against_each_day(history, present, asked, january(today))
         }
       }
+    }
+  }
+}
+
+// Six jobs, on the even days, that mostly take sets without files apart, move them and add to them.
+fn random_history_of_sets(edit rng: random.Rng) -> (History, Museum) {
+  parts: List<Text> = ["85.1.1a", "85.1.1b", "85.1.2a", "85.2a", "85.2b"]
+  var modeled = Museum.of(parts.first_items(2 + rng.below(4))), history = History {}
+  while modeled.jobs.size < 6 {
+    in_use = modeled.numbers().flat_map(held => model.sets_above(held) + [held])
+    var wishes = List<(Text, Text, Bool)>()
+    for _ in 0..=rng.below(2) {
+      wishes.push((in_use[rng.below(in_use.size)], modeled.random_number(edit rng), false))
+    }
+
+    job = model.Job { day: 2 * modeled.jobs.size + 2, rows: model.sheet_of(wishes) }
+    after = modeled.after(job) else continue
+    sheet = job.rows.map(row => "{row.former}>{row.new}").join(" ")
+    add_job(edit history, job.day, files_of(modeled), sheet)
+    modeled = after
+  }
+
+  (history, modeled)
+}
+
+// `were_there` has the number then and the number now of all that was under `asked` on this day.
+fn check_set(modeled: Museum, asked: Str, day: Int, were_there: [(Text, Text)], holder: Holder) {
+  for (then, now) in were_there {
+    if then == asked { expect holder is :known(found, _) and found == number(now) }
+
+    // It's still in the answer, or else a note leads to it.
+    :known(_, departed) | :split(departed) = holder else panic("{holder} is unrecorded")
+    named = holder.present_numbers().keys() + departed.map(part => part.new)
+    expect named.any(name => number(now).is_within(name))
+  }
+
+  // A set that was put together later isn't the answer.
+  for name in holder.present_numbers() {
+    contents = modeled.things.filter(thing => thing.now() is some(now) and is_in(now, name.text()))
+    expect contents.is_empty() or contents.any(thing => modeled.may_have_been_in(thing, asked, day))
+  }
+}
+
+test "a set that a job numbered is found wherever its parts were, whatever becomes of them" {
+  set_time_limit(120s)
+  var rng = random.new(each(0..500))
+  (history, modeled) = random_history_of_sets(edit rng)
+  present = history.present(numbers_of(files_of(modeled)))
+  for day in 1..=12 {
+    places = modeled.things.filter_map(thing => {
+      (try modeled.number_at_close(thing, day), try thing.now())
+    })
+
+    for asked in Set.of(places.flat_map(((then, _)) => model.sets_above(then) + [then])) {
+      answer = lookup.find(history.finished, present, number(asked), january(day), january(31))
+      :held(holder, _) = answer else panic("{asked} on day {day} is {answer}")
+      check_set(modeled, asked, day, places.filter(((then, _)) => is_in(then, asked)), holder)
     }
   }
 }
