@@ -50,7 +50,7 @@
 - A finished job can't be reversed, so a mistake is mended by a new job. A reversed job leaves no rows in the table.
 - A lookup of a set names the parts that have left it. If nothing is left of the set, it prints each part's present number. A part that nothing records is taken to have followed its parent, with a note. But the lookup refuses, and names the other spelling, if the files or the history have a number that differs from it only by capitals or leading zeros. A spelling that a job corrected, in the number or in its parent, is still traced.
 - A lookup compares spellings only of the number that's asked for. If 85.1 became 85.2, and 85.2b.jpg arrived afterward, then a lookup of 85.1B prints 85.2B, with its note.
-- A set with no files of its own is known from its parts until a job numbers it. So it isn't the answer for a date on which they were all elsewhere.
+- A set with no files of its own is known from its parts until a job numbers it. It's then the answer for each earlier date on which it had one of the parts that it had when that job began, even after they have all left. If that job left the set's number as it was, a part that turns up later is taken for one of them. So it isn't the answer for a date on which they were all elsewhere.
 - If an object has given its number to a part, and none of its parts can be traced back to the date, a lookup names that job and no object.
 - The table is written again from the history at each job. If someone has changed or added to its rows, other than by a row for a later job, jobs are refused until it's moved aside.
 - Only the table at the top of the folder is read. One in a subfolder counts for nothing.

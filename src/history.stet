@@ -22,6 +22,16 @@ pub fn Job.takes_away(self, number: Number) -> Bool {
     or @renumbering.changes.any(change => change.former == number and change.new != number)
 }
 
+// Whether this job corrects the number, or sends it along with a parent.
+pub fn Job.would_number(self, number: Number) -> Bool {
+  @corrections.new_by_former.has(number) or @corrections.destination(number) != number
+}
+
+// A job records each known number that it changes, and says nothing of the rest.
+pub fn Job.may_have_known(self, number: Number) -> Bool {
+  @corrections.destination(number) == number or @takes_away(number)
+}
+
 // Whether the holder of `former` was this set or a part of it, and is still that after this job.
 pub fn Job.keeps_in(self, set: Number, former: Number) -> Bool {
   new = @corrections.successor(former) else return false
@@ -127,9 +137,9 @@ fn History.describe_repeats(self, corrections: Corrections) -> List<Text> {
 // or the table would lead to an object whose number had gone to another.
 pub fn History.recorded_numbers(self) -> Set<Number> { Set.of(@present(Set()).keys()) }
 
-// The numbers that objects have today, each with how many jobs had been done when its object came
-// to be. That's 0, except for a set whose parts jobs had changed before one numbered the set
-// itself.
+// The numbers that objects have today, each with how many jobs had been done when its object was
+// surely there. That's 0, except for a set whose parts jobs had changed before one numbered the set
+// itself. A lookup may find that such a set is older.
 pub type Present = Map<Number, Int>
 
 pub fn History.present(self, with_files: Set<Number>) -> Present {

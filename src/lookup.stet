@@ -228,7 +228,8 @@ fn displaced_by(jobs: [Job], at: Size, present: Present, number: Number) -> Hold
 
   match holder {
     :known(now, _)
-      if has_piece(now, jobs[at..], at, present, former => job.keeps_in(number, former)) => none
+      if has_piece(now, jobs[at..], at, present, Set(), former => job.keeps_in(number, former)) =>
+        none
     :unrecorded(_) => none
     else => holder
   }
@@ -244,9 +245,15 @@ fn follow(jobs: [Job], done: Size, present: Present, number: Number) -> Holder? 
 
   later = jobs[done..]
   whole = timeline.forward(later, number)
-  departed =
-    departed_parts(later, number, whole).filter(part => was_there(part, later, done, present))
-  if whole is some(now) and was_there(Change { former: number, new: now }, later, done, present) {
+  corrected = corrected_parts(later, number)
+  older = older_sets(number, corrected, later, done, present)
+  departed = corrected.filter(part => {
+    has_stayed = whole is some(now) and part.new.is_strictly_within(now)
+    not has_stayed and was_there(part, later, done, present, older)
+  })
+
+  if whole is some(now)
+      and was_there(Change { former: number, new: now }, later, done, present, older) {
     return :known(now, departed)
   }
 
@@ -261,12 +268,73 @@ fn follow(jobs: [Job], done: Size, present: Present, number: Number) -> Holder? 
   }
 }
 
+// `present` dates a set without files from the last change to its parts before a job numbered it.
+// But it was already there after the first `done` jobs if it had one of those parts then, even one
+// that has left since. Returns the present numbers of such sets within `number`, whose corrected
+// parts are `parts`.
+fn older_sets(
+  number: Number,
+  parts: [Change],
+  later: [Job],
+  done: Int,
+  present: Present,
+) -> Set<Number> {
+  var parts_by_set = Map<Number, List<Change>>(), older = Set<Number>()
+  for part in parts {
+    for set in part.former.ancestors() {
+      if set.is_within(number) { parts_by_set.get_or_insert(set, []).push(part) }
+    }
+  }
+
+  // Inner sets come first, as they're parts of the others.
+  for set in parts_by_set.keys().sorted_by(set => -set.steps.size) {
+    now = timeline.forward(later, set) else continue
+    since = present.get(now) else continue
+    if since <= done { continue }
+
+    // Before then, a job may have moved the set's number without knowing of the set.
+    regrouped = since - done
+    set_then = timeline.forward(later[..regrouped], set) else panic("{set} leads to {now}")
+    wait = later[regrouped..].find_where(job => job.would_number(set_then)) else continue
+    until = later[..regrouped + wait + 1]
+    kept_a_part = parts_by_set[set].any(part => {
+      is_first_part(part.former, set_then, until)
+        and (existed(part.new, done, present, older)
+          or has_piece(part.new, later, done, present, older, former => {
+            former.is_within(part.former) and is_first_part(former, set_then, until)
+          }))
+    })
+
+    if kept_a_part { older.add(now) }
+  }
+
+  older
+}
+
+// Whether what had `former` before these jobs was in the set when the last of them numbered it.
+fn is_first_part(former: Number, set: Number, jobs: [Job]) -> Bool {
+  timeline.forward(jobs[..jobs.size - 1], former) is some(part)
+    and part.is_strictly_within(set)
+    and jobs[jobs.size - 1].may_have_known(part)
+}
+
+// Whether the object that has this number now was there after the first `done` jobs.
+fn existed(now: Number, done: Int, present: Present, older: Set<Number>) -> Bool {
+  (present.get(now) is some(since) and since <= done) or older.has(now)
+}
+
 // Whether something under the new number was under the former one after the first `done` jobs.
-fn was_there(change: Change, later: [Job], done: Int, present: Present) -> Bool {
+fn was_there(
+  change: Change,
+  later: [Job],
+  done: Int,
+  present: Present,
+  older: Set<Number>,
+) -> Bool {
   claim if present.get(change.new) is some(since) and since <= done { result }
 
-  if present.get(change.new) is some(since) and since <= done { return true }
-  has_piece(change.new, later, done, present, former => former.is_within(change.former))
+  existed(change.new, done, present, older)
+    or has_piece(change.new, later, done, present, older, former => former.is_within(change.former))
 }
 
 // Whether something under `now` was there after the first `done` jobs, with a number that passes.
@@ -275,32 +343,32 @@ fn has_piece(
   later: [Job],
   done: Int,
   present: Present,
+  older: Set<Number>,
   passes: fn(Number) -> Bool,
 ) -> Bool {
   present.any((piece, since) => {
-    since <= done
-      and piece.is_within(now)
+    piece.is_within(now)
+      and (since <= done or older.has(piece))
       and timeline.backward(later, piece) is some(former)
       and passes(former)
   })
 }
 
-// A part can only leave by a correction of its own, so those are all that's searched.
-fn departed_parts(later: [Job], number: Number, whole_now: Number?) -> List<Change> {
+// The parts that these jobs gave a correction of their own, which is the only way to leave a set.
+fn corrected_parts(later: [Job], number: Number) -> List<Change> {
   claim are_parts(result, later, number)
 
-  var departed = Set<Change>()
+  var parts = Set<Change>()
   for at, job in later {
     for corrected, _ in job.corrections.new_by_former {
       former = timeline.backward(later[..at], corrected) else continue
       if not former.is_strictly_within(number) { continue }
       new = timeline.forward(later, former) else continue
-      has_stayed = whole_now is some(whole) and new.is_strictly_within(whole)
-      if not has_stayed { departed.add(Change { former, new }) }
+      parts.add(Change { former, new })
     }
   }
 
-  departed.keys()
+  parts.keys()
 }
 
 // The job after which nothing had this number, unless a later one filled it or found it in use.

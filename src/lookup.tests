@@ -55,6 +55,15 @@ test "a set that was made later isn't among the parts that have left" {
   expect ask(history, "85.1.1 85.9a", "85.1", 11) == only("85.1", "85.1.2>85.9")
 }
 
+test "a part that came after a new set was numbered doesn't make it the old one" {
+  var history = History {}
+  add_job(edit history, 10, "85.1a 85.3", "85.1a>85.9 85.3>85.1b")
+  add_job(edit history, 15, "85.1b 85.9", "85.1>85.2")
+  add_job(edit history, 20, "85.2b 85.2c 85.9", "85.2c>85.8")
+  expect ask(history, "85.2b 85.8 85.9", "85.1", 9)
+    == :held(:split(changes("85.1a>85.9 85.1c>85.8")), [])
+}
+
 test "an object without files was there before its only known part left" {
   var history = History {}
   add_job(edit history, 10, "85.1b", "85.1b>85.9")

@@ -1867,8 +1867,9 @@ test "files, the table and lookups agree with a simple model" (
   })
 }
 
-// These reach an object that gives way to a later part, and a part that leaves a reused number.
-const rare_seeds: List<Int> = [269, 273]
+// These reach an object that gives way to a later part, and a part that leaves a reused number, a
+// part that's first known from the job that numbers its set, and one that returns to its old set.
+const rare_seeds: List<Int> = [269, 273, 47, 596]
 
 // Generated sheets are so often refused that they seldom make a history of three jobs.
 fn add_long_history(edit modeled: Museum, edit rng: random.Rng, days_apart: Int) {

@@ -44,6 +44,11 @@ pub fn sheet_of(wishes: [(Text, Text, Bool)]) -> List<Row> {
 // `first_parts` has the positions of the things that were in it when a job first numbered it.
 pub data Thing { file: Text?, known_since: Int, numbers: List<Text?>, first_parts: List<Int> = [] }
 
+// How many jobs had been done when it first had a known number.
+fn Thing.first_known(self) -> Int {
+  @numbers.find_where(held => held is not none) else panic("it never had a number")
+}
+
 pub fn Thing.now(self) -> Text? { @numbers[@numbers.size - 1] }
 
 pub data Job { day: Int, rows: List<Row> }
@@ -207,7 +212,7 @@ pub fn Museum.numbers_on(self, day: Int, thing: Thing) -> List<Text?> {
 // if one of the parts that it had then was in it, and no job gave that number away in between.
 pub fn Museum.number_at_close(self, thing: Thing, day: Int) -> Text? {
   done = @jobs.count(job => job.day <= day)
-  first = try thing.numbers.find_where(held => held is not none)
+  first = thing.first_known()
   if first <= done { return thing.numbers[done] }
   number = try thing.numbers[first]
   is_kept = @jobs[done..first].all(job => fate(number, job.rows) == :becomes(number))
@@ -230,7 +235,24 @@ pub fn Museum.may_have_been_in(self, thing: Thing, whole: Str, day: Int) -> Bool
   if @was_in(thing, whole, day) { return true }
   thing.known_since >= day
     and (thing.first_parts.is_empty()
-      or thing.first_parts.any(at => @may_have_been_in(@things[at], whole, day)))
+      or thing.first_parts.any(at => @may_have_been_in(@things[at], whole, day))
+      or @things.any(part => @may_be_first_part(part, thing)))
+}
+
+// Whether an object that's known only from a correction may have been in the set when a job
+// numbered that. The job's own corrections show it, and a job that leaves a part's number alone
+// says nothing of that part.
+fn Museum.may_be_first_part(self, part: Thing, set: Thing) -> Bool {
+  (at, part_at) = (set.first_known(), part.first_known())
+  if part == set or part.file is not none or not part.first_parts.is_empty() { return false }
+  if part_at < at { return false }
+  (some(whole), some(last)) = (set.numbers[at], part.numbers[part_at]) else return false
+  var then = last
+  for job in reverse @jobs[at..part_at] {
+    then = carried(then, job.rows.map(row => Row { former: row.new, new: row.former }))
+  }
+
+  is_in(then, whole) and (part_at == at or carried(then, @jobs[at].rows) == then)
 }
 
 // The present numbers of the things that had this one that day, in the order that they had it.
