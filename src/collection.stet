@@ -9,7 +9,7 @@ import ./history { History }
 import ./nesting
 import ./refusal { Refusal }
 import ./renames { Rename, sibling, split_path }
-import ./survey { Birth, Entry, Listing, Move }
+import ./survey { Birth, Entry, Listing, Move, has_no_copies }
 
 pub const history_name = ".renumber.json"
 pub const table_name = "former-numbers.csv"
@@ -39,6 +39,8 @@ pub fn Collection.open_to_edit(path: Path) -> Collection {
 // marked as a copy, unless it has one of their times too. Any of them will do, since a Windows
 // share gives a renamed file the creation time of the one that last had its name.
 pub fn Collection.list(self, waiting: Set<Text> = Set(), births: [Birth] = []) -> Listing {
+  claim if succeeds and births.is_empty() { has_no_copies(result) }
+
   inodes = Set.of(births.map(birth => birth.inode))
   times = Set.of(births.map(birth => birth.created))
   entries = @folder.walk(enter: path => is_searched(path) or waiting.has(split_path(path).1))

@@ -14,7 +14,7 @@ import ./periods { Period }
 import ./plan { Plan }
 import ./refusal { Refusal, refuse_if_any }
 import ./report
-import ./survey { Listing, survey }
+import ./survey { Listing, has_no_copies, survey }
 import ./turns { Turn }
 
 pub data JobOptions {
@@ -260,6 +260,8 @@ fn prepare(
   options: JobOptions,
   today: Date,
 ) -> OpenJob {
+  proved require has_no_copies(listing)
+
   history.check_repeat(corrections, options.repeat)
   date = options.date else today
   refuse_if_future(:day(date), today)
@@ -301,6 +303,8 @@ fn checked_listing(collection: Collection, history: History) -> Listing {
       and identical(read, collection)
       and (latest_job_in_table(contents) else 0) <= history.finished.size
   }
+
+  claim if succeeds { has_no_copies(result) }
 
   listing = collection.list()
   var reasons = collection.overlaps(listing)

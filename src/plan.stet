@@ -8,7 +8,7 @@ import ./recovery { is_fresh, is_ordinary, is_underway }
 import ./refusal { refuse_if_any }
 import ./renames { Rename, is_hidden, sibling, split_path }
 import ./strays { strays_after }
-import ./survey { Listing, Move, blocked_goals }
+import ./survey { Listing, Move, blocked_goals, has_no_copies }
 
 pub data Plan { renumbering: Renumbering, moves: List<Move> }
 
@@ -37,6 +37,7 @@ pub fn derive(
   allows_unknown: Bool,
   with_folders: Bool,
 ) -> Plan {
+  proved require has_no_copies(listing)
   claim if succeeds and is_ordinary(result.moves) { is_underway(result.moves, listing) }
   claim if succeeds {
     are_moves_for(result.moves, numbered_files(listing, with_folders), corrections)
@@ -183,6 +184,7 @@ fn is_affected(name: FileName, corrections: Corrections) -> Bool {
 
 fn moves_of(files: Map<Text, FileName>, corrections: Corrections, listing: Listing) -> List<Move> {
   proved require every path, name in files { is_numbered(listing, path, name) }
+  proved require has_no_copies(listing)
   claim if succeeds and is_ordinary(result) { is_underway(result, listing) }
   claim if succeeds { are_moves_for(result, files, corrections) }
 

@@ -15,6 +15,10 @@ pub data Entry {
 // Everything in the collection, by its path.
 pub type Listing = Map<Text, Entry>
 
+pub spec fn has_no_copies(listing: Listing) -> Bool {
+  every _, entry in listing { not entry.is_copy }
+}
+
 // When one of a job's files or folders was created. A copy that's restored in its place may have
 // its inode, its size and the time of its last edit, but not this.
 pub data Birth { inode: Int, created: FileTime }
