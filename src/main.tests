@@ -210,61 +210,83 @@ test "an edited table or a damaged history is never written over" with scenarios
 // A swap in two folders, and a chain.
 const tangle_files = "85.1.jpg 85.2.jpg 85.3.jpg 85.4.jpg d/85.1a.pdf d/85.2a.pdf"
 const tangle = "85.1>85.2 85.2>85.1 85.3>85.4 85.4>85.5"
-const apply_tangle = "apply m c.csv --date 2020-01-05"
+const apply_sheet = "apply m c.csv --date 2020-01-05"
 
-fn expect_tangle_finished() {
-  expect renamed()
-    == [
-      "85.1.jpg>85.2.jpg 85.2.jpg>85.1.jpg 85.3.jpg>85.4.jpg 85.4.jpg>85.5.jpg",
-      "d/85.1a.pdf>d/85.2a.pdf d/85.2a.pdf>d/85.1a.pdf",
-    ].join(" ")
-  expect read_file("m/former-numbers.csv")?.lines().size == 7
-  expect run_command("status m")
-    == printed(["job 1 of 2020-01-05 is finished", "no job is unfinished"])
+type Outcome = finished | untouched
+
+fn expect_status(outcome: Outcome) {
+  jobs: List<Text> = if outcome is :finished { ["job 1 of 2020-01-05 is finished"] } else { [] }
+  expect run_command("status m") == printed(jobs + ["no job is unfinished"])
 }
 
-fn expect_tangle_untouched() {
-  expect renamed() == ""
-  for name in tangle_files.words() { expect read_file("m/{name}") == name }
-  expect read_file("m/former-numbers.csv") is none | some("date,job,former,new,reason\n")
-  expect run_command("status m") == printed(["no job is unfinished"])
+fn expect_tangle(outcome: Outcome) {
+  if outcome is :finished {
+    expect renamed()
+      == [
+        "85.1.jpg>85.2.jpg 85.2.jpg>85.1.jpg 85.3.jpg>85.4.jpg 85.4.jpg>85.5.jpg",
+        "d/85.1a.pdf>d/85.2a.pdf d/85.2a.pdf>d/85.1a.pdf",
+      ].join(" ")
+    expect read_file("m/former-numbers.csv")?.lines().size == 7
+  } else {
+    expect renamed() == ""
+    for name in tangle_files.words() { expect read_file("m/{name}") == name }
+    expect read_file("m/former-numbers.csv") is none | some("date,job,former,new,reason\n")
+  }
+
+  expect_status(outcome)
 }
 
-// Kills the job later and later, until it has renamed 85.2.jpg and 85.1.jpg is at a temporary name.
-fn interrupt_tangle_mid_swap() {
-  for operation in 1..200 {
-    _ = sim.pause_at_file_operation(operation, 1m, () => run_command(apply_tangle), _ => kill())
-    if read_file("m/85.1.jpg") == "85.2.jpg" { return }
+// Kills the job later and later, reversing it each time, until a kill leaves the wanted state.
+fn interrupt_when(command: Str, is_reached: fn() -> Bool) {
+  for operation in 1..300 {
+    _ = sim.pause_at_file_operation(operation, 1m, () => run_command(command), _ => kill())
+    if is_reached() { return }
     _ = run_command("reverse m")
   }
 
-  panic("the swap was never reached")
+  panic("{command} never got that far")
 }
 
-// Ends the job in the given way if it's open, and checks the outcome after a power cut.
-fn expect_recovery(command: Str) {
+fn interrupt_once_saved(command: Str) {
+  interrupt_when(command, () => run_command("status m").stdout.contains("is unfinished, with"))
+}
+
+// Returns the path of the first file that's at a temporary name, or is in a folder that is.
+fn interrupt_once_hidden(command: Str) -> Text {
+  interrupt_when(command, () => not files_at_temporary_names().is_empty())
+  files_at_temporary_names()[0]
+}
+
+// The job has then renamed 85.2.jpg, and 85.1.jpg is at a temporary name.
+fn interrupt_tangle_mid_swap() {
+  interrupt_when(apply_sheet, () => read_file("m/85.1.jpg") == "85.2.jpg")
+}
+
+// Ends the job with this command if it's open, and cuts the power. Returns the outcome to expect.
+fn recover(command: Str) -> Outcome {
   status = run_command("status m").stdout
   is_open = status.contains("is unfinished, with")
   if is_open {
-    expect run_command("{command} m").exit_code == 0
+    result = run_command("{command} m")
+    expect status.lines().size == 1 and result.exit_code == 0 and result.stderr == ""
   } else {
     expect run_command("finish m") == printed(["no job is unfinished"])
   }
 
   power_loss()
   is_finished = if is_open { command == "finish" } else { status.contains("is finished") }
-  if is_finished { expect_tangle_finished() } else { expect_tangle_untouched() }
+  if is_finished { :finished } else { :untouched }
 }
 
 test "whatever interrupts a job, it can be finished or reversed" with scenarios {
   command = each("finish", "reverse")
   with_museum(tangle_files, tangle, () => {
-    if simulate(() => run_command(apply_tangle)).exit_code == 0 {
+    if simulate(() => run_command(apply_sheet)).exit_code == 0 {
       power_loss()
-      expect_tangle_finished()
+      expect_tangle(:finished)
     }
 
-    expect_recovery(command)
+    expect_tangle(recover(command))
   })
 }
 
@@ -275,7 +297,7 @@ test "a recovery that's interrupted can be recovered in either direction" with s
   with_museum(tangle_files, tangle, () => {
     interrupt_tangle_mid_swap()
     _ = simulate(() => run_command("{first} m"))
-    expect_recovery(second)
+    expect_tangle(recover(second))
   })
 }
 
@@ -292,9 +314,9 @@ test "an unfinished job shows its progress, and holds up other jobs" with scenar
 
 test "a finished job isn't reversed" with scenarios {
   with_museum(tangle_files, tangle, () => {
-    expect run_command(apply_tangle).exit_code == 0
+    expect run_command(apply_sheet).exit_code == 0
     expect run_command("reverse m") == failed(1, ["no job is unfinished, so none was reversed"])
-    expect_tangle_finished()
+    expect_tangle(:finished)
   })
 }
 
@@ -331,10 +353,10 @@ test "two jobs at once act as if one ran after the other" with scenarios {
 
 test "whatever interrupts a job, the same command finishes it and never swaps back" with scenarios {
   with_museum(tangle_files, tangle, () => {
-    _ = simulate(() => run_command(apply_tangle))
-    expect run_command(apply_tangle).exit_code == 0
+    _ = simulate(() => run_command(apply_sheet))
+    expect run_command(apply_sheet).exit_code == 0
     power_loss()
-    expect_tangle_finished()
+    expect_tangle(:finished)
   })
 }
 
@@ -500,12 +522,7 @@ test "a copy that's left at a temporary name is pointed out" with scenarios {
 
 test "a hidden file is pointed out after its folder was renamed" with scenarios {
   with_museum("img/85.1.jpg img/85.2.jpg", swap_sheet, () => {
-    for operation in 1..200 {
-      _ = sim.pause_at_file_operation(operation, 1m, () => run_command(apply_tangle), _ => kill())
-      if not files_at_temporary_names().is_empty() { break }
-      _ = run_command("reverse m")
-    }
-
+    _ = interrupt_once_hidden(apply_sheet)
     main_host().run_function(() => io.rename("m/img", "m/photos"))
     hidden = files_at_temporary_names()[0].trim_prefix("m/")
     expect hidden.starts_with("photos/")
@@ -568,7 +585,7 @@ test "nothing waives a stranger that's in the way" with scenarios {
 
     remove_file("m/85.2.jpg")
     expect run_command("finish m").exit_code == 0
-    expect_tangle_finished()
+    expect_tangle(:finished)
   })
 }
 
@@ -578,7 +595,7 @@ test "a file that arrives during a job keeps its name, with a warning" with scen
     add_files("85.1_back.jpg 85.9.jpg")
     expect run_command("finish m").stderr
       == "renumber: 85.1_back.jpg arrived during the job and wasn't renamed, so check its number\n"
-    expect_tangle_finished()
+    expect_tangle(:finished)
   })
 }
 
@@ -909,11 +926,11 @@ test "an unfinished job is recovered, whatever is above or below it" with scenar
     message = expect_refusal("lookup m 85.1 2020-01-04")
     expect message.contains("collection") and message.contains("job 1 is unfinished")
 
-    command = each("finish m", apply_tangle, "reverse m")
+    command = each("finish m", apply_sheet, "reverse m")
     expect run_command(command).exit_code == 0
     expect expect_refusal("status m").contains("collection")
     remove_file(other)
-    if command == "reverse m" { expect_tangle_untouched() } else { expect_tangle_finished() }
+    expect_tangle(if command == "reverse m" { :untouched } else { :finished })
   })
 }
 
@@ -1027,7 +1044,7 @@ test "a history that was backed up during a job doesn't undo later work" with sc
     }
 
     for options in ["", " --repeat 1 --without-files"] {
-      expect run_command("{apply_tangle}{options}") == failed(1, restore_advice)
+      expect run_command("{apply_sheet}{options}") == failed(1, restore_advice)
     }
 
     expect expect_refusal("apply m other.csv").contains(restore_advice[1])
@@ -1093,7 +1110,7 @@ test "beside a table that can't be read, a job is shown but not recovered" with 
     status = run_command("status m")
     expect status.exit_code == 0 and status.stdout.contains("is unfinished, with")
     expect status.stderr.contains("former-numbers.csv")
-    expect run_command(each("finish m", "reverse m", apply_tangle)).exit_code == 2
+    expect run_command(each("finish m", "reverse m", apply_sheet)).exit_code == 2
     expect all_files() == before
   })
 }
@@ -1113,7 +1130,7 @@ test "a later job's row holds up an unfinished job, until it's deleted" with sce
     expect expect_refusal("{command} m") == failed(1, restore_advice).stderr
 
     write_file("m/former-numbers.csv", "date,job,former,new,reason\n")
-    expect_recovery(command)
+    expect_tangle(recover(command))
   })
 }
 
@@ -1191,16 +1208,6 @@ test "a table is refused if, and only if, it's from later than the history" with
   })
 }
 
-// Kills the job as soon as it has been saved, and returns the history.
-fn history_during(command: Str) -> Text {
-  for operation in 1..200 {
-    _ = sim.pause_at_file_operation(operation, 1m, () => run_command(command), _ => kill())
-    if run_command("status m").stdout.contains("is unfinished, with") { break }
-  }
-
-  read_file("m/.renumber.json") else panic("the job was never saved")
-}
-
 test "a job is recovered if, and only if, the table has no later one" with scenarios {
   set_time_limit(120s)
   open_job = each(1..=2)
@@ -1209,7 +1216,8 @@ test "a job is recovered if, and only if, the table has no later one" with scena
     var backups = List<Text>(), tables: List<Text> = ["date,job,former,new,reason\n"]
     for job in 1..=3 {
       write_sheet("85.{job}a>85.{job}b 85.{job}b>85.{job}a", "{job}.csv")
-      backups.push(history_during("apply m {job}.csv"))
+      interrupt_once_saved("apply m {job}.csv")
+      backups.push(read_file("m/.renumber.json") else panic("the job was never saved"))
       expect run_command("finish m").exit_code == 0
       tables.push(read_file("m/former-numbers.csv") else panic("no table was written"))
     }
@@ -1233,7 +1241,7 @@ test "a job is recovered if, and only if, the table has no later one" with scena
   })
 }
 
-// The collection of the ticket that asked for folders.
+// A teapot whose lid has a folder inside its own, and a bowl that has two folders.
 const teapot_files: List<Text> = [
   "85.1/85.1_front.jpg",
   "85.1/deed.pdf",
@@ -1361,40 +1369,20 @@ test "an empty folder that arrives at any moment isn't replaced" with scenarios 
 // A swap of files, in a swap of folders, in another. The folders' paths all get taken by others.
 const nest_files = "85.1/85.1/85.1.jpg 85.1/85.1/85.2.jpg 85.1/85.2/deed 85.2/85.1/85.1.jpg"
 
-fn expect_nest(is_finished: Bool) {
+fn expect_nest(outcome: Outcome) {
   finished: List<Text> = [
     "85.1/85.1/85.1.jpg>85.2/85.2/85.2.jpg 85.1/85.1/85.2.jpg>85.2/85.2/85.1.jpg",
     "85.1/85.2/deed>85.2/85.1/deed 85.2/85.1/85.1.jpg>85.1/85.2/85.2.jpg",
   ]
 
-  expect renamed() == if is_finished { finished.join(" ") } else { "" }
+  expect renamed() == if outcome is :finished { finished.join(" ") } else { "" }
   expect all_files().count((path, _) => path.starts_with("m/85.")) == 4
-  jobs: List<Text> = if is_finished { ["job 1 of 2020-01-05 is finished"] } else { [] }
-  expect run_command("status m") == printed(jobs + ["no job is unfinished"])
+  expect_status(outcome)
 }
 
-fn expect_nest_recovery(command: Str) {
-  status = run_command("status m").stdout
-  is_open = status.contains("is unfinished, with")
-  if is_open {
-    result = run_command("{command} m")
-    expect status.lines().size == 1 and result.exit_code == 0 and result.stderr == ""
-  }
-
-  power_loss()
-  expect_nest(if is_open { command == "finish" } else { status.contains("is finished") })
-}
-
-// Kills the job later and later, until the folder that was 85.1 is waiting under its temporary
-// name, and returns that name.
+// Returns the temporary name under which the folder that was 85.1 is then waiting.
 fn interrupt_folder_swap() -> Text {
-  for operation in 1..300 {
-    _ = sim.pause_at_file_operation(operation, 1m, () => run_command(apply_folders), _ => kill())
-    if files_at_temporary_names().first() is some(path) { return path.trim_prefix("m/").cut('/').0 }
-    _ = run_command("reverse m")
-  }
-
-  panic("nothing was ever hidden")
+  interrupt_once_hidden(apply_folders).trim_prefix("m/").cut('/').0
 }
 
 test "whatever interrupts a job with folders, it can be finished or reversed" with scenarios {
@@ -1403,10 +1391,10 @@ test "whatever interrupts a job with folders, it can be finished or reversed" wi
   with_museum(nest_files, swap_sheet, () => {
     if simulate(() => run_command(apply_folders)).exit_code == 0 {
       power_loss()
-      expect_nest(true)
+      expect_nest(:finished)
     }
 
-    expect_nest_recovery(command)
+    expect_nest(recover(command))
   })
 }
 
@@ -1418,7 +1406,7 @@ test "a recovery of folders that's interrupted can be recovered in either direct
   with_museum(nest_files, swap_sheet, () => {
     _ = interrupt_folder_swap()
     _ = simulate(() => run_command("{first} m"))
-    expect_nest_recovery(second)
+    expect_nest(recover(second))
   })
 }
 
@@ -1488,7 +1476,7 @@ test "whatever replaces one of a job's folders, the job can be ended without it"
 test "a job's files aren't followed into another folder that has taken their folder's name"
     with scenarios {
   with_museum("85.1/85.1.jpg", "85.1>85.2", () => {
-    _ = history_during(apply_folders)
+    interrupt_once_saved(apply_folders)
     move_by_hand("m/85.1", "m/.moved")
     add_files("85.1/notes.txt")
     move_by_hand("m/.moved/85.1.jpg", "m/85.1/85.1.jpg")
@@ -1528,12 +1516,12 @@ test "a job is finished as it began, whatever options are given later" with scen
   with_museum(nest_files, swap_sheet, () => {
     began_with_folders = each(true, false)
     (first, second) = if began_with_folders {
-      (apply_folders, apply_tangle)
+      (apply_folders, apply_sheet)
     } else {
-      (apply_tangle, apply_folders)
+      (apply_sheet, apply_folders)
     }
 
-    _ = history_during(first)
+    interrupt_once_saved(first)
     expect run_command(second) == CommandResult { stdout: first_job_finished }
     expect read_file(if began_with_folders { "m/85.2/85.1/deed" } else { "m/85.1/85.2/deed" })
       == "85.1/85.2/deed"
@@ -1542,7 +1530,7 @@ test "a job is finished as it began, whatever options are given later" with scen
 
 test "two jobs with folders at once act as if one ran after the other" with scenarios {
   with_museum("85.1/85.1.jpg 85.2/deed", swap_sheet, () => {
-    check_concurrent(apply_folders, each(apply_folders, apply_tangle, "status m", "reverse m"))
+    check_concurrent(apply_folders, each(apply_folders, apply_sheet, "status m", "reverse m"))
   })
 }
 
@@ -1586,13 +1574,13 @@ type FirstJob =
 test "folders count only once a job that began with them has finished" with scenarios {
   with_museum("85.1.jpg 85.3/deed 85.3.jpg 85.5/deed", "85.1>85.2", () => {
     first_job = each(FirstJob.all)
-    if first_job is :reversed { _ = history_during(apply_folders) }
-    if first_job is :finished_with_the_option { _ = history_during(apply_tangle) }
+    if first_job is :reversed { interrupt_once_saved(apply_folders) }
+    if first_job is :finished_with_the_option { interrupt_once_saved(apply_sheet) }
     commands: List<Text> = match first_job {
-      :without_folders => [apply_tangle]
+      :without_folders => [apply_sheet]
       :reversed => ["reverse m"]
       :finished_with_the_option | :with_folders => [apply_folders]
-      :repeated_with_the_option => [apply_tangle, apply_folders]
+      :repeated_with_the_option => [apply_sheet, apply_folders]
     }
 
     for command in commands { expect run_command(command).exit_code == 0 }
@@ -1699,12 +1687,12 @@ test "just the later numbers that change are warned of, wherever they're searche
 }
 
 test "whatever interrupts a job, it doesn't end in silence over a later number" with scenarios {
-  command = each("finish m", apply_tangle)
+  command = each("finish m", apply_sheet)
   with_museum("85.1_85.2.jpg 85.2.jpg", swap_sheet, () => {
-    var stderr = simulate(() => run_command(apply_tangle)).stderr
+    var stderr = simulate(() => run_command(apply_sheet)).stderr
     is_open = run_command("status m").stdout.contains("is unfinished, with")
     if is_open { add_files("late_85.1.pdf") }
-    stderr.add(run_command(if is_open { command } else { apply_tangle }).stderr)
+    stderr.add(run_command(if is_open { command } else { apply_sheet }).stderr)
     expect stderr.contains(mention_warning("85.2_85.2.jpg", [("85.2", "85.1")]))
     expect stderr.contains(mention_warning("late_85.1.pdf", [("85.1", "85.2")])) == is_open
   })
