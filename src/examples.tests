@@ -4,8 +4,10 @@ import time { Date }
 import ./catalog { Catalog }
 import ./corrections { Change, Corrections }
 import ./history { History, Job }
+import ./lookup { Holder }
 import ./numbers { Number }
-import ./survey { Entry }
+import ./renames { Rename }
+import ./survey { Entry, Move }
 
 pub fn number(text: Str) -> Number { Number.read(text) else panic("{text} isn't a number") }
 
@@ -28,6 +30,15 @@ pub fn file_with(inode: Int) -> Entry {
 }
 
 pub fn folder_with(inode: Int) -> Entry { Entry { ..file_with(inode), kind: :folder } }
+
+// The move of an unedited `file_with(inode)`, or of a folder.
+pub fn move_of(from: Str, to: Str, inode: Int, is_folder: Bool = false) -> Move {
+  folder: Text? = if is_folder { from } else { none }
+  file = file_with(inode)
+  Move { rename: Rename { from, to, inode, folder }, size: file.size, modified: file.modified }
+}
+
+pub fn known(now: Str, departed: Str = "") -> Holder { :known(number(now), changes(departed)) }
 
 pub fn numbers_of(text: Str) -> Set<Number> { Set.of(text.words().map(word => number(word))) }
 

@@ -1,11 +1,6 @@
-import ./examples { file_with, folder_with }
+import ./examples { file_with, folder_with, move_of }
 import ./renames { in_order }
 import ./survey { Survey, survey }
-
-fn move_of(from: Str, to: Str, inode: Int, is_folder: Bool) -> Move {
-  folder: Text? = if is_folder { from } else { none }
-  Move { rename: Rename { from, to, inode, folder }, size: 1, modified: file_with(inode).modified }
-}
 
 fn nested_moves() -> List<Move> {
   [move_of("a", "b", 1, true), move_of("a/x/c", "a/x/d", 2, true), move_of("a/e", "a/f", 3, false)]

@@ -1,4 +1,4 @@
-import ./examples { add_job, changes, january, number, numbers_of }
+import ./examples { add_job, changes, january, known, number, numbers_of }
 import ./history { History }
 
 // Asks on January 31, when the files carry the numbers `with_files`.
@@ -6,8 +6,6 @@ fn ask(history: History, with_files: Str, former: Str, day: Int) -> Answer {
   present = history.present(numbers_of(with_files))
   find(history.finished, present, number(former), january(day), january(31))
 }
-
-fn known(now: Str, departed: Str = "") -> Holder { :known(number(now), changes(departed)) }
 
 fn only(now: Str, departed: Str = "") -> Answer { :held(known(now, departed), []) }
 

@@ -1,9 +1,5 @@
-import ./examples { file_with, folder_with }
+import ./examples { file_with, folder_with, move_of }
 import ./renames { in_order }
-
-fn move_of(from: Str, to: Str, inode: Int) -> Move {
-  Move { rename: Rename { from, to, inode }, size: 1, modified: FileTime.from_seconds(0) }
-}
 
 fn listing_of(files: [(Str, Int)]) -> Listing {
   var listing = Listing()
@@ -37,10 +33,7 @@ test "an inode that may have been reused is noticed" {
   expect survey(swap_moves(), listing) == Survey { edited: ["b"] }
 }
 
-fn folder_move() -> Move {
-  file = move_of("a", "b", 1)
-  Move { ..file, rename: Rename { ..file.rename, folder: "a" } }
-}
+fn folder_move() -> Move { move_of("a", "b", 1, is_folder: true) }
 
 test "a folder is known by its inode, whatever its size and time" {
   var listing = Listing()

@@ -1,5 +1,5 @@
 import random
-import ./examples { add_job, changes, january, number, numbers_of }
+import ./examples { add_job, changes, january, known, number, numbers_of }
 import ./history { History }
 import ./lookup { Ending }
 import ./model { Museum, is_in }
@@ -19,8 +19,6 @@ fn ask_on(
   found = find(history.finished, present, number(former), :month(january(1).year_month()), today)
   (found.turns.map(turn => turn.answer), found.others)
 }
-
-fn known(now: Str, departed: Str = "") -> Holder { :known(number(now), changes(departed)) }
 
 // The holders of the turns, which all have to be certain.
 fn holders(found: (List<Answer>, List<Holder>)) -> List<Holder> {

@@ -2,11 +2,9 @@
 """Kills a job with folders after each rename on a real disk, and checks the whole tree by inode."""
 import os
 import shutil
-import subprocess
 
-from killing import is_killed_after_rename
+from program import is_killed_after_rename, run
 
-PROGRAM = os.environ["PROGRAM"]
 APPLY = ["apply", "m", "c.csv", "--folders", "--date", "2020-01-05"]
 NEW_NUMBER = {b"85.1": b"85.2", b"85.2": b"85.1", b"85.3": b"85.4", b"85.4": b"85.5"}
 
@@ -24,10 +22,6 @@ PATHS = [
 
 # Eleven names change, four cycles take one more rename each, and there are three saves.
 ALL_RENAMES = 11 + 4 + 3
-
-
-def run(*arguments):
-    return subprocess.run([PROGRAM, *arguments], check=True, capture_output=True).stdout
 
 
 def tree(renumbered=False):
@@ -58,7 +52,7 @@ with open("c.csv", "wb") as sheet:
 for count in range(1, ALL_RENAMES):
     original, renumbered = make_collection()
     assert is_killed_after_rename(count, *APPLY), count
-    assert run("status", "m").endswith(b" of 11 files renamed\n"), count
+    assert run("status", "m").stdout.endswith(" of 11 files renamed\n"), count
     run("reverse", "m")
     assert tree() == original, count
 

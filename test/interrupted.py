@@ -2,11 +2,9 @@
 """Kills the built program after each rename on a real disk, and checks the files by inode."""
 import os
 import shutil
-import subprocess
 
-from killing import is_killed_after_rename
+from program import is_killed_after_rename, run
 
-PROGRAM = os.environ["PROGRAM"]
 APPLY = ["apply", "m", "c.csv", "--date", "2020-01-05"]
 NEW_ITEM = {1: 2, 2: 1, 3: 4, 4: 5, 5: 3, 6: 7, 7: 8}  # a swap, a cycle of three and a chain
 
@@ -14,10 +12,6 @@ NEW_ITEM = {1: 2, 2: 1, 3: 4, 4: 5, 5: 3, 6: 7, 7: 8}  # a swap, a cycle of thre
 FILE_RENAMES = 16
 # A save is a rename too: the history's comes first, and the table's and the history's come last.
 ALL_RENAMES = 1 + FILE_RENAMES + 2
-
-
-def run(*arguments):
-    return subprocess.run([PROGRAM, *arguments], check=True, capture_output=True, text=True).stdout
 
 
 def inodes():
@@ -59,7 +53,7 @@ for count in range(1, ALL_RENAMES + 1):
     # The kill came where it was meant to.
     assert (inodes() == original) == (count == 1), count
     assert (inodes() == renumbered) == (count > FILE_RENAMES), count
-    assert ("is unfinished, with" in run("status", "m")) == (count < ALL_RENAMES), count
+    assert ("is unfinished, with" in run("status", "m").stdout) == (count < ALL_RENAMES), count
 
     if count < ALL_RENAMES:
         run("reverse", "m")
@@ -69,7 +63,7 @@ for count in range(1, ALL_RENAMES + 1):
     for _ in range(2):
         run(*APPLY)
         assert inodes() == renumbered, count
-    assert run("lookup", "m", "1985.12.5a", "2020-01-04") == "1985.12.3a\n"
+    assert run("lookup", "m", "1985.12.5a", "2020-01-04").stdout == "1985.12.3a\n"
 
 original, renumbered = make_collection()
 assert not is_killed_after_rename(ALL_RENAMES + 1, *APPLY), "there are more renames to interrupt"

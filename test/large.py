@@ -1,15 +1,11 @@
 #!/usr/bin/env python3
 """Renumbers 6,000 files among 60,000, with one chain through 3,000 corrections."""
 import os
-import subprocess
 
-PROGRAM = os.environ["PROGRAM"]
+from program import run
+
 ACCESSIONS = 10
 ITEMS = 3000
-
-
-def run(*arguments):
-    return subprocess.run([PROGRAM, *arguments], check=True, capture_output=True, text=True).stdout
 
 
 for accession in range(ACCESSIONS):
@@ -23,15 +19,15 @@ with open("c.csv", "w") as sheet:
     sheet.writelines(f"1985.0.{item},1985.0.{item + 1}\n" for item in range(ITEMS))
 
 before = [os.stat(f"m/0/1985.0.{item}b.jpg").st_ino for item in range(ITEMS)]
-assert len(run("plan", "m", "c.csv").splitlines()) == 5 * ITEMS
+assert len(run("plan", "m", "c.csv").stdout.splitlines()) == 5 * ITEMS
 run("apply", "m", "c.csv", "--date", "2020-01-05")
 assert [os.stat(f"m/0/1985.0.{item + 1}b.jpg").st_ino for item in range(ITEMS)] == before
 assert len(open("m/former-numbers.csv").readlines()) == 1 + 3 * ITEMS
-assert run("lookup", "m", "1985.0.2999a", "2020-01-04") == "1985.0.3000a\n"
-assert run("lookup", "m", "1985.0", "2020-01-04") == "1985.0\n"
-assert run("lookup", "m", "1985.0.2999a", "2019") == "1985.0.3000a\n"
-assert run("lookup", "m", "1985.0", "2020") == "1985.0\n"
-assert run("status", "m").endswith("no job is unfinished\n")
+assert run("lookup", "m", "1985.0.2999a", "2020-01-04").stdout == "1985.0.3000a\n"
+assert run("lookup", "m", "1985.0", "2020-01-04").stdout == "1985.0\n"
+assert run("lookup", "m", "1985.0.2999a", "2019").stdout == "1985.0.3000a\n"
+assert run("lookup", "m", "1985.0", "2020").stdout == "1985.0\n"
+assert run("status", "m").stdout.endswith("no job is unfinished\n")
 
 
 def seconds_to_look_up(number, date="2020-01-04"):

@@ -8,18 +8,13 @@ import shutil
 import subprocess
 import sys
 
-from killing import is_killed_after_rename
+from program import is_killed_after_rename, run
 
-PROGRAM = os.environ["PROGRAM"]
 APPLY = ["apply", "m", "c.csv", "--folders", "--date", "2020-01-05"]
 RECOVERIES = [["finish", "m"], ["reverse", "m"], APPLY]
 HISTORY = "m/.renumber.json"
 SWAP = ["85.1", "85.2"]
 ENDINGS = ["/IMG.jpg", ".jpg"]  # of a folder's number, and of a file's
-
-
-def run(*arguments):
-    return subprocess.run([PROGRAM, *arguments], capture_output=True, text=True)
 
 
 def make_collection(paths):
@@ -46,7 +41,7 @@ def restore(names):
 
 def expect_stop(command, case):
     before = contents()
-    result = run(*command)
+    result = run(*command, check=False)
     assert result.returncode == 3 and contents() == before, (case, command, result)
 
 
@@ -126,7 +121,7 @@ for numbers, ending, count in STOPS:
 
             if size == len(numbers):
                 before = job_contents()
-                result = run("finish", "m", "--accept-edited", "--skip-missing")
+                result = run("finish", "m", "--accept-edited", "--skip-missing", check=False)
                 assert result.returncode == 0 and job_contents() == before, (case, result)
                 assert result.stderr.count("skipped the") == size, (case, result)
 
@@ -147,7 +142,8 @@ for (numbers, ending, count), command, is_old in itertools.product(
     for name in job_names():
         os.chmod(f"m/{name}", 0o700)
 
-    result = run(command, "m", *([] if ending == "/IMG.jpg" else ["--accept-edited"]))
+    waivers = [] if ending == "/IMG.jpg" else ["--accept-edited"]
+    result = run(command, "m", *waivers, check=False)
     assert result.returncode == 0 and result.stderr == "", (case, result)
     goals = numbers[1:] + numbers[:1] if command == "finish" else numbers
     expected = {f"m/{b}{ending}": f"{a}{ending} edited" for a, b in zip(numbers, goals)}

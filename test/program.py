@@ -1,10 +1,15 @@
-"""Kills the built program after a given number of renames in the collection m."""
+"""Runs the built program, or kills it after a given number of renames in the collection m."""
 import fcntl
 import os
 import signal
 import subprocess
 
 PROGRAM = os.environ["PROGRAM"]
+
+
+def run(*arguments, check=True):
+    """Returns what it printed and its exit code, which has to be 0 unless `check` is false."""
+    return subprocess.run([PROGRAM, *arguments], check=check, capture_output=True, text=True)
 
 
 def stop_after_each_rename():
