@@ -6,18 +6,19 @@ import sim
 import system
 import time
 import server/scenarios {
-  CommandResult, check_concurrent, kill, main_host, power_loss, read_file, remove_file, run_command,
+  CommandResult, check_concurrent, main_host, power_loss, read_file, remove_file, run_command,
   write_file,
 }
 import ./model { Label, Museum, date_of, is_in }
-import ./museum { add_files, all_files, failed, printed, renamed, write_sheet }
-
-fn with_museum(files: Str, corrections: Str, scene: fn()) {
-  scenarios.run(main, autostart: false, () => {
-    add_files(files)
-    write_sheet(corrections)
-    scene()
-  })
+import ./scenes/interrupting {
+  expect_nest, expect_tangle, files_at_temporary_names, interrupt_folder_swap,
+  interrupt_once_hidden, interrupt_once_saved, interrupt_tangle_mid_swap, nest_files, recover,
+  tangle, tangle_files, write_open_job,
+}
+import ./scenes/museum {
+  add_files, all_files, apply_folders, apply_on, apply_sheet, every_command, expect_refusal, failed,
+  first_job_finished, mention_warning, move_by_hand, printed, renamed, stray_warning, swap_sheet,
+  teapot_files, teapot_sheet, with_museum, with_photographs, write_sheet,
 }
 
 test "a plan lists the numbers and files, and changes nothing" with scenarios {
@@ -63,14 +64,6 @@ test "a plan is refused if a file can't have its new name" with scenarios {
       "85.3a-b.jpg has to be given another name first: the corrections separate or reletter the parts that it lists",
       "85.1.jpg can't become 85.2.jpg, which exists",
     ])
-  })
-}
-
-// For names with spaces in them.
-fn with_photographs(names: [Text], corrections: Str, scene: fn()) {
-  with_museum("", corrections, () => {
-    for name in names { write_file("m/{name}", name) }
-    scene()
   })
 }
 
@@ -205,77 +198,6 @@ test "an edited table or a damaged history is never written over" with scenarios
     expect run_command("apply m c.csv").exit_code == 1
     expect read_file(path) == "someone's notes" and renamed() == ""
   })
-}
-
-// A swap in two folders, and a chain.
-const tangle_files = "85.1.jpg 85.2.jpg 85.3.jpg 85.4.jpg d/85.1a.pdf d/85.2a.pdf"
-const tangle = "85.1>85.2 85.2>85.1 85.3>85.4 85.4>85.5"
-const apply_sheet = "apply m c.csv --date 2020-01-05"
-
-type Outcome = finished | untouched
-
-fn expect_status(outcome: Outcome) {
-  jobs: List<Text> = if outcome is :finished { ["job 1 of 2020-01-05 is finished"] } else { [] }
-  expect run_command("status m") == printed(jobs + ["no job is unfinished"])
-}
-
-fn expect_tangle(outcome: Outcome) {
-  if outcome is :finished {
-    expect renamed()
-      == [
-        "85.1.jpg>85.2.jpg 85.2.jpg>85.1.jpg 85.3.jpg>85.4.jpg 85.4.jpg>85.5.jpg",
-        "d/85.1a.pdf>d/85.2a.pdf d/85.2a.pdf>d/85.1a.pdf",
-      ].join(" ")
-    expect read_file("m/former-numbers.csv")?.lines().size == 7
-  } else {
-    expect renamed() == ""
-    for name in tangle_files.words() { expect read_file("m/{name}") == name }
-    expect read_file("m/former-numbers.csv") is none | some("date,job,former,new,reason\n")
-  }
-
-  expect_status(outcome)
-}
-
-// Kills the job later and later, reversing it each time, until a kill leaves the wanted state.
-fn interrupt_when(command: Str, is_reached: fn() -> Bool) {
-  for operation in 1..300 {
-    _ = sim.pause_at_file_operation(operation, 1m, () => run_command(command), _ => kill())
-    if is_reached() { return }
-    _ = run_command("reverse m")
-  }
-
-  panic("{command} never got that far")
-}
-
-fn interrupt_once_saved(command: Str) {
-  interrupt_when(command, () => run_command("status m").stdout.contains("is unfinished, with"))
-}
-
-// Returns the path of the first file that's at a temporary name, or is in a folder that is.
-fn interrupt_once_hidden(command: Str) -> Text {
-  interrupt_when(command, () => not files_at_temporary_names().is_empty())
-  files_at_temporary_names()[0]
-}
-
-// The job has then renamed 85.2.jpg, and 85.1.jpg is at a temporary name.
-fn interrupt_tangle_mid_swap() {
-  interrupt_when(apply_sheet, () => read_file("m/85.1.jpg") == "85.2.jpg")
-}
-
-// Ends the job with this command if it's open, and cuts the power. Returns the outcome to expect.
-fn recover(command: Str) -> Outcome {
-  status = run_command("status m").stdout
-  is_open = status.contains("is unfinished, with")
-  if is_open {
-    result = run_command("{command} m")
-    expect status.lines().size == 1 and result.exit_code == 0 and result.stderr == ""
-  } else {
-    expect run_command("finish m") == printed(["no job is unfinished"])
-  }
-
-  power_loss()
-  is_finished = if is_open { command == "finish" } else { status.contains("is finished") }
-  if is_finished { :finished } else { :untouched }
 }
 
 test "whatever interrupts a job, it can be finished or reversed" with scenarios {
@@ -484,10 +406,6 @@ fn replace_with(replacement: Replacement, path: Str) {
   })
 }
 
-fn files_at_temporary_names() -> List<Text> {
-  all_files().keys().filter(path => path.contains("/.renumber-"))
-}
-
 test "whatever replaces a file or a folder, the job can be ended without it" with scenarios {
   with_museum(tangle_files, tangle, () => {
     interrupt_tangle_mid_swap()
@@ -637,11 +555,6 @@ test "a lookup says why it has no answer" with scenarios {
   })
 }
 
-fn apply_on(day: Int, corrections: Str) {
-  write_sheet(corrections)
-  expect run_command("apply m c.csv --date {date_of(day)}").exit_code == 0
-}
-
 test "a lookup doesn't invent an object from another spelling" with scenarios {
   with_museum("85.1a.jpg 85.1b.jpg", "", () => {
     apply_on(5, "85.1>85.2 85.1b>85.9")
@@ -761,16 +674,6 @@ test "a lookup says what became of an object that gave way to a later part" with
       "look up 85.9 on that date for the parts that it had",
     ])
   })
-}
-
-const swap_sheet = "85.1>85.2 85.2>85.1"
-
-// Returns the message.
-fn expect_refusal(command: Str) -> Text {
-  before = all_files()
-  result = run_command(command)
-  expect result.exit_code == 1 and result.stdout == "" and all_files() == before
-  result.stderr
 }
 
 fn with_swap_in_june(scene: fn()) {
@@ -934,18 +837,6 @@ test "an unfinished job is recovered, whatever is above or below it" with scenar
   })
 }
 
-fn every_command(folder: Str) -> List<Text> {
-  [
-    "lookup {folder} 85.1 2020-01-04",
-    "lookup {folder} 85.1 2019",
-    "status {folder}",
-    "plan {folder} c.csv",
-    "finish {folder}",
-    "reverse {folder}",
-    "apply {folder} c.csv --date 2020-01-05",
-  ]
-}
-
 // The files that a job on this folder would rename.
 fn files_reached_from(folder: Str) -> Set<Text> {
   Set.of(run_command("plan {folder} c.csv").stdout
@@ -1053,16 +944,6 @@ test "a history that was backed up during a job doesn't undo later work" with sc
     expect status.stdout.starts_with("job 1 of 2020-01-05 is unfinished, with")
     expect all_files() == before
   })
-}
-
-// Saves an unfinished job 1 in the words of the program's earlier versions.
-fn write_open_job(changes: Str, moves: Str) {
-  renumbering = `{"changes":[` + changes + `],"dissolved":[]}`
-  job = `{"date":"2020-01-05","corrections":[` + changes + `],"renumbering":` + renumbering + `}`
-  write_file(
-    "m/.renumber.json",
-    `{"finished":[],"open":{"job":` + job + `,"moves":[` + moves + `]}}`,
-  )
 }
 
 test "a saved job without files isn't reversed beside a later one" with scenarios {
@@ -1241,24 +1122,6 @@ test "a job is recovered if, and only if, the table has no later one" with scena
   })
 }
 
-// A teapot whose lid has a folder inside its own, and a bowl that has two folders.
-const teapot_files: List<Text> = [
-  "85.1/85.1_front.jpg",
-  "85.1/deed.pdf",
-  "85.1/85.1b lid/IMG_1.jpg",
-  "85.2/photos/85.2.jpg",
-  "loans/85.2 Bowl/form.pdf",
-]
-
-const teapot_sheet = "85.1>85.2 85.2>85.1 85.1b>85.9"
-const apply_folders = "apply m c.csv --folders --date 2020-01-05"
-
-fn stray_warning(path: Str) -> Text {
-  "renumber: {path} will be a stray, in another object's folder\n"
-}
-
-const first_job_finished = "job 1 of 2020-01-05 is finished: see former-numbers.csv\n"
-
 test "a plan lists folders before files, by their whole paths before and after" with scenarios {
   with_photographs(teapot_files, teapot_sheet, () => {
     result = run_command("plan m c.csv --folders")
@@ -1366,25 +1229,6 @@ test "an empty folder that arrives at any moment isn't replaced" with scenarios 
   })
 }
 
-// A swap of files, in a swap of folders, in another. The folders' paths all get taken by others.
-const nest_files = "85.1/85.1/85.1.jpg 85.1/85.1/85.2.jpg 85.1/85.2/deed 85.2/85.1/85.1.jpg"
-
-fn expect_nest(outcome: Outcome) {
-  finished: List<Text> = [
-    "85.1/85.1/85.1.jpg>85.2/85.2/85.2.jpg 85.1/85.1/85.2.jpg>85.2/85.2/85.1.jpg",
-    "85.1/85.2/deed>85.2/85.1/deed 85.2/85.1/85.1.jpg>85.1/85.2/85.2.jpg",
-  ]
-
-  expect renamed() == if outcome is :finished { finished.join(" ") } else { "" }
-  expect all_files().count((path, _) => path.starts_with("m/85.")) == 4
-  expect_status(outcome)
-}
-
-// Returns the temporary name under which the folder that was 85.1 is then waiting.
-fn interrupt_folder_swap() -> Text {
-  interrupt_once_hidden(apply_folders).trim_prefix("m/").cut('/').0
-}
-
 test "whatever interrupts a job with folders, it can be finished or reversed" with scenarios {
   set_time_limit(120s)
   command = each("finish", "reverse")
@@ -1424,10 +1268,6 @@ test "a job's files are found in a hidden folder, and each folder counts as one"
     expect run_command("finish m --accept-edited") == CommandResult { stdout: first_job_finished }
     expect read_file("m/85.2/notes.txt") is not none
   })
-}
-
-fn move_by_hand(from: Str, to: Str) {
-  main_host().run_function(() => io.rename(system.any_path(from), system.any_path(to)))
 }
 
 test "a missing folder stops the job, until it's skipped with its contents" with scenarios {
@@ -1598,16 +1438,6 @@ test "a job that was saved before there were folders is finished without them" w
       == CommandResult { stdout: first_job_finished }
     expect renamed() == "" and run_command("lookup m 85.3 2020-01-01").exit_code == 1
   })
-}
-
-// Each change is a later number, and what it becomes.
-fn mention_warning(path: Str, changes: [(Text, Text?)]) -> Text {
-  fates = changes.map(((former, new)) => match new {
-    some(number) => "{former}, which becomes {number}"
-    none => "{former}, for which the corrections leave no number"
-  })
-
-  "renumber: {path} will still mention {fates.join(", and ")}\n"
 }
 
 test "a plan warns of a second number that a swap leaves as it is" with scenarios {
