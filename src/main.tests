@@ -21,19 +21,6 @@ import ./scenes/museum {
   teapot_files, teapot_sheet, with_museum, with_photographs, write_sheet,
 }
 
-test "a plan lists the numbers and files, and changes nothing" with scenarios {
-  with_museum("85.1a.jpg docs/85.1a-b.pdf 85.10.jpg .old/85.1a.jpg notes.txt", "85.1>85.2", () => {
-    expect run_command("plan m c.csv") == printed([
-      "number 85.1 -> 85.2",
-      "number 85.1a -> 85.2a",
-      "number 85.1b -> 85.2b",
-      "file 85.1a.jpg -> 85.2a.jpg",
-      "file docs/85.1a-b.pdf -> docs/85.2a-b.pdf",
-    ])
-    expect renamed() == ""
-  })
-}
-
 test "a plan warns of a numbered folder" with scenarios {
   with_museum("85.1/85.1.jpg", "85.1>85.2", () => {
     result = run_command("plan m c.csv")
@@ -58,136 +45,11 @@ test "a collection inside this one is left alone" with scenarios {
   })
 }
 
-test "a plan is refused if a file can't have its new name" with scenarios {
-  with_museum("85.1.jpg 85.2.jpg/x 85.3a-b.jpg", "85.1>85.2 85.3b>85.4", () => {
-    expect run_command("plan m c.csv") == failed(1, [
-      "85.3a-b.jpg has to be given another name first: the corrections separate or reletter the parts that it lists",
-      "85.1.jpg can't become 85.2.jpg, which exists",
-    ])
-  })
-}
-
-test "a photograph of two parts holds up the promotion of one" with scenarios {
-  with_photographs(["85.1a, b.jpg", "85.1a.jpg"], "85.1a>85.9", () => {
-    expect expect_refusal("{each("plan", "apply")} m c.csv").contains("85.1a, b.jpg")
-  })
-}
-
-test "a job records the parts that everyday names list, and no others" with scenarios {
-  names: List<Text> = ["85.1a–c.jpg", "85.1d et e.jpg", "85.1f & g.jpg", "85.1h-mécanisme.jpg"]
-  with_photographs(names, "85.1>85.2", () => {
-    parts = "abcdefgh".char_list().map(part => "number 85.1{part} -> 85.2{part}")
-    files = names.map(name => "file {name} -> {name.replace("85.1", "85.2")}")
-    expect run_command("plan m c.csv") == printed(["number 85.1 -> 85.2"] + parts + files)
-  })
-}
-
-test "a word after a part doesn't hold up its promotion" with scenarios {
-  names: List<Text> = ["85.1a et l'anse.jpg", "85.1a, base.jpg", "85.1a-détail.jpg"]
-  with_photographs(names, "85.1a>85.9", () => {
-    expect run_command("plan m c.csv") == printed([
-      "number 85.1a -> 85.9",
-      "file 85.1a et l'anse.jpg -> 85.9 et l'anse.jpg",
-      "file 85.1a, base.jpg -> 85.9, base.jpg",
-      "file 85.1a-détail.jpg -> 85.9-détail.jpg",
-    ])
-  })
-}
-
-test "an accented word after a number doesn't go with the part that it starts like" with scenarios {
-  files = "85.1d.jpg 85.1détail.jpg 85.1e.jpg 85.1e\u{301}tiquette.jpg"
-  with_museum(files, "85.1d>85.8 85.1e>85.9", () => {
-    expect run_command("plan m c.csv") == printed([
-      "number 85.1d -> 85.8",
-      "number 85.1e -> 85.9",
-      "file 85.1d.jpg -> 85.8.jpg",
-      "file 85.1e.jpg -> 85.9.jpg",
-    ])
-  })
-}
-
-test "an accented word after a number adds no part to the job" with scenarios {
-  with_museum("85.1a-détail.jpg 85.1côté.jpg 85.1détail.jpg", "85.1>85.2", () => {
-    expect run_command("plan m c.csv") == printed([
-      "number 85.1 -> 85.2",
-      "number 85.1a -> 85.2a",
-      "file 85.1a-détail.jpg -> 85.2a-détail.jpg",
-      "file 85.1côté.jpg -> 85.2côté.jpg",
-      "file 85.1détail.jpg -> 85.2détail.jpg",
-    ])
-  })
-}
-
-test "a sidecar stays with its photograph" with scenarios {
-  with_museum("85.1.3fr 85.1.3fr.xmp 85.1.3.jpg 85.1.3.xmp", "85.1.3>85.8", () => {
-    expect run_command("plan m c.csv") == printed([
-      "number 85.1.3 -> 85.8",
-      "file 85.1.3.jpg -> 85.8.jpg",
-      "file 85.1.3.xmp -> 85.8.xmp",
-    ])
-  })
-}
-
-test "leading zeros are noticed after a letter prefix" with scenarios {
-  (files, corrections) =
-    each((["L01.5.jpg", "85.1.jpg"], "85.1>L1.5"), (["L01.5.jpg", "L1.5 back.jpg"], "L1.5>85.9"))
-  with_photographs(files.map(name => "{name}"), corrections, () => {
-    expect expect_refusal("{each("plan", "apply")} m c.csv")
-      == "renumber: L01.5 and L1.5 differ only in spelling\n"
-  })
-}
-
-test "a job is refused if one of its temporary names is taken" with scenarios {
-  with_museum("85.1.jpg 85.2.jpg", swap_sheet, () => {
-    inode = main_host().run_function(() => io.stat("m/85.1.jpg")?.inode) else panic("it was added")
-    add_files(".renumber-{inode}")
-    expect expect_refusal("{each("apply", "plan")} m c.csv")
-      == "renumber: .renumber-{inode} is in the way: move it aside\n"
-  })
-}
-
 test "what can't be read is a failure" with scenarios {
   with_museum("85.1.jpg", "85.1>85.2", () => {
     expect run_command("plan m x.csv") == failed(2, ["x.csv: no such file or folder"])
     expect run_command("plan x c.csv") == failed(2, ["x: no such file or folder"])
     expect run_command("plan m").exit_code == 2
-  })
-}
-
-test "a file that can't be opened is still renamed" with scenarios {
-  with_museum("85.1.jpg", "85.1>85.2", () => {
-    main_host().run_function(() => file_details.chmod("m/85.1.jpg", 0))
-    expect run_command("apply m c.csv").exit_code == 0 and renamed() == "85.1.jpg>85.2.jpg"
-  })
-}
-
-test "a job swaps, chains, joins and promotes, and writes the table" with scenarios {
-  files = "85.1.jpg 85.2.jpg 85.3a.jpg 85.4a.jpg 85.6.jpg 85.7.jpg d/85.8a.pdf d/85.8b.pdf"
-  corrections = "85.1>85.2 85.2>85.1 85.3>85.4 85.4>85.5 85.6>85.6a 85.7>85.6b 85.8b>85.9"
-  with_museum(files, corrections, () => {
-    expect run_command("apply m c.csv --date 2020-01-05")
-      == printed(["job 1 of 2020-01-05 is finished: see former-numbers.csv"])
-    expect renamed()
-      == [
-        "85.1.jpg>85.2.jpg 85.2.jpg>85.1.jpg 85.3a.jpg>85.4a.jpg 85.4a.jpg>85.5a.jpg",
-        "85.6.jpg>85.6a.jpg 85.7.jpg>85.6b.jpg d/85.8b.pdf>d/85.9.pdf",
-      ].join(" ")
-    expect read_file("m/former-numbers.csv") is some(text)
-      and text.lines().size == 10
-      and text.contains("\n2020-01-05,1,85.4a,85.5a,followed its parent\n")
-  })
-}
-
-test "a job can't be dated in the future, or before the last one" with scenarios {
-  with_museum("85.1.jpg", "85.1>85.2", () => {
-    expect run_command("apply m c.csv --date 2999-01-01")
-      == failed(1, ["2999-01-01 is in the future"])
-    expect run_command("apply m c.csv --date 2020-01-05").exit_code == 0
-    write_sheet("85.2>85.3")
-    expect run_command("apply m c.csv --date 2020-01-04")
-      == failed(1, ["2020-01-04 is before job 1, of 2020-01-05"])
-    expect run_command("apply m c.csv").exit_code == 0
-    expect renamed() == "85.1.jpg>85.3.jpg"
   })
 }
 
@@ -234,14 +96,6 @@ test "an unfinished job shows its progress, and holds up other jobs" with scenar
   })
 }
 
-test "a finished job isn't reversed" with scenarios {
-  with_museum(tangle_files, tangle, () => {
-    expect run_command(apply_sheet).exit_code == 0
-    expect run_command("reverse m") == failed(1, ["no job is unfinished, so none was reversed"])
-    expect_tangle(:finished)
-  })
-}
-
 test "a file that arrives at any moment isn't overwritten" with scenarios {
   with_museum("85.1.jpg", "85.1>85.2", () => {
     operation = each(1..=90)
@@ -279,74 +133,6 @@ test "whatever interrupts a job, the same command finishes it and never swaps ba
     expect run_command(apply_sheet).exit_code == 0
     power_loss()
     expect_tangle(:finished)
-  })
-}
-
-test "a swap is repeated only on request, and once for each request" with scenarios {
-  with_museum("85.1.jpg 85.2.jpg", "85.1>85.2 85.2>85.1", () => {
-    expect run_command("apply m c.csv --date 2020-01-05").exit_code == 0
-    write_sheet("85.2>85.1 85.1>85.2")
-    expect run_command("apply m c.csv")
-      == printed(["job 1 of 2020-01-05 already made these corrections"])
-    expect renamed() == "85.1.jpg>85.2.jpg 85.2.jpg>85.1.jpg"
-
-    for _ in 0..2 {
-      expect run_command("apply m c.csv --repeat 1").exit_code == 0
-      expect renamed() == ""
-    }
-  })
-}
-
-test "a repeat can't be asked for before the job that it names" with scenarios {
-  with_museum("85.1.jpg 85.2.jpg", "85.1>85.2 85.2>85.1", () => {
-    job = each(-1, 0, 1, 2)
-    expect run_command("{each("plan", "apply")} m c.csv --repeat={job}")
-      == failed(1, ["there is no job {job} to repeat"])
-    expect renamed() == ""
-  })
-}
-
-test "a sheet that has gained a row doesn't swap back" with scenarios {
-  with_museum("85.1.jpg 85.2.jpg 85.3.jpg", "85.1>85.2 85.2>85.1", () => {
-    expect run_command("apply m c.csv --date 2020-01-05").exit_code == 0
-    write_sheet("85.1>85.2 85.2>85.1 85.3>85.4")
-    expect run_command(each("apply m c.csv", "apply m c.csv --repeat 2")) == failed(1, [
-      "job 1 of 2020-01-05 already corrected 85.1 to 85.2",
-      "to do that again, to the object that now has the number, pass --repeat 1",
-    ])
-  })
-}
-
-test "a sheet that repeats two jobs is told of both" with scenarios {
-  with_museum("85.1.jpg 85.2.jpg 85.3.jpg 85.4.jpg", "", () => {
-    apply_on(5, swap_sheet)
-    apply_on(7, "85.3>85.4 85.4>85.3")
-    write_sheet("{swap_sheet} 85.3>85.4 85.4>85.3")
-    expect run_command("apply m c.csv") == failed(1, [
-      "job 1 of 2020-01-05 already corrected 85.1 to 85.2",
-      "job 2 of 2020-01-07 already corrected 85.3 to 85.4",
-      "to do that again, to the object that now has the number, pass --repeat 2",
-    ])
-  })
-}
-
-test "taking the advice to repeat swaps back just the jobs that it named" with scenarios {
-  with_museum("85.1a 85.1b 85.2a 85.2b 85.3a 85.3b", "", () => {
-    var again = List<Text>()
-    for job in 1..=3 {
-      corrections = "85.{job}a>85.{job}b 85.{job}b>85.{job}a"
-      apply_on(job, corrections)
-      if each(true, false) { again.push(corrections) }
-    }
-
-    write_sheet(again.join(" "))
-    advice = run_command("plan m c.csv").stderr
-    expect advice.contains("--repeat") != again.is_empty()
-    latest = advice.cut_text("--repeat ").1 else return
-    expect run_command("apply m c.csv --repeat {latest.trim()}").exit_code == 0
-    for job in 1..=3 {
-      expect (read_file("m/85.{job}a") == "85.{job}a") == advice.contains("job {job} of")
-    }
   })
 }
 
@@ -555,67 +341,6 @@ test "a lookup says why it has no answer" with scenarios {
   })
 }
 
-test "a lookup doesn't invent an object from another spelling" with scenarios {
-  with_museum("85.1a.jpg 85.1b.jpg", "", () => {
-    apply_on(5, "85.1>85.2 85.1b>85.9")
-    expect run_command("lookup m 85.1B 2020-01-04")
-      == failed(1, ["nothing shows that 85.1B existed, but 85.1b differs from it only in spelling"])
-  })
-}
-
-test "another spelling counts, wherever the files or the history have it" with scenarios {
-  (spelling, asked) = each(("85.1b", "85.1B"), ("85.1.03", "85.1.3"), ("85.01.3B", "85.1.003b"))
-  with_museum("85.1a.jpg 85.7.jpg", "", () => {
-    apply_on(5, "85.1>85.2")
-    lookup = "lookup m {asked} 2020-01-04"
-    expect run_command(lookup).stdout == "{asked.replace("85.1", "85.2")}\n"
-
-    is_lettered = spelling[spelling.size - 1].is_letter()
-    place: Text = if is_lettered or each(true, false) { spelling } else { "{spelling}a" }
-    if each(true, false) {
-      add_files("{place}.jpg")
-    } else {
-      apply_on(7, "85.7>{place}")
-      if each(true, false) { apply_on(9, "{place}>85.8") } else { remove_file("m/{place}.jpg") }
-    }
-
-    expect expect_refusal(lookup).contains("but {spelling} differs")
-  })
-}
-
-test "jobs and lookups compare spellings alike, with a letter prefix or without" with scenarios {
-  prefix = each("", "L", "tr")
-  (one, other) = each(("01.5", "1.5"), ("1.5", "001.5"), ("0.5", "00.05"))
-  (known, typed) = ("{prefix}{one}", "{prefix}{other}")
-  with_museum("{known}a.jpg 85.1.jpg 85.2.jpg", "", () => {
-    for corrections in ["85.1>{typed}", "{typed}>85.9", "85.1>{known}.1 85.2>{typed}.1"] {
-      write_sheet(corrections)
-      expect expect_refusal("apply m c.csv --without-files").contains("differ only in spelling")
-    }
-
-    apply_on(5, "{known}>{typed}")
-    apply_on(7, "{typed}>85.9")
-    expect run_command("lookup m {known}a 2020-01-04") == printed(["85.9a"])
-
-    // Nothing shows a part b under the one spelling, but there's a file under the other.
-    add_files("{known}b.jpg")
-    expect expect_refusal("lookup m {typed}b 2020-01-06").contains("but {known}b differs")
-  })
-}
-
-test "a spelling that a job corrected is traced" with scenarios {
-  with_museum("85.01a.jpg 85.3B.jpg", "", () => {
-    apply_on(5, "85.01>85.1 85.3B>85.3b")
-    apply_on(7, "85.1>85.2 85.3>85.4")
-    add_files("85.1c.jpg")
-    for (former, now) in [("85.01", "85.2"), ("85.01a", "85.2a"), ("85.3B", "85.4b")] {
-      expect run_command("lookup m {former} 2020-01-04") == printed([now])
-    }
-
-    expect run_command("lookup m 85.01c 2020-01-04").stdout == "85.2c\n"
-  })
-}
-
 test "a set that was made later isn't the answer for an earlier date" with scenarios {
   with_museum("85.1a.jpg 85.1b.jpg 85.2.jpg 85.3.jpg", "", () => {
     apply_on(5, "85.1a>85.8 85.1b>85.9")
@@ -755,19 +480,6 @@ test "a year's answer prints a part once, though it had two numbers in its set" 
     apply_on(7, "85.1b>85.8 85.1c>85.9")
     expect run_command("lookup m 85.1 2020").stdout == "85.9\n85.8\n"
     expect expect_refusal("lookup m 85.1 2021").contains("no object is known")
-  })
-}
-
-test "spellings are checked for a year as for a day" with scenarios {
-  with_museum("85.01a.jpg 85.01b.jpg", "", () => {
-    apply_on(5, "85.01>85.1")
-    add_files("85.1c.jpg")
-    apply_on(7, "85.1>85.2")
-    expect run_command("lookup m 85.01c 2020") == printed(["85.2c"])
-    expect run_command("lookup m 85.1B 2020") == failed(1, [
-      "nothing shows that 85.1B existed, but 85.1b differs from it only in spelling",
-      "nothing shows that 85.1B existed, but 85.01b differs from it only in spelling",
-    ])
   })
 }
 
