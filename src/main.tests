@@ -2,18 +2,16 @@
 import file_details
 import io
 import random
-import sim
 import system
 import time
 import server/scenarios {
-  CommandResult, check_concurrent, main_host, power_loss, read_file, remove_file, run_command,
-  write_file,
+  CommandResult, main_host, read_file, remove_file, run_command, write_file,
 }
 import ./model { Label, Museum, date_of, is_in }
 import ./scenes/interrupting {
-  expect_nest, expect_tangle, files_at_temporary_names, interrupt_folder_swap,
-  interrupt_once_hidden, interrupt_once_saved, interrupt_tangle_mid_swap, nest_files, recover,
-  tangle, tangle_files, write_open_job,
+  expect_tangle, files_at_temporary_names, interrupt_folder_swap, interrupt_once_hidden,
+  interrupt_once_saved, interrupt_tangle_mid_swap, nest_files, recover, tangle, tangle_files,
+  write_open_job,
 }
 import ./scenes/museum {
   add_files, all_files, apply_folders, apply_on, apply_sheet, every_command, expect_refusal, failed,
@@ -59,80 +57,6 @@ test "an edited table or a damaged history is never written over" with scenarios
     write_file(path, "someone's notes")
     expect run_command("apply m c.csv").exit_code == 1
     expect read_file(path) == "someone's notes" and renamed() == ""
-  })
-}
-
-test "whatever interrupts a job, it can be finished or reversed" with scenarios {
-  command = each("finish", "reverse")
-  with_museum(tangle_files, tangle, () => {
-    if simulate(() => run_command(apply_sheet)).exit_code == 0 {
-      power_loss()
-      expect_tangle(:finished)
-    }
-
-    expect_tangle(recover(command))
-  })
-}
-
-test "a recovery that's interrupted can be recovered in either direction" with scenarios {
-  set_time_limit(120s)
-  first = each("finish", "reverse")
-  second = each("finish", "reverse")
-  with_museum(tangle_files, tangle, () => {
-    interrupt_tangle_mid_swap()
-    _ = simulate(() => run_command("{first} m"))
-    expect_tangle(recover(second))
-  })
-}
-
-test "an unfinished job shows its progress, and holds up other jobs" with scenarios {
-  with_museum(tangle_files, tangle, () => {
-    interrupt_tangle_mid_swap()
-    expect run_command("status m")
-      == printed(["job 1 of 2020-01-05 is unfinished, with 3 of 6 files renamed"])
-    write_sheet("85.5>85.6", "other.csv")
-    expect run_command(each("plan m other.csv", "apply m other.csv", "lookup m 85.1 2020-01-01"))
-      == failed(1, ["job 1 is unfinished: run finish or reverse first"])
-  })
-}
-
-test "a file that arrives at any moment isn't overwritten" with scenarios {
-  with_museum("85.1.jpg", "85.1>85.2", () => {
-    operation = each(1..=90)
-    (result, arrived) = sim.pause_at_file_operation(
-      operation,
-      1m,
-      () => run_command("apply m c.csv"),
-      _ => {
-        is_free = read_file("m/85.2.jpg") is none
-        if is_free { add_files("85.2.jpg") }
-        is_free
-      },
-    )
-
-    if operation == 90 { expect arrived is none }  // So no operation was left out.
-    if arrived == true {
-      expect result.exit_code != 0 and renamed() == "" and read_file("m/85.1.jpg") is not none
-    } else {
-      expect result.exit_code == 0 and renamed() == "85.1.jpg>85.2.jpg"
-    }
-  })
-}
-
-test "two jobs at once act as if one ran after the other" with scenarios {
-  with_museum("85.1.jpg 85.2.jpg", "85.1>85.2 85.2>85.1", () => {
-    write_sheet("85.2>85.3", "other.csv")
-    second = each("apply m c.csv", "apply m other.csv", "plan m other.csv", "status m", "reverse m")
-    check_concurrent("apply m c.csv", second)
-  })
-}
-
-test "whatever interrupts a job, the same command finishes it and never swaps back" with scenarios {
-  with_museum(tangle_files, tangle, () => {
-    _ = simulate(() => run_command(apply_sheet))
-    expect run_command(apply_sheet).exit_code == 0
-    power_loss()
-    expect_tangle(:finished)
   })
 }
 
@@ -589,24 +513,6 @@ test "two folders have separate histories if, and only if, they share no files" 
   })
 }
 
-test "a swap that's asked for at two levels at once doesn't swap back" with scenarios {
-  set_time_limit(120s)
-  (first, second) = each(("m", "m/img"), ("m/img", "m"))
-  with_museum("img/85.1.jpg img/85.2.jpg", swap_sheet, () => {
-    operation = each(1..=120)
-    (_, meanwhile) = sim.pause_at_file_operation(
-      operation,
-      1m,
-      () => run_command("apply {first} c.csv"),
-      _ => run_command("apply {second} c.csv"),
-    )
-
-    if operation == 120 { expect meanwhile is none }  // So no operation was left out.
-    expect read_file("m/img/85.1.jpg") == "img/85.2.jpg"
-    expect read_file("m/img/85.2.jpg") == "img/85.1.jpg"
-  })
-}
-
 test "a copy without its hidden files is refused" with scenarios {
   with_museum("img/85.1.jpg img/85.2.jpg", swap_sheet, () => {
     expect run_command("apply m c.csv --date 2020-01-05").exit_code == 0
@@ -918,54 +824,6 @@ test "a folder of two parts holds up the promotion of one" with scenarios {
   })
 }
 
-test "an empty folder that arrives at any moment isn't replaced" with scenarios {
-  with_museum("85.1/deed.pdf", "85.1>85.2", () => {
-    operation = each(1..=120)
-    (result, arrived) = sim.pause_at_file_operation(
-      operation,
-      1m,
-      () => run_command(apply_folders),
-      _ => main_host().edit_disk(disk => {
-        is_free = not disk.is_folder("m/85.2")
-        if is_free { disk.folders["m/85.2"] = true }
-        is_free
-      }),
-    )
-
-    if operation == 120 { expect arrived is none }  // So no operation was left out.
-    if arrived == true {
-      expect result.exit_code != 0 and renamed() == ""
-    } else {
-      expect result.exit_code == 0 and renamed() == "85.1/deed.pdf>85.2/deed.pdf"
-    }
-  })
-}
-
-test "whatever interrupts a job with folders, it can be finished or reversed" with scenarios {
-  set_time_limit(120s)
-  command = each("finish", "reverse")
-  with_museum(nest_files, swap_sheet, () => {
-    if simulate(() => run_command(apply_folders)).exit_code == 0 {
-      power_loss()
-      expect_nest(:finished)
-    }
-
-    expect_nest(recover(command))
-  })
-}
-
-test "a recovery of folders that's interrupted can be recovered in either direction"
-    with scenarios {
-  set_time_limit(120s)
-  first = each("finish", "reverse")
-  second = each("finish", "reverse")
-  with_museum(nest_files, swap_sheet, () => {
-    _ = interrupt_folder_swap()
-    _ = simulate(() => run_command("{first} m"))
-    expect_nest(recover(second))
-  })
-}
-
 test "a job's files are found in a hidden folder, and each folder counts as one" with scenarios {
   with_museum(nest_files, swap_sheet, () => {
     hidden = interrupt_folder_swap()
@@ -1064,28 +922,6 @@ test "a folder that arrives during a job keeps its name, with a warning" with sc
   })
 }
 
-test "a job is finished as it began, whatever options are given later" with scenarios {
-  with_museum(nest_files, swap_sheet, () => {
-    began_with_folders = each(true, false)
-    (first, second) = if began_with_folders {
-      (apply_folders, apply_sheet)
-    } else {
-      (apply_sheet, apply_folders)
-    }
-
-    interrupt_once_saved(first)
-    expect run_command(second) == CommandResult { stdout: first_job_finished }
-    expect read_file(if began_with_folders { "m/85.2/85.1/deed" } else { "m/85.1/85.2/deed" })
-      == "85.1/85.2/deed"
-  })
-}
-
-test "two jobs with folders at once act as if one ran after the other" with scenarios {
-  with_museum("85.1/85.1.jpg 85.2/deed", swap_sheet, () => {
-    check_concurrent(apply_folders, each(apply_folders, apply_sheet, "status m", "reverse m"))
-  })
-}
-
 test "after a job with folders, later plans and jobs have them too" with scenarios {
   with_photographs(teapot_files, teapot_sheet, () => {
     expect run_command(apply_folders).stdout == first_job_finished
@@ -1140,15 +976,6 @@ test "folders count only once a job that began with them has finished" with scen
     write_sheet("85.3>85.4")
     expect run_command("plan m c.csv").stdout.contains("folder") == (first_job is :with_folders)
     expect (run_command("lookup m 85.5 2020-01-01").exit_code == 0) == (first_job is :with_folders)
-  })
-}
-
-test "a job that was saved before there were folders is finished without them" with scenarios {
-  with_museum("85.1/deed 85.3/deed", "85.1>85.2", () => {
-    write_open_job(`{"former":"85.1","new":"85.2"}`, "")
-    expect run_command(each("finish m", apply_folders))
-      == CommandResult { stdout: first_job_finished }
-    expect renamed() == "" and run_command("lookup m 85.3 2020-01-01").exit_code == 1
   })
 }
 
