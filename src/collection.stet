@@ -7,8 +7,9 @@ import unix { FileInfo }
 import ./folders { FolderNames }
 import ./history { History }
 import ./nesting
+import ./paths { folder_of, has_hidden_name, sibling, split_path }
 import ./refusal { Refusal }
-import ./renames { Rename, sibling, split_path }
+import ./renames { Rename }
 import ./survey { Birth, Entry, Listing, Move, has_no_copies }
 
 pub const history_name = ".renumber.json"
@@ -88,9 +89,7 @@ fn Collection.creation_time_of(self, handle: OpenFile, path: Str) -> FileTime? {
 }
 
 // Hidden folders hold such things as snapshots and thumbnails, which other programs own.
-pub fn is_searched(folder: Str) -> Bool {
-  not split_path(folder).1.starts_with(".") and folder != "lost+found"
-}
+pub fn is_searched(folder: Str) -> Bool { not has_hidden_name(folder) and folder != "lost+found" }
 
 // Describes each collection above or below this one, whose history covers some of the same files.
 // Its runs don't wait for ours, but a job is saved before its first rename. So histories are looked
@@ -185,5 +184,3 @@ pub fn Collection.sync_folders_of(self, paths: [Text], listing: Listing) {
     if folder.is_empty() or listing.get(folder)?.kind is some(:folder) { @folder.sync(folder) }
   }
 }
-
-fn folder_of(path: Str) -> Text { split_path(path).0.trim_suffix("/") }

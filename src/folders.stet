@@ -1,7 +1,8 @@
 // Follows a job's folders as they're renamed. A job's paths call each folder by the name that it
 // had before the job. Seen that way, renaming a folder changes one path, just as renaming a file
 // does, so the rest of the program can order and recover both alike.
-import ./renames { Rename, slashes_in, split_path }
+import ./paths { slashes_in, split_path }
+import ./renames { Rename }
 import ./survey { Listing, Move }
 
 // The names that a job's folders have at some moment, by their paths before the job.

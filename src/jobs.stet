@@ -6,10 +6,11 @@ import ./collection { Collection, history_name, table_name }
 import ./folders { FolderNames, locate, names_after, names_before, temporary_names }
 import ./history { History, Job, OpenJob, latest_job_in_table, table_of_former_numbers }
 import ./mentions
+import ./paths { has_hidden_name, split_path }
 import ./plan
 import ./recovery { are_at_goals, is_underway }
 import ./refusal { Refusal, refuse_if_any }
-import ./renames { in_order, split_path }
+import ./renames { in_order }
 import ./report
 import ./survey { Birth, Listing, Move, Survey, is_at, survey }
 
@@ -256,9 +257,8 @@ fn report_waived(moves: [Move], found: Survey, listing: Listing) {
 fn hidden_paths(listing: Listing) -> Map<(Text, Bool), List<Text>> {
   var paths = Map<(Text, Bool), List<Text>>()
   for path, stat in listing {
-    name = split_path(path).1
-    if name.starts_with(".") {
-      paths.get_or_insert((name, stat.kind is :folder), []).push(path)
+    if has_hidden_name(path) {
+      paths.get_or_insert((split_path(path).1, stat.kind is :folder), []).push(path)
     }
   }
 

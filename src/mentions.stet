@@ -4,7 +4,7 @@ import ./corrections { Corrections }
 import ./folders { names_after }
 import ./names
 import ./numbers { Number }
-import ./renames { split_path }
+import ./paths { has_hidden_name, split_path }
 import ./survey { Listing, Move }
 
 // One for each name with a later number that the corrections change, by its path after `remaining`.
@@ -13,8 +13,8 @@ pub fn warnings(corrections: Corrections, listing: Listing, remaining: [Move]) -
   after = names_after(remaining)
   var lines = List<Text>()
   for path, _ in listing {
+    if has_hidden_name(path) { continue }
     name = split_path(path).1
-    if name.starts_with(".") { continue }
     changed = later_numbers(name).filter(number => corrections.destination(number) != number)
     if changed.is_empty() { continue }
 

@@ -2,7 +2,8 @@
 import io
 import system
 import ./collection { history_name, is_searched }
-import ./renames { is_temporary, slashes_in }
+import ./paths { slashes_in }
+import ./renames { is_temporary }
 
 // The real paths of the folders that have a history, and whose search would reach this one.
 pub fn collections_above(folder: Path) -> List<Text> {

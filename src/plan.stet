@@ -4,9 +4,10 @@ import ./corrections { Corrections }
 import ./folders { names_after }
 import ./names { FileName }
 import ./numbers { Number }
+import ./paths { sibling, split_path }
 import ./recovery { is_fresh, is_ordinary, is_underway }
 import ./refusal { refuse_if_any }
-import ./renames { Rename, is_hidden, sibling, split_path }
+import ./renames { Rename }
 import ./strays { strays_after }
 import ./survey { Listing, Move, blocked_goals, has_no_copies }
 

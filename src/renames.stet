@@ -2,6 +2,7 @@
 part proofs/renames
 
 import ./disk { can_be_made, inode_at }
+import ./paths { sibling, split_path }
 import ./survey { Listing }
 
 // Paths are relative to the collection. Nothing ever leaves its folder, and a path calls the
@@ -25,29 +26,8 @@ pub fn Rename.noun(self) -> Str {
   if @is_folder() { "folder" } else { "file" }
 }
 
-// The folder with its final slash, or "" at the top of the collection, and the name in it.
-pub fn split_path(path: Str) -> (Str, Str) {
-  name_start = if path.find_last('/') is some(slash) { slash + 1 } else { 0 }
-  (path[..name_start], path[name_start..])
-}
-
-pub fn slashes_in(path: Str) -> List<Int> {
-  var offsets = List<Int>()
-  for at, byte in path.bytes {
-    if byte == '/' { offsets.push(at) }
-  }
-
-  offsets
-}
-
+// What claims mean by hidden. It's kept apart from the code's `has_hidden_name`.
 pub spec fn is_hidden(path: Str) -> Bool { split_path(path).1.get(0) == '.' }
-
-// The path of this name, in the folder that has `path`.
-pub fn sibling(path: Str, name: Str) -> Text {
-  claim if not name.has('/') { split_path(result) == (split_path(path).0, name) }
-
-  "{split_path(path).0}{name}"
-}
 
 const temporary_prefix = ".renumber-"
 

@@ -2,7 +2,7 @@
 import ./corrections { Corrections }
 import ./folders { names_after }
 import ./names { FileName }
-import ./renames { slashes_in }
+import ./paths { slashes_in }
 import ./survey { Move }
 
 // Their paths after the job. `numbered` has the files and the folders, by their paths before it.

@@ -1,8 +1,9 @@
 // Finds a job's files by their inodes, to see what's left to do. The job keeps no count of its
 // progress, since a count can disagree with the disk after a crash.
 import system { FileKind, FileTime }
+import ./paths { split_path }
 import ./recovery { is_name_of, is_place_of, is_rest_of, is_underway }
-import ./renames { Identity, Rename, split_path }
+import ./renames { Identity, Rename }
 
 pub data Entry {
   kind: FileKind,
