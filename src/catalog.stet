@@ -3,12 +3,18 @@ import ./corrections { Change, Corrections }
 import ./numbers { Number }
 import ./refusal { refuse_if_any }
 
-// An object is known from its files, or from an earlier job that renumbered it.
-pub data Catalog {
-  with_files: Set<Number>,
-  recorded: Set<Number>,
-  // Those of `with_files` whose files are all folders.
-  with_only_folders: Set<Number> = Set(),
+// What an object has on disk under its own number.
+pub type Evidence = files | only_folders
+
+// An object is known from what's on disk, or from an earlier job that renumbered it.
+pub data Catalog { on_disk: Map<Number, Evidence>, recorded: Set<Number> }
+
+fn Catalog.numbers_on_disk(self) -> Set<Number> {
+  claim every number: Number { result.has(number) == @on_disk.has(number) }
+
+  var found = Set<Number>()
+  for number, _ in @on_disk { found.add(number) }
+  found
 }
 
 pub data Renumbering {
@@ -41,9 +47,9 @@ spec fn is_listed(former: Number, changes: [Change], corrections: Corrections) -
 
 pub fn Catalog.renumber(self, corrections: Corrections, allows_unknown: Bool) -> Renumbering {
   claim if succeeds {
-    every number in @with_files {
+    every number, evidence in @on_disk {
       corrections.successor(number) is not none
-        or (@with_only_folders.has(number) and is_accounted_for(number, corrections))
+        or (evidence is :only_folders and is_accounted_for(number, corrections))
     }
   }
 
@@ -52,9 +58,11 @@ pub fn Catalog.renumber(self, corrections: Corrections, allows_unknown: Bool) ->
   }
 
   // The changes, from which the table is written, are true and have each number whose files move.
-  claim if succeeds { are_changes_of(result.changes, @with_files, corrections) }
+  claim if succeeds {
+    are_changes_of(result.changes, @numbers_on_disk(), corrections)
+  }
 
-  known = @with_files.union(@recorded)
+  known = @numbers_on_disk().union(@recorded)
   var with_parents = copy known
   for number in known { with_parents.extend(number.ancestors()) }
 
@@ -69,29 +77,14 @@ pub fn Catalog.renumber(self, corrections: Corrections, allows_unknown: Bool) ->
     with_parents.add(former)
   }
 
+  // Those with nothing on disk come first, in the reasons and in the saved job.
+  crowded_out = known
+    .filter(number => corrections.successor(number) is none)
+    .keys()
+    .sorted_by(number => @on_disk.has(number))
   var dissolved = List<Number>()
-  without_files = @recorded.difference(@with_files)
-  for number in without_files {
-    invariant if reasons.is_empty() {
-      every done in without_files { _rest.has(done) or is_accounted_for(done, corrections) }
-    }
-
-    if corrections.successor(number) is not none { continue }
-    if corrections.origin(corrections.destination(number)).is_strictly_within(number) {
-      dissolved.push(number)
-    } else {
-      reasons.push(why_no_room(number, corrections))
-    }
-  }
-
-  for number in @with_files {
-    if corrections.successor(number) is not none { continue }
-
-    // Folders stay with the number, so they need a part that really gets it.
-    heir = corrections.origin(corrections.destination(number))
-    if @with_only_folders.has(number)
-        and heir.is_strictly_within(number)
-        and with_parents.has(heir) {
+  for number in crowded_out {
+    if @gives_way(number, corrections, with_parents) {
       dissolved.push(number)
     } else {
       reasons.push(why_no_room(number, corrections))
@@ -100,6 +93,17 @@ pub fn Catalog.renumber(self, corrections: Corrections, allows_unknown: Bool) ->
 
   refuse_if_any(reasons)
   Renumbering { changes: changes_of(with_parents, corrections), dissolved }
+}
+
+// Whether this set may end, so that one of its own parts can have its number.
+fn Catalog.gives_way(self, set: Number, corrections: Corrections, objects: Set<Number>) -> Bool {
+  heir = corrections.origin(corrections.destination(set))
+  heir.is_strictly_within(set) and match @on_disk.get(set) {
+    none => true
+    // Folders stay with the number, so they need a part that really gets it.
+    some(:only_folders) => objects.has(heir)
+    some(:files) => false
+  }
 }
 
 fn changes_of(formers: Set<Number>, corrections: Corrections) -> List<Change> {

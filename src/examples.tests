@@ -1,7 +1,7 @@
 // Short ways for tests to write their values.
 import system { FileTime }
 import time { Date }
-import ./catalog { Catalog }
+import ./catalog { Catalog, Evidence }
 import ./corrections { Change, Corrections }
 import ./history { History, Job }
 import ./lookup { Holder }
@@ -42,12 +42,16 @@ pub fn known(now: Str, departed: Str = "") -> Holder { :known(number(now), chang
 
 pub fn numbers_of(text: Str) -> Set<Number> { Set.of(text.words().map(word => number(word))) }
 
+pub fn catalog_of(with_files: Str, recorded: Set<Number> = Set()) -> Catalog {
+  on_disk = Map.of(numbers_of(with_files).keys(), held => (held, Evidence.files))
+  Catalog { on_disk, recorded }
+}
+
 pub fn january(day: Int) -> Date { Date.of(2020, 1, day) else panic("January has no day {day}") }
 
 // Adds a job to the history, for a collection whose files carry the numbers `with_files`.
 pub fn add_job(edit history: History, day: Int, with_files: Str, corrections: Str) {
   all = corrections_of(corrections)
-  known = Catalog { with_files: numbers_of(with_files), recorded: history.recorded_numbers() }
-  renumbering = known.renumber(all, true)
+  renumbering = catalog_of(with_files, history.recorded_numbers()).renumber(all, true)
   history.finished.push(Job { date: january(day), corrections: all, renumbering })
 }

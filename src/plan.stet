@@ -1,5 +1,5 @@
 // Derives all that a set of corrections does to a collection, before anything is renamed.
-import ./catalog { Catalog, Renumbering, are_changes_of }
+import ./catalog { Catalog, Evidence, Renumbering, are_changes_of }
 import ./corrections { Corrections }
 import ./folders { names_after }
 import ./names { FileName }
@@ -53,12 +53,7 @@ pub fn derive(
   }
 
   files = numbered_files(listing, with_folders)
-  var catalog = Catalog { with_files: subjects_of(files), recorded }
-  if with_folders {
-    catalog.with_only_folders =
-      catalog.with_files.difference(subjects_of(numbered_files(listing, false)))
-  }
-
+  catalog = Catalog { on_disk: evidence_of(files, listing), recorded }
   renumbering = catalog.renumber(corrections, allows_unknown)
   moves = moves_of(files, corrections, listing)
   refuse_if_any(indistinct_folders(moves))
@@ -154,6 +149,20 @@ pub fn subjects_of(files: Map<Text, FileName>) -> Set<Number> {
   var subjects = Set<Number>()
   for _, name in files { subjects.extend(name.subjects()) }
   subjects
+}
+
+// The same subjects, in the same order, with what each one has on disk.
+fn evidence_of(files: Map<Text, FileName>, listing: Listing) -> Map<Number, Evidence> {
+  var evidence = Map<Number, Evidence>()
+  for path, name in files {
+    is_file = listing[path].kind is not :folder
+    for subject in name.subjects() {
+      edit found = evidence.get_or_insert(subject, :only_folders)
+      if is_file { found = :files }
+    }
+  }
+
+  evidence
 }
 
 // The files that the corrections would rename, but that aren't among a finished job's.
