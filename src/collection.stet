@@ -4,13 +4,13 @@ import io
 import json
 import system { FileKind, FileTime, OpenFile, Stat }
 import unix { FileInfo }
-import ./folders { FolderNames }
+import ./folders { FolderNames, temporary_names }
 import ./history { History }
+import ./identity { Birth, Entry, JobFiles, Listing, Move, has_no_copies, mark_copies }
 import ./nesting
 import ./paths { folder_of, has_hidden_name, sibling, split_path }
 import ./refusal { Refusal }
 import ./renames { Rename }
-import ./survey { Birth, Entry, Listing, Move, has_no_copies }
 
 pub const history_name = ".renumber.json"
 pub const table_name = "former-numbers.csv"
@@ -35,22 +35,28 @@ pub fn Collection.open_to_edit(path: Path) -> Collection {
   Collection { path, folder, lock }
 }
 
-// A folder that can't be read is a failure, since its files would be left with old numbers. A
-// hidden one is only entered if its name is among `waiting`. Whatever has an inode of `births` is
-// marked as a copy, unless it has one of their times too. Any of them will do, since a Windows
-// share gives a renamed file the creation time of the one that last had its name.
-pub fn Collection.list(self, waiting: Set<Text> = Set(), births: [Birth] = []) -> Listing {
-  claim if succeeds and births.is_empty() { has_no_copies(result) }
+pub fn Collection.list(self) -> Listing {
+  claim if succeeds { has_no_copies(result) }
 
-  inodes = Set.of(births.map(birth => birth.inode))
-  times = Set.of(births.map(birth => birth.created))
-  entries = @folder.walk(enter: path => is_searched(path) or waiting.has(split_path(path).1))
+  @walk(is_searched)
+}
+
+// Also looks inside the job's folders that are at their temporary names, and marks the copies.
+pub fn Collection.list_during(self, job: JobFiles) -> Listing {
+  waiting = temporary_names(job.moves)
+  var listing = @walk(path => is_searched(path) or waiting.has(split_path(path).1))
+  mark_copies(edit listing, job.births, (path, kind) => @creation_time(path, kind))
+  listing
+}
+
+// A folder that can't be read is a failure, since its files would be left with old numbers.
+fn Collection.walk(self, is_entered: fn(Str) -> Bool) -> Listing {
+  claim if succeeds { has_no_copies(result) }
+
   var listing = Listing()
-  for entry in entries {
-    Stat { kind, size, modified, inode, .. } = entry.stat
-    is_copy = inodes.has(inode)
-      and not (@creation_time(entry.name, kind) is some(created) and times.has(created))
-    listing[entry.name] = Entry { kind, size, modified, inode, is_copy }
+  for found in @folder.walk(enter: is_entered) {
+    Stat { kind, size, modified, inode, .. } = found.stat
+    listing[found.name] = Entry { kind, size, modified, inode }
   }
 
   listing

@@ -4,8 +4,9 @@ import io
 import time { Date }
 import ./collection { Collection, table_name }
 import ./corrections { Corrections }
-import ./folders { locate, names_after, temporary_names }
+import ./folders { locate, names_after }
 import ./history { History, Job, OpenJob, latest_job_in_table }
+import ./identity { Listing, Move, has_no_copies }
 import ./jobs { Waivers }
 import ./lookup { Answer, Ending, Holder }
 import ./mentions
@@ -14,7 +15,7 @@ import ./periods { Period }
 import ./plan { Plan }
 import ./refusal { Refusal, refuse_if_any }
 import ./report
-import ./survey { Listing, has_no_copies, survey }
+import ./survey { survey }
 import ./turns { Turn }
 
 pub data JobOptions {
@@ -32,14 +33,12 @@ pub fn show_plan(folder: Path, corrections: Corrections, options: JobOptions, to
   collection = Collection.open_to_read(folder)
   history = collection.load_history()
   listing = checked_listing(collection, history)
-  open = prepare(collection, history, listing, corrections, options, today)
-  for warning in mentions.warnings(corrections, listing, open.moves) { report.warn(warning) }
-  for change in open.job.renumbering.changes {
-    report.print("number {change.former} -> {change.new}")
-  }
+  Proposal { job, moves } = prepare(collection, history, listing, corrections, options, today)
+  for warning in mentions.warnings(corrections, listing, moves) { report.warn(warning) }
+  for change in job.renumbering.changes { report.print("number {change.former} -> {change.new}") }
 
-  after = names_after(open.moves)
-  for move in open.moves.sorted_by(move => not move.rename.is_folder()) {
+  after = names_after(moves)
+  for move in moves.sorted_by(move => not move.rename.is_folder()) {
     report.print("{move.rename.noun()} {move.rename.from} -> {after.path_of(move.rename.to)}")
   }
 }
@@ -71,8 +70,9 @@ pub fn apply(folder: Path, corrections: Corrections, options: JobOptions, today:
     }
   }
 
-  var open = prepare(collection, history, listing, corrections, options, today)
-  open.births = collection.births_of(open.moves, listing)
+  Proposal { job, moves } = prepare(collection, history, listing, corrections, options, today)
+  births = collection.births_of(moves, listing)
+  open = OpenJob { job, moves, births }
   jobs.begin(collection, history.finished, open)
   report_finished(history.next_job_number(), open.job)
 }
@@ -109,7 +109,7 @@ pub fn show_status(folder: Path) {
   for index, job in history.finished { report.print("job {index + 1} of {job.date} is finished") }
   open = unfinished else return report.print("no job is unfinished")
 
-  located = locate(open.moves, collection.list(temporary_names(open.moves), open.births))
+  located = locate(open.moves, collection.list_during(open.files()))
   found = survey(open.moves, located.listing)
   renamed = open.moves.size - found.remaining.size - found.missing.size
   progress = "{renamed} of {open.moves.size.with_noun("file", "files")} renamed"
@@ -252,6 +252,9 @@ fn report_finished(job_number: Int, job: Job) {
   report.print("job {job_number} of {job.date} is finished: see {table_name}")
 }
 
+// A job that's allowed and planned, and hasn't begun.
+data Proposal { job: Job, moves: List<Move> }
+
 fn prepare(
   collection: Collection,
   history: History,
@@ -259,7 +262,7 @@ fn prepare(
   corrections: Corrections,
   options: JobOptions,
   today: Date,
-) -> OpenJob {
+) -> Proposal {
   proved require has_no_copies(listing)
 
   history.check_repeat(corrections, options.repeat)
@@ -280,14 +283,14 @@ fn prepare(
     report.warn(warning)
   }
 
-  OpenJob { job: Job { date, corrections, renumbering, with_folders }, moves }
+  Proposal { job: Job { date, corrections, renumbering, with_folders }, moves }
 }
 
 // Lists the files, or refuses if this history's finished jobs may not be all that has renamed them.
 fn checked_listing(collection: Collection, history: History) -> Listing {
   // What's returned is this collection's listing, and is the one that was searched for histories.
   claim if succeeds {
-    last Collection.list(listed, _, _) returned listing
+    last Collection.list(listed) returned listing
       and identical(listed, collection)
       and identical(listing, result)
       and last Collection.overlaps(searched, given) returned found

@@ -1,7 +1,7 @@
 // What a run of renames does to the files in a listing, if nothing else touches them. Only claims
 // use this.
+import ./identity { Listing }
 import ./renames { Rename }
-import ./survey { Listing }
 
 // The inode that has this name once the steps have been made.
 pub spec fn inode_at(listing: Listing, steps: [Rename], path: Str) -> Int? {

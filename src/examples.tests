@@ -4,10 +4,10 @@ import time { Date }
 import ./catalog { Catalog, Evidence }
 import ./corrections { Change, Corrections }
 import ./history { History, Job }
+import ./identity { Entry, Move }
 import ./lookup { Holder }
 import ./numbers { Number }
 import ./renames { Rename }
-import ./survey { Entry, Move }
 
 pub fn number(text: Str) -> Number { Number.read(text) else panic("{text} isn't a number") }
 

@@ -1,9 +1,9 @@
 // Follows a job's folders as they're renamed. A job's paths call each folder by the name that it
 // had before the job. Seen that way, renaming a folder changes one path, just as renaming a file
 // does, so the rest of the program can order and recover both alike.
+import ./identity { Listing, Move }
 import ./paths { slashes_in, split_path }
 import ./renames { Rename }
-import ./survey { Listing, Move }
 
 // The names that a job's folders have at some moment, by their paths before the job.
 pub data FolderNames { by_first_path: Map<Text, Text> = Map() }
@@ -50,7 +50,12 @@ pub fn FolderNames.path_of(self, path: Str) -> Text {
 
 // The hidden names under which the job's folders may be waiting.
 pub fn temporary_names(moves: [Move]) -> Set<Text> {
-  Set.of(moves.filter(move => move.rename.is_folder()).map(move => move.rename.temporary_name()))
+  var names = Set<Text>()
+  for move in moves {
+    if move.rename.is_folder() { names.add(move.rename.temporary_name()) }
+  }
+
+  names
 }
 
 // `listing` goes by the job's paths, and `names` leads from those to the ones on disk.

@@ -4,9 +4,9 @@ import json { Json }
 import time { Date }
 import ./catalog { Renumbering }
 import ./corrections { Change, Corrections }
+import ./identity { Birth, JobFiles, Move }
 import ./numbers { Number }
 import ./refusal { Refusal }
-import ./survey { Birth, Move }
 
 // Jobs are numbered from 1, by their position. The new numbers hold from `date` on.
 pub data Job {
@@ -38,8 +38,10 @@ pub fn Job.keeps_in(self, set: Number, former: Number) -> Bool {
   former.is_within(set) and new.is_within(set) and (former == set) == (new == set)
 }
 
-// `births` leaves out the files whose creation times couldn't be read.
+// A job that has begun. Those that were saved by earlier versions have no `births`.
 pub data OpenJob { job: Job, moves: List<Move>, births: List<Birth> = [] }
+
+pub fn OpenJob.files(self) -> JobFiles { JobFiles { moves: @moves, births: @births } }
 
 // All that's saved. Beginning, finishing and reversing a job each replace it in one step.
 pub data History { finished: List<Job> = [], open: OpenJob? = none }

@@ -3,8 +3,9 @@
 import cli
 import io
 import ./collection { Collection, history_name, table_name }
-import ./folders { FolderNames, locate, names_after, names_before, temporary_names }
+import ./folders { FolderNames, locate, names_after, names_before }
 import ./history { History, Job, OpenJob, latest_job_in_table, table_of_former_numbers }
+import ./identity { JobFiles, Listing, Move, is_at }
 import ./mentions
 import ./paths { has_hidden_name, split_path }
 import ./plan
@@ -12,7 +13,7 @@ import ./recovery { are_at_goals, is_underway }
 import ./refusal { Refusal, refuse_if_any }
 import ./renames { in_order }
 import ./report
-import ./survey { Birth, Listing, Move, Survey, is_at, survey }
+import ./survey { Survey, survey }
 
 // The job stopped, and may have renamed only some of its files.
 pub data Interrupted { reasons: List<Text> }
@@ -52,8 +53,10 @@ pub fn finish(collection: Collection, finished: List<Job>, open: OpenJob, waiver
   }
 
   claim before Collection.save_table(_, text) { keeps_the_table(text) }
-  claim before settle(_, moves, births, waived) {
-    identical(moves, open.moves) and identical(births, open.births) and waived == waivers
+  claim before settle(_, files, waived) {
+    identical(files.moves, open.moves)
+      and identical(files.births, open.births)
+      and waived == waivers
   }
 
   // The job joins the earlier ones, so a later run knows that its corrections were made.
@@ -64,7 +67,7 @@ pub fn finish(collection: Collection, finished: List<Job>, open: OpenJob, waiver
 
   as_interruption(() => {
     jobs = finished + [open.job]
-    listing = settle(collection, open.moves, open.births, waivers)
+    listing = settle(collection, open.files(), waivers)
     for path in plan.left_behind(open.job.corrections, open.moves, listing, open.job.with_folders) {
       report.warn("{path} arrived during the job and wasn't renamed, so check its number")
     }
@@ -81,9 +84,9 @@ pub fn finish(collection: Collection, finished: List<Job>, open: OpenJob, waiver
 
 pub fn reverse_job(collection: Collection, finished: List<Job>, open: OpenJob, waivers: Waivers) {
   claim before Collection.save_history(_, _) { settle returned _ }
-  claim before settle(_, moves, births, waived) {
-    identical(moves, open.moves.map(move => move.reversed()))
-      and identical(births, open.births)
+  claim before settle(_, files, waived) {
+    identical(files.moves, open.moves.map(move => move.reversed()))
+      and identical(files.births, open.births)
       and waived == waivers
   }
 
@@ -94,7 +97,8 @@ pub fn reverse_job(collection: Collection, finished: List<Job>, open: OpenJob, w
   }
 
   as_interruption(() => {
-    _ = settle(collection, open.moves.map(move => move.reversed()), open.births, waivers)
+    back = open.moves.map(move => move.reversed())
+    _ = settle(collection, JobFiles { ..open.files(), moves: back }, waivers)
 
     // The table is written just before a job is saved as finished, so it may have this job's rows.
     if collection.load_table() == table_of_former_numbers(finished + [open.job]).bytes {
@@ -144,34 +148,34 @@ pub fn lost_jobs(contents: [u8], job_count: Int) -> List<Text> {
 }
 
 // Takes each file to its goal from wherever it is, and returns what's in the collection then.
-fn settle(collection: Collection, moves: [Move], births: [Birth], waivers: Waivers) -> Listing {
+fn settle(collection: Collection, files: JobFiles, waivers: Waivers) -> Listing {
   claim if succeeds and not waivers.skip_missing {
-    every move in moves {
-      is_at(locate(moves, result).listing, move.rename.to, move.rename.identity())
+    every move in files.moves {
+      is_at(locate(files.moves, result).listing, move.rename.to, move.rename.identity())
     }
   }
 
   // The renames are the steps that recovery.stet is about, in their order.
   claim before Collection.rename(_, step, _) {
-    last Collection.list returned listing
-      and in_order(survey(moves, locate(moves, listing).listing).remaining)
+    last Collection.list_during returned listing
+      and in_order(survey(files.moves, locate(files.moves, listing).listing).remaining)
           .get(Collection.rename.calls.size)
         == step
   }
 
   // That listing was searched for copies of all the files whose creation times are known.
   claim before Collection.rename(_, _, _) {
-    last Collection.list(_, _, checked) returned _ and identical(checked, births)
+    last Collection.list_during(_, checked) returned _ and identical(checked.births, files.births)
   }
 
   // Unless the job renames a folder, its paths are those on disk.
   claim before Collection.rename(_, _, names) {
-    moves.any(move => move.rename.is_folder()) or names.by_first_path.is_empty()
+    files.moves.any(move => move.rename.is_folder()) or names.by_first_path.is_empty()
   }
 
   // Whatever the folder holds, a file only goes to its goal or its temporary name.
   claim before Collection.rename(_, step, _) {
-    any move in moves {
+    any move in files.moves {
       move.rename.inode == step.inode
         and (step.to == move.rename.to or step.to == move.rename.temporary_path())
     }
@@ -179,14 +183,14 @@ fn settle(collection: Collection, moves: [Move], births: [Birth], waivers: Waive
 
   // A job that's underway is only refused if its files aren't at their goals after those steps.
   claim if fails Refusal(_) {
-    last Collection.list returned listing
-      and (not is_underway(moves, locate(moves, listing).listing)
-        or (Collection.list.calls.size == 2
-          and not are_at_goals(moves, locate(moves, listing).listing)))
+    last Collection.list_during returned listing
+      and (not is_underway(files.moves, locate(files.moves, listing).listing)
+        or (Collection.list_during.calls.size == 2
+          and not are_at_goals(files.moves, locate(files.moves, listing).listing)))
   }
 
-  waiting = temporary_names(moves)
-  on_disk = collection.list(waiting, births)
+  moves = files.moves
+  on_disk = collection.list_during(files)
   at_start = locate(moves, on_disk)
   var names = copy at_start.names
 
@@ -205,7 +209,8 @@ fn settle(collection: Collection, moves: [Move], births: [Birth], waivers: Waive
   // On an overlay, a file's first rename gives it a new creation time. So those that were found
   // aren't doubted again.
   skipped = Set.of(before.missing.map(rename => rename.inode))
-  listing = collection.list(waiting, births.filter(birth => skipped.has(birth.inode)))
+  births = files.births.filter(birth => skipped.has(birth.inode))
+  listing = collection.list_during(JobFiles { moves, births })
   at_end = locate(moves, listing)
   after = survey(moves, at_end.listing)
   proof recovery.nothing_is_left_at_the_end(moves, at_end.listing, after.remaining)

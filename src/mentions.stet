@@ -2,10 +2,10 @@
 import unicode
 import ./corrections { Corrections }
 import ./folders { names_after }
+import ./identity { Listing, Move }
 import ./names
 import ./numbers { Number }
 import ./paths { has_hidden_name, split_path }
-import ./survey { Listing, Move }
 
 // One for each name with a later number that the corrections change, by its path after `remaining`.
 pub fn warnings(corrections: Corrections, listing: Listing, remaining: [Move]) -> List<Text> {

@@ -2,6 +2,7 @@
 import ./catalog { Catalog, Evidence, Renumbering, are_changes_of }
 import ./corrections { Corrections }
 import ./folders { names_after }
+import ./identity { Listing, Move, has_no_copies }
 import ./names { FileName }
 import ./numbers { Number }
 import ./paths { sibling, split_path }
@@ -9,7 +10,7 @@ import ./recovery { is_fresh, is_ordinary, is_underway }
 import ./refusal { refuse_if_any }
 import ./renames { Rename }
 import ./strays { strays_after }
-import ./survey { Listing, Move, blocked_goals, has_no_copies }
+import ./survey { blocked_goals }
 
 pub data Plan { renumbering: Renumbering, moves: List<Move> }
 

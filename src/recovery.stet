@@ -2,9 +2,10 @@
 // plan.derive), it stays so through each rename in either direction, and from any such state the
 // next run reaches the end. Only claims use this.
 import ./disk { a_file_stays, can_be_made, inode_at, is_renamed }
+import ./identity { Listing, Move, is_at }
 import ./paths { split_path }
 import ./renames { Rename, are_separate, in_order, is_hidden, is_ready }
-import ./survey { Listing, Move, is_at, is_goal, survey }
+import ./survey { is_goal, survey }
 
 // No two of the files are hard links to each other, or have the same old name or the same goal.
 // Each stays in its folder, and none of those names is a temporary one.

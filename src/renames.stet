@@ -2,8 +2,8 @@
 part proofs/renames
 
 import ./disk { can_be_made, inode_at }
+import ./identity { Identity, Listing }
 import ./paths { sibling, split_path }
-import ./survey { Listing }
 
 // Paths are relative to the collection. Nothing ever leaves its folder, and a path calls the
 // folders on its way by the names that they had before the job.
@@ -14,9 +14,6 @@ pub data Rename {
   // If it's a folder that's renamed, its path before the job, which its contents' paths start with.
   folder: Text? = none,
 }
-
-// A disk may give a deleted file's inode to a folder, or a deleted folder's to a file.
-pub data Identity { inode: Int, is_folder: Bool }
 
 pub fn Rename.identity(self) -> Identity { Identity { inode: @inode, is_folder: @is_folder() } }
 

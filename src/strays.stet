@@ -1,9 +1,9 @@
 // Finds what a job will leave in another object's folder, since nothing moves between folders.
 import ./corrections { Corrections }
 import ./folders { names_after }
+import ./identity { Move }
 import ./names { FileName }
 import ./paths { slashes_in }
-import ./survey { Move }
 
 // Their paths after the job. `numbered` has the files and the folders, by their paths before it.
 pub fn strays_after(

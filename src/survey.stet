@@ -1,39 +1,9 @@
-// Finds a job's files by their inodes, to see what's left to do. The job keeps no count of its
-// progress, since a count can disagree with the disk after a crash.
-import system { FileKind, FileTime }
+// Finds a job's files by the marks in identity.stet, to see what's left to do. The job keeps no
+// count of its progress, since a count can disagree with the disk after a crash.
+import ./identity { Identity, Listing, Move, is_at }
 import ./paths { split_path }
 import ./recovery { is_name_of, is_place_of, is_rest_of, is_underway }
-import ./renames { Identity, Rename }
-
-pub data Entry {
-  kind: FileKind,
-  size: Int,
-  modified: FileTime,
-  inode: Int,
-  is_copy: Bool = false,  // It has the inode of one of a job's files, but isn't that file.
-}
-
-// Everything in the collection, by its path.
-pub type Listing = Map<Text, Entry>
-
-pub spec fn has_no_copies(listing: Listing) -> Bool {
-  every _, entry in listing { not entry.is_copy }
-}
-
-// When one of a job's files or folders was created. A copy that's restored in its place may have
-// its inode, its size and the time of its last edit, but not this.
-pub data Birth { inode: Int, created: FileTime }
-
-// One file or folder of a job, as it was when the job began. A disk gives a deleted file's inode to
-// a new one, so the size and the time are kept to notice that. The device isn't kept, as its number
-// can change when the machine restarts.
-pub data Move { rename: Rename, size: Int, modified: FileTime }
-
-pub fn Move.reversed(self) -> Move {
-  claim result.rename.to == @rename.from and result.rename.inode == @rename.inode
-
-  Move { ..self, rename: Rename { ..@rename, from: @rename.to, to: @rename.from } }
-}
+import ./renames { Rename }
 
 pub data Survey {
   remaining: List<Rename> = [],
@@ -45,13 +15,6 @@ pub data Survey {
 
 pub spec fn Survey.is_clear(self) -> Bool {
   @missing.is_empty() and @edited.is_empty() and @blocked.is_empty() and @doubled.is_empty()
-}
-
-pub fn is_at(listing: Listing, path: Str, identity: Identity) -> Bool {
-  listing.get(path) is some(stat)
-    and stat.inode == identity.inode
-    and not stat.is_copy
-    and (stat.kind is :folder) == identity.is_folder
 }
 
 // Hard links in one folder are the same file, so any of them will do for any of its goals.
@@ -102,10 +65,7 @@ pub fn survey(moves: [Move], listing: Listing) -> Survey {
       found.remaining.push(Rename { ..move.rename, from: path })
     }
 
-    // A folder's size and time change with what's in it, even by the job's own renames.
-    if move.rename.is_folder() { continue }
-    stat = listing[path]
-    if stat.size != move.size or stat.modified != move.modified { found.edited.push(path) }
+    if move.is_edited(listing[path]) { found.edited.push(path) }
   }
 
   found.doubled = strays.values().flat_map(paths => paths)

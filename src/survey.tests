@@ -1,4 +1,6 @@
+import system { FileTime }
 import ./examples { file_with, folder_with, move_of }
+import ./identity { Entry }
 import ./renames { in_order }
 
 fn listing_of(files: [(Str, Int)]) -> Listing {
