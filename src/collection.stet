@@ -108,8 +108,8 @@ pub fn Collection.overlaps(self, listing: Listing) -> List<Text> {
   }
 
   claim if succeeds and result.is_empty() {
-    every path, stat in listing {
-      stat.kind is not :folder
+    every path, entry in listing {
+      entry.kind is not :folder
         or not is_searched(path)
         or Collection.has_history_in(_, path) returned false
     }
@@ -119,8 +119,8 @@ pub fn Collection.overlaps(self, listing: Listing) -> List<Text> {
     "{@folder.name} is inside {above}, a collection with its own history"
   })
 
-  for path, stat in listing {
-    if stat.kind is :folder and is_searched(path) and @has_history_in(path) {
+  for path, entry in listing {
+    if entry.kind is :folder and is_searched(path) and @has_history_in(path) {
       reasons.push("{@folder.name_of(path)} is a collection with its own history")
     }
   }
@@ -135,8 +135,8 @@ fn Collection.has_history_in(self, subfolder: Str) -> Bool {
 // What each symbolic link in the listing points to.
 pub fn Collection.link_targets(self, listing: Listing) -> Map<Text, Text> {
   var targets = Map<Text, Text>()
-  for path, stat in listing {
-    if stat.kind is :link {
+  for path, entry in listing {
+    if entry.kind is :link {
       targets[path] = system.decode_file_name(file_details.link_target_in(@folder, path))
     }
   }

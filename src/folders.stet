@@ -76,14 +76,14 @@ pub fn locate(moves: [Move], on_disk: Listing) -> Located {
   reserved = Set.of(first_paths.values())
   var listing = Listing(), names = FolderNames {}, job_paths = Map<Text, Text>()
   job_paths[""] = ""
-  for path_on_disk, stat in on_disk {
+  for path_on_disk, entry in on_disk {
     (folder_on_disk, name) = split_path(path_on_disk)
     folder = job_paths.get(folder_on_disk) else continue
     path = "{folder}{name}"
-    listing[path] = stat
-    if stat.kind is not :folder { continue }
+    listing[path] = entry
+    if entry.kind is not :folder { continue }
 
-    if not stat.is_copy and first_paths.get((path, stat.inode)) is some(first_path) {
+    if not entry.is_copy and first_paths.get((path, entry.inode)) is some(first_path) {
       names.by_first_path[first_path] = name
       job_paths["{path_on_disk}/"] = "{first_path}/"
     } else if not reserved.has(path) {

@@ -261,9 +261,9 @@ fn report_waived(moves: [Move], found: Survey, listing: Listing) {
 // By each hidden name, and whether it's a folder's.
 fn hidden_paths(listing: Listing) -> Map<(Text, Bool), List<Text>> {
   var paths = Map<(Text, Bool), List<Text>>()
-  for path, stat in listing {
+  for path, entry in listing {
     if has_hidden_name(path) {
-      paths.get_or_insert((split_path(path).1, stat.kind is :folder), []).push(path)
+      paths.get_or_insert((split_path(path).1, entry.kind is :folder), []).push(path)
     }
   }
 

@@ -87,8 +87,8 @@ pub fn warnings(
 ) -> List<Text> {
   renamed = Set.of(moves.map(move => move.rename.from))
   var lines = List<Text>()
-  for path, stat in listing {
-    if stat.kind is :folder and has_affected_name(path, corrections) and not renamed.has(path) {
+  for path, entry in listing {
+    if entry.kind is :folder and has_affected_name(path, corrections) and not renamed.has(path) {
       lines.push("{path} is a folder, and keeps its name")
     }
   }
@@ -128,16 +128,16 @@ spec fn is_numbered(listing: Listing, path: Str, name: FileName) -> Bool {
 pub fn numbered_files(listing: Listing, with_folders: Bool) -> Map<Text, FileName> {
   claim every path, name in result { is_numbered(listing, path, name) }
   claim with_folders or every path, _ in result { listing.get(path)?.kind is not some(:folder) }
-  claim every path, stat in listing {
-    if (with_folders or stat.kind is not :folder)
+  claim every path, entry in listing {
+    if (with_folders or entry.kind is not :folder)
         and names.parse(split_path(path).1) is some(name) {
       result.get(path) == name
     }
   }
 
   var files = Map<Text, FileName>()
-  for path, stat in listing {
-    if (with_folders or stat.kind is not :folder)
+  for path, entry in listing {
+    if (with_folders or entry.kind is not :folder)
         and names.parse(split_path(path).1) is some(name) {
       files[path] = name
     }
@@ -236,10 +236,10 @@ fn moves_of(files: Map<Text, FileName>, corrections: Corrections, listing: Listi
     }
 
     source_by_goal[goal] = path
-    stat = listing[path]
-    folder: Text? = if stat.kind is :folder { path } else { none }
-    rename = Rename { from: path, to: goal, inode: stat.inode, folder }
-    moves.push(Move { rename, size: stat.size, modified: stat.modified })
+    entry = listing[path]
+    folder: Text? = if entry.kind is :folder { path } else { none }
+    rename = Rename { from: path, to: goal, inode: entry.inode, folder }
+    moves.push(Move { rename, size: entry.size, modified: entry.modified })
   }
 
   for goal in blocked_goals(moves.map(move => move.rename), listing) {

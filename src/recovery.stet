@@ -30,8 +30,8 @@ pub spec fn is_name_of(move: Move, path: Str) -> Bool {
 pub spec fn is_place_of(move: Move, listing: Listing, path: Str) -> Bool {
   is_name_of(move, path)
     and is_at(listing, path, move.rename.identity())
-    and listing.get(path) is some(stat)
-    and (move.rename.is_folder() or (stat.size == move.size and stat.modified == move.modified))
+    and listing.get(path) is some(entry)
+    and (move.rename.is_folder() or (entry.size == move.size and entry.modified == move.modified))
 }
 
 // Each file has exactly one of its names, and nothing else has any of them.

@@ -46,18 +46,18 @@ pub fn survey(moves: [Move], listing: Listing) -> Survey {
     result.is_clear() and is_rest_of(result.remaining, moves, listing)
   }
 
-  var strays = find_strays(moves, listing), found = Survey {}
+  var stragglers = find_stragglers(moves, listing), found = Survey {}
   for at, move in moves {
-    invariant are_strays(strays, moves, listing)
+    invariant are_stragglers(stragglers, moves, listing)
     invariant if is_underway(moves, listing) {
       found.is_clear()
         and is_rest_of(found.remaining, moves[..at], listing)
-        and are_strays_of(strays, moves[at..], listing)
+        and are_stragglers_of(stragglers, moves[at..], listing)
     }
 
     var path = move.rename.to
     if not is_at(listing, path, move.rename.identity()) {
-      path = strays.get_or_insert(link_group(move.rename), []).pop() else {
+      path = stragglers.get_or_insert(link_group(move.rename), []).pop() else {
         found.missing.push(move.rename)
         continue
       }
@@ -68,13 +68,17 @@ pub fn survey(moves: [Move], listing: Listing) -> Survey {
     if move.is_edited(listing[path]) { found.edited.push(path) }
   }
 
-  found.doubled = strays.values().flat_map(paths => paths)
+  found.doubled = stragglers.values().flat_map(paths => paths)
   found.blocked = blocked_goals(found.remaining, listing)
   found
 }
 
-spec fn are_strays(strays: Map<LinkGroup, List<Text>>, moves: [Move], listing: Listing) -> Bool {
-  every group, paths in strays {
+spec fn are_stragglers(
+  stragglers: Map<LinkGroup, List<Text>>,
+  moves: [Move],
+  listing: Listing,
+) -> Bool {
+  every group, paths in stragglers {
     every path in paths {
       is_at(listing, path, group.1) and not is_goal(moves, path, group.1.inode)
     }
@@ -82,8 +86,12 @@ spec fn are_strays(strays: Map<LinkGroup, List<Text>>, moves: [Move], listing: L
 }
 
 // Whether these are the places of just those files that aren't at their goals.
-spec fn are_strays_of(strays: Map<LinkGroup, List<Text>>, moves: [Move], listing: Listing) -> Bool {
-  (every group, paths in strays {
+spec fn are_stragglers_of(
+  stragglers: Map<LinkGroup, List<Text>>,
+  moves: [Move],
+  listing: Listing,
+) -> Bool {
+  (every group, paths in stragglers {
     paths.is_empty()
       or (paths.size == 1 and any move in moves {
         link_group(move.rename) == group
@@ -93,35 +101,36 @@ spec fn are_strays_of(strays: Map<LinkGroup, List<Text>>, moves: [Move], listing
   })
     and every move in moves {
       is_place_of(move, listing, move.rename.to)
-        or (strays.get(link_group(move.rename)) is some(paths) and paths.size > 0)
+        or (stragglers.get(link_group(move.rename)) is some(paths) and paths.size > 0)
     }
 }
 
-spec fn is_stray_at(path: Str, rename: Rename, listing: Listing) -> Bool {
+spec fn is_straggler_at(path: Str, rename: Rename, listing: Listing) -> Bool {
   path != rename.to and is_at(listing, path, rename.identity())
 }
 
 spec fn has_found(
-  strays: Map<LinkGroup, List<Text>>,
+  stragglers: Map<LinkGroup, List<Text>>,
   seen: Set<Text>,
   moves: [Move],
   listing: Listing,
 ) -> Bool {
-  are_strays_of(strays, moves, listing) and every path in seen {
+  are_stragglers_of(stragglers, moves, listing) and every path in seen {
     any move in moves { is_at(listing, path, move.rename.identity()) }
   }
 }
 
-// The old and temporary names at which the job's files still are.
-fn find_strays(moves: [Move], listing: Listing) -> Map<LinkGroup, List<Text>> {
-  claim are_strays(result, moves, listing)
-  claim if is_underway(moves, listing) { are_strays_of(result, moves, listing) }
+// A straggler is a file that hasn't reached its goal. Returns the old and temporary names at which
+// they still are.
+fn find_stragglers(moves: [Move], listing: Listing) -> Map<LinkGroup, List<Text>> {
+  claim are_stragglers(result, moves, listing)
+  claim if is_underway(moves, listing) { are_stragglers_of(result, moves, listing) }
 
   goals = Set.of(moves.map(move => (move.rename.to, move.rename.inode)))
-  var strays = Map<LinkGroup, List<Text>>(), seen = Set<Text>()
+  var stragglers = Map<LinkGroup, List<Text>>(), seen = Set<Text>()
   for at, move in reverse moves {
-    invariant are_strays(strays, moves, listing)
-    invariant if is_underway(moves, listing) { has_found(strays, seen, moves[at..], listing) }
+    invariant are_stragglers(stragglers, moves, listing)
+    invariant if is_underway(moves, listing) { has_found(stragglers, seen, moves[at..], listing) }
 
     rename = move.rename
     names = [rename.from, rename.temporary_path()]
@@ -143,20 +152,20 @@ fn find_strays(moves: [Move], listing: Listing) -> Map<LinkGroup, List<Text>> {
     prove if is_underway(moves, listing) {
       names[0] != names[1]
         and (is_place_of(move, listing, rename.to)
-          or is_stray_at(names[0], rename, listing)
-          or is_stray_at(names[1], rename, listing))
+          or is_straggler_at(names[0], rename, listing)
+          or is_straggler_at(names[1], rename, listing))
         and not (is_at(listing, names[0], rename.identity())
           and is_at(listing, names[1], rename.identity()))
     }
 
     for tried, path in names {
-      invariant are_strays(strays, moves, listing)
+      invariant are_stragglers(stragglers, moves, listing)
       invariant if is_underway(moves, listing) {
-        if (tried > 0 and is_stray_at(names[0], rename, listing))
-            or (tried > 1 and is_stray_at(names[1], rename, listing)) {
-          has_found(strays, seen, moves[at..], listing)
+        if (tried > 0 and is_straggler_at(names[0], rename, listing))
+            or (tried > 1 and is_straggler_at(names[1], rename, listing)) {
+          has_found(stragglers, seen, moves[at..], listing)
         } else {
-          has_found(strays, seen, moves[at + 1..], listing)
+          has_found(stragglers, seen, moves[at + 1..], listing)
         }
       }
 
@@ -164,12 +173,12 @@ fn find_strays(moves: [Move], listing: Listing) -> Map<LinkGroup, List<Text>> {
           and not goals.has((path, rename.inode))
           and not seen.has(path) {
         seen.add(path)
-        strays.get_or_insert(link_group(rename), []).push(path)
+        stragglers.get_or_insert(link_group(rename), []).push(path)
       }
     }
   }
 
-  strays
+  stragglers
 }
 
 pub fn blocked_goals(renames: [Rename], listing: Listing) -> List<Text> {

@@ -47,9 +47,9 @@ test "a folder is known by its inode, whatever its size and time" {
 }
 
 test "a file and a folder are never taken for each other" {
-  (move, stat) = each((folder_move(), file_with(1)), (move_of("a", "b", 1), folder_with(1)))
+  (move, entry) = each((folder_move(), file_with(1)), (move_of("a", "b", 1), folder_with(1)))
   var listing = Listing()
-  listing[each("a", "b")] = stat
+  listing[each("a", "b")] = entry
   expect survey([move], listing) == Survey { missing: [move.rename] }
 }
 
