@@ -5,7 +5,8 @@ import time { Date }
 import ./collection { Collection, table_name }
 import ./corrections { Corrections }
 import ./folders { locate, names_after }
-import ./history { History, Job, OpenJob, latest_job_in_table }
+import ./former_numbers { latest_job_in_table, lost_jobs }
+import ./history { History, Job, OpenJob }
 import ./identity { Listing, Move, has_no_copies }
 import ./jobs { Waivers }
 import ./lookup { Answer, Ending, Holder }
@@ -85,7 +86,7 @@ pub fn finish(folder: Path, waivers: Waivers) {
 }
 
 fn finish_open(collection: Collection, history: History, open: OpenJob, waivers: Waivers) {
-  refuse_if_any(lost_jobs_of(collection, history))
+  refuse_if_any(lost_jobs(collection, history))
   jobs.finish(collection, history.finished, open, waivers)
   report_finished(history.next_job_number(), open.job)
 }
@@ -95,7 +96,7 @@ pub fn reverse_job(folder: Path, waivers: Waivers) {
   history = collection.load_history()
   open = unfinished_job(collection, history)
     else fail Refusal { reasons: ["no job is unfinished, so none was reversed"] }
-  refuse_if_any(lost_jobs_of(collection, history))
+  refuse_if_any(lost_jobs(collection, history))
   jobs.reverse_job(collection, history.finished, open, waivers)
   report.print("job {history.next_job_number()} of {open.job.date} is reversed")
 }
@@ -119,7 +120,7 @@ pub fn show_status(folder: Path) {
   }
 
   // The job is shown even if the table can't be read.
-  warnings: List<Text> = lost_jobs_of(collection, history) catch e { [e.unquoted()] }
+  warnings: List<Text> = lost_jobs(collection, history) catch e { [e.unquoted()] }
   for warning in warnings { report.warn(warning) }
 }
 
@@ -311,17 +312,13 @@ fn checked_listing(collection: Collection, history: History) -> Listing {
 
   listing = collection.list()
   var reasons = collection.overlaps(listing)
-  reasons.append(lost_jobs_of(collection, history))
+  reasons.append(lost_jobs(collection, history))
   if history.open is not none {
     reasons.push("job {history.next_job_number()} is unfinished: run finish or reverse first")
   }
 
   refuse_if_any(reasons)
   listing
-}
-
-fn lost_jobs_of(collection: Collection, history: History) -> List<Text> {
-  jobs.lost_jobs(collection.load_table(), history.job_count())
 }
 
 // The folder is checked only if there's none, so that no other collection holds up a recovery.

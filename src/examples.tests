@@ -55,3 +55,10 @@ pub fn add_job(edit history: History, day: Int, with_files: Str, corrections: St
   renumbering = catalog_of(with_files, history.recorded_numbers()).renumber(all, true)
   history.finished.push(Job { date: january(day), corrections: all, renumbering })
 }
+
+pub fn two_jobs() -> History {
+  var history = History {}
+  add_job(edit history, 5, "85.1a 85.1b 85.1c", "85.1>85.2 85.1c>85.1c")
+  add_job(edit history, 9, "85.2a 85.2b 85.1c", "85.2a>85.3 85.2b>85.2")
+  history
+}

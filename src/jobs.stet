@@ -2,9 +2,10 @@
 // its files have been seen at their goals.
 import cli
 import io
-import ./collection { Collection, history_name, table_name }
+import ./collection { Collection }
 import ./folders { FolderNames, locate, names_after, names_before }
-import ./history { History, Job, OpenJob, latest_job_in_table, table_of_former_numbers }
+import ./former_numbers { checked_table, keeps_the_table, take_back_rows }
+import ./history { History, Job, OpenJob }
 import ./identity { JobFiles, Listing, Move, is_at }
 import ./mentions
 import ./paths { has_hidden_name, split_path }
@@ -25,11 +26,6 @@ pub data Waivers {
 }
 
 pub Waivers is cli.Cli
-
-// Whether the table that was last read is the start of this one.
-spec fn keeps_the_table(text: Str) -> Bool {
-  last Collection.load_table returned present and text.bytes.starts_with(present)
-}
 
 pub fn begin(collection: Collection, take finished: List<Job>, open: OpenJob) {
   // Nothing is renamed until the job has been saved.
@@ -99,12 +95,7 @@ pub fn reverse_job(collection: Collection, finished: List<Job>, open: OpenJob, w
   as_interruption(() => {
     back = open.moves.map(move => move.reversed())
     _ = settle(collection, JobFiles { ..open.files(), moves: back }, waivers)
-
-    // The table is written just before a job is saved as finished, so it may have this job's rows.
-    if collection.load_table() == table_of_former_numbers(finished + [open.job]).bytes {
-      collection.save_table(table_of_former_numbers(finished))
-    }
-
+    take_back_rows(collection, finished, open.job)
     collection.save_history(History { finished })
   })
 }
@@ -118,33 +109,6 @@ fn as_interruption(work: fn() fails Refusal | io.Error) {
 
     fail Interrupted { reasons }
   }
-}
-
-// Returns the table for these jobs, if writing it would lose nothing that's in the present one.
-fn checked_table(collection: Collection, jobs: [Job]) -> Text {
-  claim if succeeds { keeps_the_table(result) }
-
-  text = table_of_former_numbers(jobs)
-  present = collection.load_table()
-  if text.bytes.starts_with(present) { return text }
-  refuse_if_any(lost_jobs(present, jobs.size))
-  fail Refusal {
-    reasons: [
-      "{table_name} doesn't match {history_name}",
-      "if the table was edited, move it aside, and it will be written again",
-    ],
-  }
-}
-
-// Says so if the table shows that a history of this many jobs is missing or is an older copy. The
-// table may then be the only record left.
-pub fn lost_jobs(contents: [u8], job_count: Int) -> List<Text> {
-  latest = latest_job_in_table(contents) else return []
-  if latest <= job_count { return [] }
-  [
-    "{table_name} has a row for job {latest}, which {history_name} doesn't have",
-    "restore {history_name} from the original folder or from the latest backup",
-  ]
 }
 
 // Takes each file to its goal from wherever it is, and returns what's in the collection then.

@@ -7,7 +7,8 @@ import zone
 import ./collection { Collection, history_name, table_name }
 import ./commands { JobOptions }
 import ./corrections { Corrections }
-import ./history { Job, OpenJob, is_allowed, latest_job_in_table }
+import ./former_numbers { latest_job_in_table }
+import ./history { Job, OpenJob, is_allowed }
 import ./jobs { Interrupted, Waivers }
 import ./numbers { Number }
 import ./periods { Period }
