@@ -10,7 +10,6 @@ import ./history { History, Job, OpenJob }
 import ./identity { Listing, Move, has_no_copies }
 import ./jobs { Waivers }
 import ./lookup { Answer, Ending, Holder }
-import ./mentions
 import ./numbers { Number }
 import ./periods { Period }
 import ./plan { Plan }
@@ -18,6 +17,7 @@ import ./refusal { Refusal, refuse_if_any }
 import ./report
 import ./survey { survey }
 import ./turns { Turn }
+import ./warnings
 
 pub data JobOptions {
   date: Date?,          // the day from which the new numbers hold, if that's before today
@@ -34,8 +34,8 @@ pub fn show_plan(folder: Path, corrections: Corrections, options: JobOptions, to
   collection = Collection.open_to_read(folder)
   history = collection.load_history()
   listing = checked_listing(collection, history)
-  Proposal { job, moves } = prepare(collection, history, listing, corrections, options, today)
-  for warning in mentions.warnings(corrections, listing, moves) { report.warn(warning) }
+  Proposal { job, moves } = prepare(history, listing, corrections, options, today)
+  warnings.for_plan(job, moves, listing, collection.link_targets(listing))
   for change in job.renumbering.changes { report.print("number {change.former} -> {change.new}") }
 
   after = names_after(moves)
@@ -71,7 +71,8 @@ pub fn apply(folder: Path, corrections: Corrections, options: JobOptions, today:
     }
   }
 
-  Proposal { job, moves } = prepare(collection, history, listing, corrections, options, today)
+  Proposal { job, moves } = prepare(history, listing, corrections, options, today)
+  warnings.before_job(job, moves, listing, collection.link_targets(listing))
   births = collection.births_of(moves, listing)
   open = OpenJob { job, moves, births }
   jobs.begin(collection, history.finished, open)
@@ -120,8 +121,8 @@ pub fn show_status(folder: Path) {
   }
 
   // The job is shown even if the table can't be read.
-  warnings: List<Text> = lost_jobs(collection, history) catch e { [e.unquoted()] }
-  for warning in warnings { report.warn(warning) }
+  advice: List<Text> = lost_jobs(collection, history) catch e { [e.unquoted()] }
+  for line in advice { report.warn(line) }
 }
 
 // Standard output has only the present number. Anything that qualifies it goes to standard error.
@@ -257,7 +258,6 @@ fn report_finished(job_number: Int, job: Job) {
 data Proposal { job: Job, moves: List<Move> }
 
 fn prepare(
-  collection: Collection,
   history: History,
   listing: Listing,
   corrections: Corrections,
@@ -279,11 +279,6 @@ fn prepare(
     options.without_files,
     with_folders,
   )
-  link_targets = collection.link_targets(listing)
-  for warning in plan.warnings(corrections, moves, listing, link_targets, with_folders) {
-    report.warn(warning)
-  }
-
   Proposal { job: Job { date, corrections, renumbering, with_folders }, moves }
 }
 

@@ -4,7 +4,7 @@ import time { Date }
 import ./catalog { Catalog, Evidence }
 import ./corrections { Change, Corrections }
 import ./history { History, Job }
-import ./identity { Entry, Move }
+import ./identity { Entry, Listing, Move }
 import ./lookup { Holder }
 import ./numbers { Number }
 import ./renames { Rename }
@@ -30,6 +30,21 @@ pub fn file_with(inode: Int) -> Entry {
 }
 
 pub fn folder_with(inode: Int) -> Entry { Entry { ..file_with(inode), kind: :folder } }
+
+// A path that ends in a slash is a folder's.
+pub fn listing_of(paths: Str) -> Listing {
+  var listing = Listing()
+  for path in paths.words() {
+    inode = listing.size
+    listing[path.trim_suffix("/")] = if path.ends_with("/") {
+      folder_with(inode)
+    } else {
+      file_with(inode)
+    }
+  }
+
+  listing
+}
 
 // The move of an unedited `file_with(inode)`, or of a folder.
 pub fn move_of(from: Str, to: Str, inode: Int, is_folder: Bool = false) -> Move {

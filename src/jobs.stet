@@ -7,14 +7,11 @@ import ./folders { FolderNames, locate, names_after, names_before }
 import ./former_numbers { checked_table, keeps_the_table, take_back_rows }
 import ./history { History, Job, OpenJob }
 import ./identity { JobFiles, Listing, Move, is_at }
-import ./mentions
-import ./paths { has_hidden_name, split_path }
-import ./plan
 import ./recovery { are_at_goals, is_underway }
 import ./refusal { Refusal, refuse_if_any }
 import ./renames { in_order }
-import ./report
 import ./survey { Survey, survey }
+import ./warnings
 
 // The job stopped, and may have renamed only some of its files.
 pub data Interrupted { reasons: List<Text> }
@@ -64,15 +61,7 @@ pub fn finish(collection: Collection, finished: List<Job>, open: OpenJob, waiver
   as_interruption(() => {
     jobs = finished + [open.job]
     listing = settle(collection, open.files(), waivers)
-    for path in plan.left_behind(open.job.corrections, open.moves, listing, open.job.with_folders) {
-      report.warn("{path} arrived during the job and wasn't renamed, so check its number")
-    }
-
-    // This waits until the end, so that a run that resumes the job warns too, even of new arrivals.
-    for warning in mentions.warnings(open.job.corrections, listing, []) {
-      report.warn_or_fail(warning)
-    }
-
+    warnings.after_job(open.job, open.moves, listing)
     collection.save_table(checked_table(collection, jobs))
     collection.save_history(History { finished: jobs })
   })
@@ -184,54 +173,8 @@ fn settle(collection: Collection, files: JobFiles, waivers: Waivers) -> Listing 
       rename => "{at_end.names.path_of(rename.from)} was moved by another program"
     )
   )
-  report_waived(moves, after, listing)
+  warnings.after_waivers(moves, after, listing)
   listing
-}
-
-// A file that was skipped may still be at its temporary name, even in another folder. So may one
-// that seems edited, if another file has been given its inode and no creation time shows that. A
-// folder shows no edits, so that may have happened to any of them.
-fn report_waived(moves: [Move], found: Survey, listing: Listing) {
-  hidden = hidden_paths(listing)
-  after = names_after(moves)
-  for rename in found.missing {
-    noun = rename.noun()
-    report.warn("skipped the {noun} that should be {after.path_of(rename.to)}")
-    for path in hidden.get((rename.temporary_name(), rename.is_folder())) else [] {
-      is_same = is_at(listing, path, rename.identity())
-      guess: Text = if is_same { "is probably that {noun}" } else { "may be a copy of it" }
-      report.warn("the hidden {noun} {path} {guess}")
-    }
-  }
-
-  edited = Set.of(found.edited)
-  skipped = Set.of(found.missing.map(rename => rename.to))
-  for move in moves {
-    rename = move.rename
-    is_doubtful = if rename.is_folder() {
-      not skipped.has(rename.to)
-    } else {
-      edited.has(rename.to)
-    }
-
-    if not is_doubtful { continue }
-    goal = after.path_of(rename.to)
-    for path in hidden.get((rename.temporary_name(), rename.is_folder())) else [] {
-      report.warn("the hidden {rename.noun()} {path} may be the one that should be {goal}")
-    }
-  }
-}
-
-// By each hidden name, and whether it's a folder's.
-fn hidden_paths(listing: Listing) -> Map<(Text, Bool), List<Text>> {
-  var paths = Map<(Text, Bool), List<Text>>()
-  for path, entry in listing {
-    if has_hidden_name(path) {
-      paths.get_or_insert((split_path(path).1, entry.kind is :folder), []).push(path)
-    }
-  }
-
-  paths
 }
 
 // `names` are those that the job's folders have now.

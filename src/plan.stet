@@ -1,7 +1,6 @@
 // Derives all that a set of corrections does to a collection, before anything is renamed.
 import ./catalog { Catalog, Evidence, Renumbering, are_changes_of }
 import ./corrections { Corrections }
-import ./folders { names_after }
 import ./identity { Listing, Move, has_no_copies }
 import ./names { FileName }
 import ./numbers { Number }
@@ -9,7 +8,6 @@ import ./paths { sibling, split_path }
 import ./recovery { is_fresh, is_ordinary, is_underway }
 import ./refusal { refuse_if_any }
 import ./renames { Rename }
-import ./strays { strays_after }
 import ./survey { blocked_goals }
 
 pub data Plan { renumbering: Renumbering, moves: List<Move> }
@@ -77,49 +75,6 @@ fn indistinct_folders(moves: [Move]) -> List<Text> {
   reasons
 }
 
-// What will still have a former number in it after the job, or will be in the wrong folder.
-pub fn warnings(
-  corrections: Corrections,
-  moves: [Move],
-  listing: Listing,
-  link_targets: Map<Text, Text>,
-  with_folders: Bool,
-) -> List<Text> {
-  renamed = Set.of(moves.map(move => move.rename.from))
-  var lines = List<Text>()
-  for path, entry in listing {
-    if entry.kind is :folder and has_affected_name(path, corrections) and not renamed.has(path) {
-      lines.push("{path} is a folder, and keeps its name")
-    }
-  }
-
-  if with_folders {
-    for path in strays_after(moves, numbered_files(listing, true), corrections) {
-      lines.push("{path} will be a stray, in another object's folder")
-    }
-  }
-
-  for path, target in link_targets {
-    if has_affected_name(target, corrections)
-        or (with_folders and passes_through_change(target, corrections)) {
-      lines.push("{path} is a symbolic link, and will still point to {target}")
-    }
-  }
-
-  lines
-}
-
-fn has_affected_name(path: Str, corrections: Corrections) -> Bool {
-  names.parse(split_path(path).1) is some(name) and is_affected(name, corrections)
-}
-
-// It goes by how the target is written, wherever that leads.
-fn passes_through_change(target: Str, corrections: Corrections) -> Bool {
-  split_path(target).0.split('/').any(folder => {
-    names.parse(folder) is some(name) and changes_name(folder, name, corrections)
-  })
-}
-
 spec fn is_numbered(listing: Listing, path: Str, name: FileName) -> Bool {
   listing.has(path) and not name.suffix.has('/')
 }
@@ -166,30 +121,7 @@ fn evidence_of(files: Map<Text, FileName>, listing: Listing) -> Map<Number, Evid
   evidence
 }
 
-// The files that the corrections would rename, but that aren't among a finished job's.
-pub fn left_behind(
-  corrections: Corrections,
-  moves: [Move],
-  listing: Listing,
-  with_folders: Bool,
-) -> List<Text> {
-  after = names_after(moves)
-  goals = Set.of(moves.map(move => after.path_of(move.rename.to)))
-  numbered_files(listing, with_folders).filter_map((path, name) => {
-    if not goals.has(path) and changes_name(split_path(path).1, name, corrections) {
-      path
-    } else {
-      none
-    }
-  })
-}
-
-// A name that can't be corrected counts, since it will be wrong.
-fn changes_name(text: Str, name: FileName, corrections: Corrections) -> Bool {
-  is_affected(name, corrections) and ((name.corrected(corrections) != text) catch _ { true })
-}
-
-fn is_affected(name: FileName, corrections: Corrections) -> Bool {
+pub fn is_affected(name: FileName, corrections: Corrections) -> Bool {
   name.subjects().any(subject => corrections.destination(subject) != subject)
 }
 
