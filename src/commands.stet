@@ -8,7 +8,7 @@ import ./folders { locate, names_after }
 import ./former_numbers { latest_job_in_table, lost_jobs }
 import ./history { History, Job, OpenJob }
 import ./identity { Listing, Move, has_no_copies }
-import ./jobs { Waivers }
+import ./jobs
 import ./lookup { Answer, Ending, Holder }
 import ./numbers { Number }
 import ./periods { Period }
@@ -16,6 +16,7 @@ import ./plan { Plan }
 import ./refusal { Refusal, refuse_if_any }
 import ./report
 import ./survey { survey }
+import ./troubles { Waivers }
 import ./turns { Turn }
 import ./warnings
 
@@ -116,7 +117,7 @@ pub fn show_status(folder: Path) {
   renamed = open.moves.size - found.remaining.size - found.missing.size
   progress = "{renamed} of {open.moves.size.with_noun("file", "files")} renamed"
   report.print("job {history.next_job_number()} of {open.job.date} is unfinished, with {progress}")
-  for trouble in jobs.troubles(open.moves, found, located.names, Waivers {}) {
+  for trouble in troubles.describe(open.moves, found, located.names, Waivers {}) {
     report.print(trouble)
   }
 

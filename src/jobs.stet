@@ -1,28 +1,20 @@
 // Carries a job out on disk. It's saved as open before its first rename, and as finished only once
 // its files have been seen at their goals.
-import cli
 import io
 import ./collection { Collection }
-import ./folders { FolderNames, locate, names_after, names_before }
+import ./folders { locate }
 import ./former_numbers { checked_table, keeps_the_table, take_back_rows }
 import ./history { History, Job, OpenJob }
 import ./identity { JobFiles, Listing, Move, is_at }
 import ./recovery { are_at_goals, is_underway }
 import ./refusal { Refusal, refuse_if_any }
 import ./renames { in_order }
-import ./survey { Survey, survey }
+import ./survey { survey }
+import ./troubles { Waivers }
 import ./warnings
 
 // The job stopped, and may have renamed only some of its files.
 pub data Interrupted { reasons: List<Text> }
-
-// Ways past what other people did to the files while the job was open.
-pub data Waivers {
-  accept_edited: Bool = false,  // go by the inode, though a file's size or time has changed
-  skip_missing: Bool = false,   // go on without the files that can't be found
-}
-
-pub Waivers is cli.Cli
 
 pub fn begin(collection: Collection, take finished: List<Job>, open: OpenJob) {
   // Nothing is renamed until the job has been saved.
@@ -151,7 +143,7 @@ fn settle(collection: Collection, files: JobFiles, waivers: Waivers) -> Listing 
   collection.sync_folders_of(moves.map(move => names.path_of(move.rename.to)), on_disk)
 
   before = survey(moves, at_start.listing)
-  refuse_if_any(troubles(moves, before, names, waivers))
+  refuse_if_any(troubles.describe(moves, before, names, waivers))
   for step in in_order(before.remaining) {
     invariant if at_start.names.by_first_path.is_empty() { names.by_first_path.is_empty() }
 
@@ -167,7 +159,7 @@ fn settle(collection: Collection, files: JobFiles, waivers: Waivers) -> Listing 
   at_end = locate(moves, listing)
   after = survey(moves, at_end.listing)
   proof recovery.nothing_is_left_at_the_end(moves, at_end.listing, after.remaining)
-  refuse_if_any(troubles(moves, after, at_end.names, waivers))
+  refuse_if_any(troubles.describe(moves, after, at_end.names, waivers))
   refuse_if_any(
     after.remaining.map(
       rename => "{at_end.names.path_of(rename.from)} was moved by another program"
@@ -175,38 +167,4 @@ fn settle(collection: Collection, files: JobFiles, waivers: Waivers) -> Listing 
   )
   warnings.after_waivers(moves, after, listing)
   listing
-}
-
-// `names` are those that the job's folders have now.
-pub fn troubles(moves: [Move], found: Survey, names: FolderNames, waivers: Waivers) -> List<Text> {
-  var reasons = List<Text>()
-  if not waivers.skip_missing {
-    before = names_before(moves)
-    after = names_after(moves)
-    for rename in found.missing {
-      journey = "from {before.path_of(rename.from)} to {after.path_of(rename.to)}"
-      file = "the {rename.noun()} that goes {journey} (inode {rename.inode})"
-      reasons.push("{file} is missing: put it back, or pass --skip-missing")
-    }
-  }
-
-  if not waivers.accept_edited {
-    for path in found.edited {
-      reasons.push(
-        "{names.path_of(path)} was edited or replaced: if it's the same file, pass --accept-edited"
-      )
-    }
-  }
-
-  for path in found.blocked {
-    reasons.push("{names.path_of(path)} is in the way: move it aside")
-  }
-
-  for path in found.doubled {
-    reasons.push(
-      "{names.path_of(path)} is a spare hard link to one of the job's files: move it aside"
-    )
-  }
-
-  reasons
 }

@@ -9,13 +9,14 @@ import ./commands { JobOptions }
 import ./corrections { Corrections }
 import ./former_numbers { latest_job_in_table }
 import ./history { Job, OpenJob, is_allowed }
-import ./jobs { Interrupted, Waivers }
+import ./jobs { Interrupted }
 import ./numbers { Number }
 import ./periods { Period }
 import ./plan
 import ./refusal { Refusal }
 import ./report
 import ./sheet
+import ./troubles { Waivers }
 
 // Nothing is ever removed. The only rename is the kind that fails if its new name is taken, and the
 // only files that are written are the program's own two.
