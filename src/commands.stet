@@ -2,6 +2,7 @@
 import cli
 import io
 import time { Date }
+import ./answers { report_holders }
 import ./collection { Collection, table_name }
 import ./corrections { Corrections }
 import ./folders { locate, names_after }
@@ -9,7 +10,6 @@ import ./former_numbers { latest_job_in_table, lost_jobs }
 import ./history { History, Job, OpenJob }
 import ./identity { Listing, Move, has_no_copies }
 import ./jobs
-import ./lookup { Answer, Ending, Holder }
 import ./numbers { Number }
 import ./periods { Period }
 import ./plan { Plan }
@@ -126,7 +126,6 @@ pub fn show_status(folder: Path) {
   for line in advice { report.warn(line) }
 }
 
-// Standard output has only the present number. Anything that qualifies it goes to standard error.
 pub fn look_up(folder: Path, number: Number, period: Period, today: Date) {
   claim io.Folder.rename_new never called and io.Folder.save never called
 
@@ -174,81 +173,10 @@ pub fn look_up(folder: Path, number: Number, period: Period, today: Date) {
   present = history.present(plan.subjects_of(files))
 
   found = turns.find(history.finished, present, number, period, today)
-  for turn in found.turns {
-    if turn.answer is not :held(:unrecorded(_), _) { continue }
-    refuse_if_any(lookup.other_spellings(history.finished, present, number, turn.day).map(other => {
-      "nothing shows that {number} existed, but {other} differs from it only in spelling"
-    }))
-  }
-
-  if found.turns is [Turn { answer: :held(holder, _), .. }] {
-    return report_holders(number, period, holder, found.others)
-  }
-
-  var reasons = found.turns.flat_map(turn => describe(turn.answer, number, period))
-  reasons.append(found.others.map(other => note_on(other, number, period)))
-  if found.turns.size > 1 {
-    reasons.insert(0, "{number} may mean more than one object in {period}: give a more exact date")
-    for index, job in history.finished {
-      if period.has(job.date) and turns.affects(job, number) {
-        reasons.push("job {index + 1} of {job.date} affected {number}")
-      }
-    }
-  }
-
-  fail Refusal { reasons }
-}
-
-// What a lookup that refuses says of each answer that it found.
-fn describe(answer: Answer, number: Number, period: Period) -> List<Text> {
-  when = period.with_preposition()
-  match answer {
-    :held(:unrecorded(now), _) => [note_on_unrecorded(now, number, period)]
-    :held(holder, _) => ["for a time, it belonged to what is now {numbers_now(holder)}"]
-    :unknown => ["no object is known to have had {number} {when}"]
-    :vacant(job) => ["no object had {number} {when}: job {job} had left it vacant"]
-    :reissued(job, holder) => [
-      "job {job} left {number} vacant, and nothing records whether it was in use again by {period}",
-      "the object that took it is now {numbers_now(holder)}",
-    ]
-    :ended(Ending { job, date, former, last }) => [
-      "{former} was {last} when job {job} of {date} gave that number to one of its parts",
-      "look up {last} on that date for the parts that it had",
-    ]
-  }
-}
-
-fn report_holders(number: Number, period: Period, holder: Holder, others: [Holder]) {
-  claim if holder is :known(_, _) | :unrecorded(_) { report.print.calls.size == 1 }
-  claim before report.print(line) {
-    if holder is :known(now, _) | :unrecorded(now) { line == now.text() }
-  }
-
-  for now in holder.present_numbers() { report.print(now.text()) }
-  match holder {
-    :known(_, departed) | :split(departed) => for part in departed {
-      report.warn("its part {part.former} is now {part.new}")
-    }
-    :unrecorded(_) => report.warn("nothing shows that {number} existed, so this follows its parent")
-  }
-
-  for other in others { report.warn(note_on(other, number, period)) }
-}
-
-fn note_on(other: Holder, number: Number, period: Period) -> Text {
-  match (period, other) {
-    (:day(_), _) => "earlier that day, {number} belonged to what is now {numbers_now(other)}"
-    (_, :unrecorded(now)) => note_on_unrecorded(now, number, period)
-    else => "for part of a day in {period}, {number} belonged to what is now {numbers_now(other)}"
-  }
-}
-
-fn note_on_unrecorded(now: Number, number: Number, period: Period) -> Text {
-  "if a part that nothing records had {number} in {period}, it followed its parent to {now}"
-}
-
-fn numbers_now(holder: Holder) -> Text {
-  holder.present_numbers().map(now => now.text()).join(" and ")
+  answers.check_spelling(found, history.finished, present, number)
+  [Turn { answer: :held(holder, _), .. }] =
+    found.turns else fail answers.refusal(found, history.finished, number, period)
+  report_holders(number, period, holder, found.others)
 }
 
 fn report_finished(job_number: Int, job: Job) {

@@ -4,6 +4,7 @@ import io
 import system
 import time { Date }
 import zone
+import ./answers
 import ./collection { Collection, history_name, table_name }
 import ./commands { JobOptions }
 import ./corrections { Corrections }
@@ -91,7 +92,7 @@ fn run(command: Command) {
   }
 
   claim before jobs.begin(_, _, _) { commands.checked_listing returned _ }
-  claim before commands.report_holders(_, _, _, _) { commands.checked_listing returned _ }
+  claim before answers.report_holders(_, _, _, _) { commands.checked_listing returned _ }
 
   // Not even a recovery changes anything by a history that's older than the table.
   claim before Collection.rename(_, _, _) { has_every_job() }
