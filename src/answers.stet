@@ -1,8 +1,9 @@
 // Puts what a lookup has found into words, as an answer or as a refusal.
-import ./history { Job, Present }
+import ./history { Job }
 import ./lookup { Answer, Ending, Holder }
 import ./numbers { Number }
 import ./periods { Period }
+import ./presence { Present }
 import ./refusal { Refusal, refuse_if_any }
 import ./report
 import ./timeline { is_in_order }

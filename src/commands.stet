@@ -13,6 +13,7 @@ import ./jobs
 import ./numbers { Number }
 import ./periods { Period }
 import ./plan { Plan }
+import ./presence
 import ./refusal { Refusal, refuse_if_any }
 import ./report
 import ./survey { survey }
@@ -142,8 +143,10 @@ pub fn look_up(folder: Path, number: Number, period: Period, today: Date) {
   claim before turns.find(_, known, _, _, _) {
     last Collection.load_history returned loaded
       and last checked_listing returned listing
-      and known
-        == loaded.present(plan.subjects_of(plan.numbered_files(listing, loaded.counts_folders())))
+      and known == presence.today(
+        loaded.finished,
+        plan.subjects_of(plan.numbered_files(listing, loaded.counts_folders())),
+      )
   }
 
   // Nothing is printed unless the period has just one answer.
@@ -170,7 +173,7 @@ pub fn look_up(folder: Path, number: Number, period: Period, today: Date) {
   listing = checked_listing(collection, history)
   refuse_if_future(period, today)
   files = plan.numbered_files(listing, history.counts_folders())
-  present = history.present(plan.subjects_of(files))
+  present = presence.today(history.finished, plan.subjects_of(files))
 
   found = turns.find(history.finished, present, number, period, today)
   answers.check_spelling(found, history.finished, present, number)

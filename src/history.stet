@@ -5,6 +5,7 @@ import ./catalog { Renumbering }
 import ./corrections { Change, Corrections }
 import ./identity { Birth, JobFiles, Move }
 import ./numbers { Number }
+import ./presence
 import ./refusal { Refusal }
 
 // Jobs are numbered from 1, by their position. The new numbers hold from `date` on.
@@ -136,33 +137,6 @@ fn History.describe_repeats(self, corrections: Corrections) -> List<Text> {
 
 // The present numbers of the objects that jobs have numbered. They stay taken even without files,
 // or the table would lead to an object whose number had gone to another.
-pub fn History.recorded_numbers(self) -> Set<Number> { Set.of(@present(Set()).keys()) }
-
-// The numbers that objects have today, each with how many jobs had been done when its object was
-// surely there. That's 0, except for a set whose parts jobs had changed before one numbered the set
-// itself. A lookup may find that such a set is older.
-pub type Present = Map<Number, Int>
-
-pub fn History.present(self, with_files: Set<Number>) -> Present {
-  var present = Present(), regrouped_by = Map<Number, Int>()
-  for index, job in @finished {
-    changes = job.renumbering.changes
-    sets = Set.of(changes.flat_map(change => change.former.ancestors()))
-    numbered = changes.map(change => {
-      // The parts of a set that keeps its number aren't among the changes.
-      may_be_set = sets.has(change.former) or change.former == change.new
-      made_by = if may_be_set { regrouped_by.get(change.former) else 0 } else { 0 }
-      (change.new, present.get(change.former) else made_by)
-    })
-
-    for number in job.renumbering.dissolved { _ = present.swap_remove(number) }
-    for change in changes { _ = present.swap_remove(change.former) }
-    for (number, since) in numbered { present[number] = since }
-    for set in sets.keys() + changes.flat_map(change => change.new.ancestors()) {
-      regrouped_by[set] = index + 1
-    }
-  }
-
-  for number in with_files { present[number] = 0 }
-  present
+pub fn History.recorded_numbers(self) -> Set<Number> {
+  Set.of(presence.today(@finished, Set()).keys())
 }

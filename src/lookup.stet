@@ -1,8 +1,9 @@
 // Finds the object that held a number on a date.
 import time { Date }
 import ./corrections { Change }
-import ./history { Job, Present }
+import ./history { Job }
 import ./numbers { Number }
+import ./presence { Past, Present }
 import ./timeline { after_all, is_close_of, is_during, is_in_order }
 
 // Each case gives present numbers. `departed` has the parts that have since gone their own way.
@@ -226,10 +227,11 @@ fn displaced_by(jobs: [Job], at: Size, present: Present, number: Number) -> Hold
     return none
   }
 
+  // A set that was only there through its parts can't show that any of them stayed. If it counted,
+  // it would pass as a piece of itself, even in the job that takes its last part.
+  past = Past.without_early_sets(jobs, at, present)
   match holder {
-    :known(now, _)
-      if has_piece(now, jobs[at..], at, present, Set(), former => job.keeps_in(number, former)) =>
-        none
+    :known(now, _) if past.had_piece(now, former => job.keeps_in(number, former)) => none
     :unrecorded(_) => none
     else => holder
   }
@@ -246,14 +248,13 @@ fn follow(jobs: [Job], done: Size, present: Present, number: Number) -> Holder? 
   later = jobs[done..]
   whole = timeline.forward(later, number)
   corrected = corrected_parts(later, number)
-  older = older_sets(number, corrected, later, done, present)
+  past = Past(jobs, done, present, number, corrected)
   departed = corrected.filter(part => {
     has_stayed = whole is some(now) and part.new.is_strictly_within(now)
-    not has_stayed and was_there(part, later, done, present, older)
+    not has_stayed and past.had_any_of(part)
   })
 
-  if whole is some(now)
-      and was_there(Change { former: number, new: now }, later, done, present, older) {
+  if whole is some(now) and past.had_any_of(Change { former: number, new: now }) {
     return :known(now, departed)
   }
 
@@ -266,92 +267,6 @@ fn follow(jobs: [Job], done: Size, present: Present, number: Number) -> Holder? 
   } else {
     :unrecorded(now)
   }
-}
-
-// `present` dates a set without files from the last change to its parts before a job numbered it.
-// But it was already there after the first `done` jobs if it had one of those parts then, even one
-// that has left since. Returns the present numbers of such sets within `number`, whose corrected
-// parts are `parts`.
-fn older_sets(
-  number: Number,
-  parts: [Change],
-  later: [Job],
-  done: Int,
-  present: Present,
-) -> Set<Number> {
-  var parts_by_set = Map<Number, List<Change>>(), older = Set<Number>()
-  for part in parts {
-    for set in part.former.ancestors() {
-      if set.is_within(number) { parts_by_set.get_or_insert(set, []).push(part) }
-    }
-  }
-
-  // Inner sets come first, as they're parts of the others.
-  for set in parts_by_set.keys().sorted_by(set => -set.steps.size) {
-    now = timeline.forward(later, set) else continue
-    since = present.get(now) else continue
-    if since <= done { continue }
-
-    // Before then, a job may have moved the set's number without knowing of the set.
-    regrouped = since - done
-    set_then = timeline.forward(later[..regrouped], set) else panic("{set} leads to {now}")
-    wait = later[regrouped..].find_where(job => job.would_number(set_then)) else continue
-    until = later[..regrouped + wait + 1]
-    kept_a_part = parts_by_set[set].any(part => {
-      is_first_part(part.former, set_then, until)
-        and (existed(part.new, done, present, older)
-          or has_piece(part.new, later, done, present, older, former => {
-            former.is_within(part.former) and is_first_part(former, set_then, until)
-          }))
-    })
-
-    if kept_a_part { older.add(now) }
-  }
-
-  older
-}
-
-// Whether what had `former` before these jobs was in the set when the last of them numbered it.
-fn is_first_part(former: Number, set: Number, jobs: [Job]) -> Bool {
-  timeline.forward(jobs[..jobs.size - 1], former) is some(part)
-    and part.is_strictly_within(set)
-    and jobs[jobs.size - 1].may_have_known(part)
-}
-
-// Whether the object that has this number now was there after the first `done` jobs.
-fn existed(now: Number, done: Int, present: Present, older: Set<Number>) -> Bool {
-  (present.get(now) is some(since) and since <= done) or older.has(now)
-}
-
-// Whether something under the new number was under the former one after the first `done` jobs.
-fn was_there(
-  change: Change,
-  later: [Job],
-  done: Int,
-  present: Present,
-  older: Set<Number>,
-) -> Bool {
-  claim if present.get(change.new) is some(since) and since <= done { result }
-
-  existed(change.new, done, present, older)
-    or has_piece(change.new, later, done, present, older, former => former.is_within(change.former))
-}
-
-// Whether something under `now` was there after the first `done` jobs, with a number that passes.
-fn has_piece(
-  now: Number,
-  later: [Job],
-  done: Int,
-  present: Present,
-  older: Set<Number>,
-  passes: fn(Number) -> Bool,
-) -> Bool {
-  present.any((piece, since) => {
-    piece.is_within(now)
-      and (since <= done or older.has(piece))
-      and timeline.backward(later, piece) is some(former)
-      and passes(former)
-  })
 }
 
 // The parts that these jobs gave a correction of their own, which is the only way to leave a set.

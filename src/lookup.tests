@@ -3,7 +3,7 @@ import ./history { History }
 
 // Asks on January 31, when the files carry the numbers `with_files`.
 fn ask(history: History, with_files: Str, former: Str, day: Int) -> Answer {
-  present = history.present(numbers_of(with_files))
+  present = presence.today(history.finished, numbers_of(with_files))
   find(history.finished, present, number(former), january(day), january(31))
 }
 

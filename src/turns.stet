@@ -3,10 +3,11 @@ part proofs/turns
 
 import time { Date }
 import ./corrections { Change }
-import ./history { Job, Present }
+import ./history { Job }
 import ./lookup { Answer, Holder, is_held_after, known_now }
 import ./numbers { Number }
 import ./periods { Period }
+import ./presence { Present }
 import ./timeline { after_all, is_close_of, is_during, is_in_order, leaves_alone }
 
 // The answer for a run of days, and one of those days.

@@ -15,7 +15,7 @@ fn ask_on(
   with_files: Str,
   former: Str,
 ) -> (List<Answer>, List<Holder>) {
-  present = history.present(numbers_of(with_files))
+  present = presence.today(history.finished, numbers_of(with_files))
   found = find(history.finished, present, number(former), :month(january(1).year_month()), today)
   (found.turns.map(turn => turn.answer), found.others)
 }
@@ -163,7 +163,7 @@ test "the days that are tried give the answer that all of the month's days would
   set_time_limit(120s)
   var rng = random.new(each(0..100))
   (history, files) = random_history(edit rng)
-  present = history.present(numbers_of(files))
+  present = presence.today(history.finished, numbers_of(files))
   for item in 1..=4 {
     for piece in model.Piece.all {
       for part in model.Part.all {
@@ -219,7 +219,7 @@ test "a set that a job numbered is found wherever its parts were, whatever becom
   set_time_limit(120s)
   var rng = random.new(each(0..500))
   (history, modeled) = random_history_of_sets(edit rng)
-  present = history.present(numbers_of(files_of(modeled)))
+  present = presence.today(history.finished, numbers_of(files_of(modeled)))
   for day in 1..=12 {
     places = modeled.things.filter_map(thing => {
       (try modeled.number_at_close(thing, day), try thing.now())
