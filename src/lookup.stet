@@ -142,7 +142,11 @@ pub fn find(jobs: [Job], present: Present, number: Number, date: Date, today: Da
     holders.push(holder)
   }
 
+  // Whatever had the number that day comes first, even if the day ended with the number vacant.
   if holders.pop() is some(last) { return :held(last, holders) }
+
+  // That goes for an object that has ended since, too. The job that took the number from it may
+  // have left it vacant, and the vacancy or a later holder would then hide that object.
   for at, job in jobs[..done] {
     if job.date != date { continue }
     for ending in endings(jobs, at, number) {
@@ -150,16 +154,15 @@ pub fn find(jobs: [Job], present: Present, number: Number, date: Date, today: Da
     }
   }
 
-  since_job = vacated_by else {
-    ending = endings(jobs, done, number).first() else return :unknown
-    return :ended(ending)
+  // After a vacancy, anything that's traced back here took the number on a day that nothing
+  // records. So this comes before the endings below, which would say that it had the number.
+  if vacated_by is some(job) {
+    if is_evident and at_close is some(holder) { return :reissued(job, holder) }
+    return :vacant(job)
   }
 
-  if is_evident and at_close is some(holder) {
-    :reissued(since_job, holder)
-  } else {
-    :vacant(since_job)
-  }
+  // An object that has ended leads to no present number, but it shows that there was one.
+  if endings(jobs, done, number).first() is some(ending) { :ended(ending) } else { :unknown }
 }
 
 // The numbers in the files or the history that differ from this one only by zeros or capitals. That

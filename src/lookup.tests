@@ -86,6 +86,15 @@ test "a set loses its number when its last part leaves, even if they come back" 
   expect ask(history, "85.1a 85.1b", "85.1", 16) == :unknown
 }
 
+test "a set that's numbered later is found on the day that its last part left" {
+  var history = History {}
+  add_job(edit history, 10, "85.1a", "85.1a>85.8")
+  add_job(edit history, 15, "85.8", "85.8>85.1a")
+  add_job(edit history, 20, "85.1a", "85.1>85.2")
+  expect ask(history, "85.2a", "85.1", each(9, 10)) == only("85.2")
+  expect ask(history, "85.2a", "85.1", 11) == :unknown
+}
+
 test "a part with no files follows its parent" {
   var history = History {}
   add_job(edit history, 10, "85.1a", "85.1>85.2")
