@@ -78,12 +78,13 @@ pub fn Catalog.renumber(self, corrections: Corrections, allows_unknown: Bool) ->
   }
 
   // Those with nothing on disk come first, in the reasons and in the saved job.
-  crowded_out = known
-    .filter(number => corrections.successor(number) is none)
-    .keys()
-    .sorted_by(number => @on_disk.has(number))
+  crowded_out = without_room(known, corrections).sorted_by(number => @on_disk.has(number))
   var dissolved = List<Number>()
-  for number in crowded_out {
+  for at, number in crowded_out {
+    invariant if reasons.is_empty() {
+      every done in crowded_out[..at] { @gives_way(done, corrections, with_parents) }
+    }
+
     if @gives_way(number, corrections, with_parents) {
       dissolved.push(number)
     } else {
@@ -93,6 +94,19 @@ pub fn Catalog.renumber(self, corrections: Corrections, allows_unknown: Bool) ->
 
   refuse_if_any(reasons)
   Renumbering { changes: changes_of(with_parents, corrections), dissolved }
+}
+
+fn without_room(known: Set<Number>, corrections: Corrections) -> List<Number> {
+  claim every number in known {
+    corrections.successor(number) is not none or result.has(number)
+  }
+
+  var found = List<Number>()
+  for number in known {
+    if corrections.successor(number) is none { found.push(number) }
+  }
+
+  found
 }
 
 // Whether this set may end, so that one of its own parts can have its number.

@@ -101,7 +101,13 @@ pub fn numbered_files(listing: Listing, with_folders: Bool) -> Map<Text, FileNam
   files
 }
 
+spec fn is_subject(number: Number, files: Map<Text, FileName>) -> Bool {
+  any _, name in files { name.subjects().has(number) }
+}
+
 pub fn subjects_of(files: Map<Text, FileName>) -> Set<Number> {
+  claim every subject in result { is_subject(subject, files) }
+
   var subjects = Set<Number>()
   for _, name in files { subjects.extend(name.subjects()) }
   subjects
@@ -109,6 +115,10 @@ pub fn subjects_of(files: Map<Text, FileName>) -> Set<Number> {
 
 // The same subjects, in the same order, with what each one has on disk.
 fn evidence_of(files: Map<Text, FileName>, listing: Listing) -> Map<Number, Evidence> {
+  claim every _, name in files {
+    every subject in name.subjects() { result.has(subject) }
+  }
+
   var evidence = Map<Number, Evidence>()
   for path, name in files {
     is_file = listing[path].kind is not :folder
