@@ -43,6 +43,8 @@ pub fn Collection.list(self) -> Listing {
 
 // Also looks inside the job's folders that are at their temporary names, and marks the copies.
 pub fn Collection.list_during(self, job: JobFiles) -> Listing {
+  claim if succeeds and job.births.is_empty() { has_no_copies(result) }
+
   waiting = temporary_names(job.moves)
   var listing = @walk(path => is_searched(path) or waiting.has(split_path(path).1))
   mark_copies(edit listing, job.births, (path, kind) => @creation_time(path, kind))

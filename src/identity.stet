@@ -59,6 +59,8 @@ pub fn mark_copies<E>(
   births: [Birth],
   creation_time: fn(Str, FileKind) -> FileTime? fails E,
 ) {
+  claim if succeeds and births.is_empty() { has_no_copies(listing) }
+
   inodes = Set.of(births.map(birth => birth.inode))
   times = Set.of(births.map(birth => birth.created))
   for path, edit entry in listing {

@@ -5,7 +5,7 @@ import ./collection { Collection }
 import ./folders { locate }
 import ./former_numbers { checked_table, keeps_the_table, take_back_rows }
 import ./history { History, Job, OpenJob }
-import ./identity { JobFiles, Listing, Move, is_at }
+import ./identity { JobFiles, Listing, is_at }
 import ./recovery { are_at_goals, is_underway }
 import ./refusal { Refusal, refuse_if_any }
 import ./renames { in_order }

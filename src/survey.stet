@@ -2,7 +2,7 @@
 // count of its progress, since a count can disagree with the disk after a crash.
 import ./identity { Identity, Listing, Move, is_at }
 import ./paths { split_path }
-import ./recovery { is_name_of, is_place_of, is_rest_of, is_underway }
+import ./recovery { is_place_of, is_rest_of, is_underway }
 import ./renames { Rename }
 
 pub data Survey {
