@@ -18,7 +18,6 @@
 These are the ones that neither SPEC.md nor README.md gives.
 
 ### Names
-- A name that starts with a dotted date, such as 2019.12.05, reads as a number.
 - A final .7z, .3ds, .3dm, .3fr, .3g2, .3gp or .3mf is an extension, and not a step of the number.
 - A name that ends in .xmp, in any capitals, belongs to whatever it would without that ending. So 85.1.3fr.xmp stays with 85.1.3fr, a photograph of 85.1.
 - If the letters straight after a number run into a letter outside A to Z, or a combining accent, they're a word and no part.
